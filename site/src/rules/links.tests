@@ -1,0 +1,72 @@
+import ./pattern { repeated }
+import ./timing { accept }
+
+const hall = Room { ceiling_cm: 600, tempo: 400 }
+
+// The highest throw that fits in here is a 5.
+const bedroom = Room {}
+
+const heights: List<Height> = [0, 1, 2, 3, 4, 5, 6]
+const cascade = accept(3, [3, 3, 3])
+
+expect find_links(cascade, repeated([4, 4, 1], 6), bedroom) == [[]]
+expect find_links(cascade, repeated([5, 1], 9), bedroom) == [[4]]
+expect find_links(cascade, repeated([1, 5], 9), bedroom) == [[4, 5]]
+expect find_links(accept(3, [4, 5, 1]), repeated([3], 16), bedroom) == [[2]]
+expect find_links(accept(3, [4, 5]), repeated([3], 16), bedroom) == [[1, 2], [3, 0]]
+
+test "a lower ceiling rules out the higher links" {
+  fountain = accept(4, [4, 4])
+  shower = repeated([7, 1], 9)
+  expect find_links(fountain, shower, hall) == [[5, 6], [7, 4]]
+  expect find_links(fountain, shower, Room { tempo: 270 }) == [[5, 6]]
+  expect find_links(fountain, shower, bedroom) == []
+}
+
+test "there's no link into a pattern for another number of balls" {
+  expect find_links(cascade, repeated([4], 16), hall) == []
+  expect find_links(cascade, repeated([2], 16), hall) == []
+}
+
+test "the largest search there is comes to an end" {
+  expect find_links(accept(7, []), [8, 7], hall) == []
+}
+
+// Throws that can be juggled, each picked from those that are possible by one of the choices.
+pub fn wander(before: Accepted, choices: [u8]) -> List<Height> {
+  var throws = copy before.throws
+  for choice in choices {
+    possible = heights.filter(height => can_juggle(before.balls, throws + [height]))
+    throws.push(possible[Int(choice) % possible.size])
+  }
+
+  throws
+}
+
+// Tries every run of throws that can be juggled, a beat longer each time.
+fn plain_links(before: Accepted, next: [Height], room: Room) -> List<List<Height>> {
+  var runs: List<List<Height>> = [[]]
+  for _ in 0..=6 {
+    links = runs.filter(run => can_juggle(before.balls, before.throws + run + next))
+    if not links.is_empty() { return links }
+    runs = runs
+      .flat_map(run => heights.map(height => run + [height]))
+      .filter(run => run.all(height => room.fits(height)))
+      .filter(run => can_juggle(before.balls, before.throws + run))
+  }
+
+  []
+}
+
+fn effort(link: [Height]) -> Int { link.sum(height => height * height) }
+
+test "the links are the gentlest of the shortest" (first: [u8; 5], second: [u8; 9], is_low: Bool) {
+  room = Room { tempo: if is_low { 180 } else { 230 } }
+  before = accept(3, wander(accept(3, []), first))
+  next = wander(accept(3, []), second)[4..]
+  expected = plain_links(before, next, room).sorted_by(link => effort(link))
+  found = find_links(before, next, room)
+  expect found.all(link => expected.has(link))
+  expect found.map(link => effort(link))
+    == expected[..min(3, expected.size)].map(link => effort(link))
+}
