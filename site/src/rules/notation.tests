@@ -1,0 +1,21 @@
+// The routine that's written here, for tests to start from.
+pub fn written(text: Str, balls: Balls = 3) -> Routine {
+  read_routine(balls, text) else panic("{text} isn't a routine")
+}
+
+expect written("3x2 4_51x2").throws() == [3, 3, 4, 5, 1, 5, 1]
+expect written("").clips.is_empty()
+expect write_routine(written(" 3x6  45_60x4 ")) == "3x6 45_60x4"
+expect written("3x300 3x300").size() == 600
+
+test "text that isn't a routine is refused" {
+  text = each("3", "3x", "x3", "3x0", "3x-1", "4_x2", "4_4_4x1", "zx2", "3x601", "3x300 3x301")
+  expect read_routine(3, text) is none
+}
+
+test "a routine reads back as it's written" (clips: List<Clip>) {
+  var routine = Routine { balls: 4 }
+  for clip in clips { routine.clips.push(Clip { ..clip, id: routine.unused_id() }) }
+  expected: Routine? = if routine.size() <= max_beats { routine } else { none }
+  expect read_routine(4, write_routine(routine)) == expected
+}
