@@ -1,0 +1,48 @@
+import ./notation { write_routine, written }
+
+// The highest throw that fits in here is a 5.
+const bedroom = Room {}
+
+expect find_trouble(written("3x4 4_51x4 2_3x2")) is none
+expect find_trouble(written("3x4 51x4")) == Trouble { beat: 5, fault: :collision(3), clip: 1 }
+expect find_trouble(written("3x1 4x4")) == Trouble { beat: 4, fault: :empty_hand, clip: 1 }
+
+expect links_into(written("3x4 51x4"), 1, bedroom) == [[4]]
+expect links_into(written("51x4"), 0, bedroom) == [[4]]
+
+test "a link that's no longer needed is replaced by an empty one" {
+  expect links_into(written("3x4 2_441x2"), 1, bedroom) == [[]]
+}
+
+test "nothing is suggested after an earlier fault" {
+  expect links_into(written("51x4 3x4"), 1, bedroom) == []
+}
+
+test "a link leads into the pattern itself, even if one repeat would get by without it" {
+  expect links_into(written("3x3 4_51x2 3x1"), 2, bedroom) == [[2]]
+  expect links_into(written("4_5x1 3x1"), 1, bedroom) == [[1, 2], [3, 0]]
+}
+
+test "a link that only the ceiling rules out is told from one that can't exist" {
+  shower = written("4x4 71x4", balls: 4)
+  expect links_into(shower, 1, bedroom) == []
+  expect height_needed(shower, 1) == 6
+  expect height_needed(written("3x3 541x1"), 1) is none
+}
+
+test "linking up mends every gap, as far as the first that can't be" {
+  expect write_routine(link_up(written("51x2 441x2 60x2 3x4"), bedroom))
+    == "4_51x2 2_441x2 45_60x2 12_3x4"
+  expect write_routine(link_up(written("51x2 43x1 51x2"), bedroom)) == "4_51x2 43x1 51x2"
+}
+
+const patterns: List<List<Height>> = [[3], [5, 1], [1, 5], [4, 4, 1], [5, 0, 4], [6, 0], [4, 5, 0]]
+
+test "any patterns can be linked up, and their repeats changed afterward" (picks: [(u8, u8); 4]) {
+  var routine = Routine { balls: 3 }
+  for (pick, _) in picks { routine.add(patterns[Int(pick) % patterns.size], 8) }
+  routine = link_up(routine, bedroom)
+  for index, (_, repeats) in picks { routine.clips[index].repeats = Int(repeats) % 9 + 1 }
+  expect find_trouble(routine) is none
+  expect routine.clips.all(clip => clip.link.all(height => height <= 5))
+}
