@@ -1,0 +1,109 @@
+// What the figure performs: some opening throws, and then perhaps a lap that's repeated forever.
+import ./repetition { repeating_is_safe }
+import ./room { Room, stays_under_ceiling }
+import ./routine { Span }
+import ./search
+import ./timing { Accepted, Balls, Height, accept, can_juggle, is_juggleable, max_height }
+
+pub type Show {
+  pub readonly balls: Balls,
+  pub readonly opening: List<Height>,
+  pub readonly lap: List<Height>,
+}
+  claim never_drops(@balls, @opening, @lap)
+
+// However long the show goes on, its throws can be juggled.
+spec fn never_drops(balls: Balls, opening: [Height], lap: [Height]) -> Bool {
+  every throws: [Height] {
+    if begins_show(throws, opening, lap) { is_juggleable(balls, throws) }
+  }
+}
+
+spec fn begins_show(throws: [Height], opening: [Height], lap: [Height]) -> Bool {
+  (throws.size <= opening.size or lap.size > 0)
+    and every beat in 0..throws.size { throws[beat] == nth_throw(opening, lap, beat) }
+}
+
+fn nth_throw(opening: [Height], lap: [Height], beat: Int) -> Height {
+  require 0 <= beat and (beat < opening.size or lap.size > 0)
+
+  if beat < opening.size { opening[beat] } else { lap[(beat - opening.size) % lap.size] }
+}
+
+// It's none before the start, and after the end of a show that has no lap.
+pub fn Show.throw_at(self, beat: Int) -> Height? {
+  if beat < 0 or (beat >= @opening.size and @lap.is_empty()) { return none }
+  nth_throw(@opening, @lap, beat)
+}
+
+fn can_loop(balls: Balls, opening: [Height], lap: [Height]) -> Bool {
+  require lap.size > 0
+  claim if result { never_drops(balls, opening, lap) }
+
+  beats = opening.size + lap.size + max_height
+  checked = List.filled_by(beats, beat => nth_throw(opening, lap, beat))
+  if not can_juggle(balls, checked) { return false }
+
+  prove every throws: [Height] {
+    if begins_show(throws, opening, lap) { is_juggleable(balls, throws) }
+  } by {
+    if begins_show(throws, opening, lap) {
+      if throws.size <= beats {
+        prove throws == checked[..throws.size]
+      } else {
+        prove checked == throws[..beats]
+        repeating_is_safe(balls, throws, opening.size, lap.size)
+      }
+    }
+  }
+
+  true
+}
+
+pub fn once_through(accepted: Accepted) -> Show {
+  claim result.balls == accepted.balls and result.opening == accepted.throws
+
+  Show { balls: accepted.balls, opening: accepted.throws, lap: [] }
+}
+
+// A show whose lap is these beats, and then the linking throws that lead back to the first of them.
+// It's none if the beats aren't all accepted, or if no way back fits in the room.
+pub fn looped(accepted: Accepted, span: Span, room: Room) -> Show? {
+  claim if result is some(show) {
+    show.balls == accepted.balls
+      and show.opening == accepted.throws[..span.start]
+      and show.lap.starts_with(accepted.throws[span.start..span.end])
+      and every height in show.lap[span.size()..] { stays_under_ceiling(room, height) }
+  }
+
+  if not (0 <= span.start < span.end <= accepted.throws.size) { return none }
+  opening = accepted.throws[..span.start]
+  part = accepted.throws[span.start..span.end]
+  home = search.air_after(accept(accepted.balls, opening))
+  away = try search.after_all(home, part)
+  way_back = try search.shortest_paths(away, room.highest_throw(), air => air == home).first()
+
+  lap = part + way_back
+  is_safe = way_back.all(height => room.fits(height)) and can_loop(accepted.balls, opening, lap)
+  if is_safe { Show { balls: accepted.balls, opening, lap } } else { none }
+}
+
+// A ball's latest throw. A ball that's yet to be thrown has a height of 0, and the beat of its
+// first.
+pub data Toss { beat: Int, height: Height }
+
+pub fn Toss.landing(self) -> Int { @beat + @height }
+
+// The latest throw of each ball, up to and including this beat.
+pub fn Show.tosses(self, beat: Int) -> List<Toss> {
+  List.filled_by(@balls, ball => @latest_toss(ball, beat))
+}
+
+fn Show.latest_toss(self, ball: Int, beat: Int) -> Toss {
+  var toss = Toss { beat: ball, height: 0 }
+  while toss.landing() <= beat and @throw_at(toss.landing()) is some(height) {
+    toss = Toss { beat: toss.landing(), height }
+  }
+
+  toss
+}
