@@ -3,6 +3,7 @@
 // A ball spends 1.3 of its beats in the hand, and the rest in the air. In t seconds of flight it
 // rises by g t² / 8. The exceptions are a 1, which is passed across in half a beat, and a 2, which
 // is simply held. Lengths are whole millimeters, so that no verdict depends on rounding.
+import json { Json }
 import ./timing { Height, max_height }
 
 pub const min_tempo = 120
@@ -21,6 +22,8 @@ pub data Room {
   is_kneeling: Bool = false,
   tempo: Tempo = 230,
 }
+
+pub Room is Json
 
 // The height above the floor at which a ball is thrown and caught. That's about the elbow's.
 pub fn Room.hand_mm(self) -> Int {

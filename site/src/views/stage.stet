@@ -1,0 +1,55 @@
+// The bedroom, with the figure performing in it.
+import ../rules/motion { Ball, Flight, Point, ball_radius }
+import ../rules/pattern { symbol }
+import ../state/player
+import ../state/settings
+import ./bedroom { Bedroom, Ceiling }
+import ./juggler { Juggler }
+import ./words { meters }
+
+// How much shows above the ceiling and below her feet, in centimeters.
+const loft = 20
+const foreground = 16
+
+pub view Stage() {
+  live ceiling = settings.current.ceiling_cm
+
+  <section class="stage" aria-label="Stage">
+    <svg
+      viewBox="-100 {-@ceiling - loft} 200 {@ceiling + loft + foreground}"
+      role="img"
+      aria-label="A girl juggling {player.pose.balls.size} balls in her bedroom"
+    >
+      <Bedroom ceiling={@ceiling}/>
+      <Juggler room={settings.current} pose={player.pose}/>
+      for index, ball in player.pose.balls key index { <Beanbag index={index} ball={ball}/> }
+      <Ceiling ceiling={@ceiling}/>
+      for index, ball in player.pose.balls key index {
+        if ball.at.y + ball_radius >= F64(@ceiling) {
+          <path class="bonk" transform="translate({ball.at.x} {-@ceiling})" d={starburst}/>
+        }
+      }
+    </svg>
+    <p class="ceiling-height">"Ceiling {meters(@ceiling)}"</p>
+  </section>
+}
+
+const starburst = "M 0 -13 l 3 8 l 9 -4 l -5 8 l 9 4 l -10 1 l 2 9 l -8 -6 l -7 7 l 1 -10 l -10 -2"
+  + " l 9 -3 l -5 -8 l 9 4 z"
+
+view Beanbag(index: Int, ball: Ball) {
+  <g class="ball-{index}">
+    if ball.flight is some(flight) { <path class="trail" d={trail(flight, ball.at)}/> }
+    <circle class="ball" cx={ball.at.x} cy={-ball.at.y} r={ball_radius}/>
+    if ball.flight is some(flight) {
+      <text class="height" x={ball.at.x} y={2.3 - ball.at.y}>{symbol(flight.height)}</text>
+    }
+  </g>
+}
+
+// A quadratic curve is a parabola, and this control point takes it through the flight's middle.
+fn trail(flight: Flight, head: Point) -> Text {
+  control_x = 2.0 * flight.middle.x - (flight.tail.x + head.x) / 2.0
+  control_y = 2.0 * flight.middle.y - (flight.tail.y + head.y) / 2.0
+  "M {flight.tail.x} {-flight.tail.y} Q {control_x} {-control_y} {head.x} {-head.y}"
+}

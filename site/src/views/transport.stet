@@ -1,0 +1,41 @@
+// The buttons that play, pause and step through the routine.
+import icons { Icon }
+import ../state/editor
+import ../state/player
+import ./controls { IconButton }
+import ./words { beat_number }
+
+pub view Transport() {
+  live play_label = if player.is_playing { "Pause" } else { "Play" }
+
+  <div class="transport" role="group" aria-label="Playback">
+    <button class="icon primary play" aria-label={@play_label} on.click={player.toggle()}>
+      <Icon name={if player.is_playing { icons.pause } else { icons.play }}/>
+    </button>
+    <div class="steps">
+      <IconButton label="Back to the start" icon={icons.skip_back} on.click={player.rewind()}/>
+      <IconButton label="Previous beat" icon={icons.chevron_left} on.click={player.step_by(-1)}/>
+      <IconButton label="Next beat" icon={icons.chevron_right} on.click={player.step_by(1)}/>
+    </div>
+    <p class="position">{position()}</p>
+    <label class="speed">
+      "Speed"
+      <input
+        type="range"
+        aria-label="Speed"
+        min="5"
+        max="200"
+        step="5"
+        value={player.speed_percent}
+        on.input={player.set_speed(value)}
+      />
+      <span>"{player.speed_percent}%"</span>
+    </label>
+  </div>
+}
+
+fn position() -> Text {
+  if player.beat < 0 or editor.throws.is_empty() { return "Ready" }
+  if player.beat >= editor.throws.size { return "Finish" }
+  "Beat {beat_number(player.beat)} of {editor.throws.size}"
+}

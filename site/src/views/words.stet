@@ -1,0 +1,8 @@
+// How numbers are put to the reader.
+
+pub fn meters(cm: Int) -> Text { "{cm / 100}.{(cm % 100).zero_pad(2)} m" }
+
+// The code counts beats from 0, and people count them from 1.
+pub fn beat_number(beat: Int) -> Int { beat + 1 }
+
+expect meters(205) == "2.05 m"
