@@ -38,3 +38,22 @@ body { background: var(--page); }
 
 .panel, .desk { padding: 0.8rem; border-radius: var(--panel-radius); background: var(--panel); }
 .desk { grid-area: desk; display: grid; grid-template-columns: minmax(0, 1fr); gap: 0.5rem; }
+
+@media (max-width: 1000px) {
+  .app {
+    grid-template:
+      "header header" auto
+      "stage side" minmax(22rem, auto)
+      "desk desk" auto
+      "shelf shelf" auto
+      / minmax(0, 1fr) 20rem;
+    height: auto;
+  }
+}
+
+@media (max-width: 680px) {
+  .app {
+    grid-template: "header" auto "stage" 22rem "desk" auto "side" auto "shelf" auto / minmax(0, 1fr);
+    padding-inline: 0.5rem;
+  }
+}

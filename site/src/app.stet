@@ -2,6 +2,7 @@
 // and what it shows is in views/.
 import widgets/tooltips
 import ./views/stage { Stage }
+import ./views/timeline { Timeline }
 import ./views/transport { Transport }
 
 view Page() {
@@ -9,6 +10,7 @@ view Page() {
     <Stage/>
     <section class="desk" aria-label="Routine">
       <Transport/>
+      <Timeline/>
     </section>
     <tooltips.Tooltips/>
   </main>

@@ -1,8 +1,7 @@
-import test_tabs { BrowserTab, css, open_tab, wait }
+import test_tabs { css, open_tab, wait }
+import ./testing { position }
 
 with test_tabs
-
-fn position(tab: BrowserTab) -> Text { tab.texts(css(".position")).join("") }
 
 // At 230 beats a minute there are 11.5 in three seconds, and the first two are for getting ready.
 test "she starts by herself, and keeps to the tempo" {

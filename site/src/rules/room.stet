@@ -57,6 +57,12 @@ pub fn Room.fits(self, height: Height) -> Bool {
   @peak_mm(height) < 10 * @ceiling_cm
 }
 
+// The length of a flight that would just touch the ceiling.
+pub fn Room.tenths_to_ceiling(self) -> F64 {
+  space = 10 * @ceiling_cm - @hand_mm() - ball_radius_mm
+  F64(@tempo) / 6.0 * (8.0 * F64(space) / F64(gravity_mm)).sqrt()
+}
+
 // The beats whose throws would hit the ceiling.
 pub fn Room.ceiling_hits(self, throws: [Height]) -> List<Int> {
   claim every beat in result { 0 <= beat < throws.size }

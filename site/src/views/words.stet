@@ -5,4 +5,13 @@ pub fn meters(cm: Int) -> Text { "{cm / 100}.{(cm % 100).zero_pad(2)} m" }
 // The code counts beats from 0, and people count them from 1.
 pub fn beat_number(beat: Int) -> Int { beat + 1 }
 
+pub table Hand | initial: Str {
+  right        | "R"
+  left         | "L"
+}
+
+pub fn hand_of(beat: Int) -> Hand {
+  if beat % 2 == 0 { :right } else { :left }
+}
+
 expect meters(205) == "2.05 m"

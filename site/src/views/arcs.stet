@@ -1,0 +1,57 @@
+// An arc for each throw, from its beat to the beat that it lands on.
+import ../rules/diagram { Arc, Scale, beat_width, beat_x, scale_for, sky_height }
+import ../state/editor
+import ../state/settings
+
+const ground = sky_height + 2.0
+const stack_gap = 15.0
+
+pub view Arcs(arcs: [Arc], beats: Int) {
+  live scale = scale_for(arcs.map(arc => arc.height))
+  live thrown = arcs.filter(arc => arc.height > 0)
+
+  <svg id="arcs" width="100%" height={ground + 12.0} role="img" aria-label="The path of each throw">
+    <line class="ground" x2="100%" y1={ground} y2={ground}/>
+    if @scale.ceiling(settings.current) is some(rise) {
+      <rect class="above-ceiling" width="100%" height={ground - rise}/>
+      <line class="ceiling" x2="100%" y1={ground - rise} y2={ground - rise}/>
+      <text class="ceiling-label" x="6" y={ground - rise + 13.0}>"ceiling"</text>
+    }
+    for arc in @thrown { <Path arc={arc} scale={@scale}/> }
+    for ball in 0..editor.routine.balls {
+      <circle class="start ball-{ball}" cx={beat_x(F64(ball))} cy={ground} r="4.5"/>
+    }
+    for arc in @thrown { <Landing arc={arc}/> }
+  </svg>
+}
+
+fn ball_class(arc: Arc) -> HtmlName {
+  if arc.ball is some(ball) { "ball-{ball}" } else { "unknown" }
+}
+
+view Path(arc: Arc, scale: Scale) {
+  live reach = arc.height * beat_width
+
+  <path
+    class="arc {ball_class(arc)}"
+    class.held={arc.height == 2}
+    class.faulty={arc.is_faulty}
+    class.too-high={not settings.current.fits(arc.height)}
+    class.selected={editor.selected == arc.beat}
+    d="M {beat_x(F64(arc.beat))} {ground} q {@reach / 2} {-2.0 * scale.rise(arc.height)} {@reach} 0"
+  />
+}
+
+view Landing(arc: Arc) {
+  <g
+    id="landing-{arc.beat}"
+    class="landing {ball_class(arc)}"
+    class.faulty={arc.is_faulty}
+    class.selected={editor.selected == arc.beat}
+    transform="translate({beat_x(F64(arc.landing()))} {ground - stack_gap * F64(arc.stacked_on)})"
+    on.click={editor.select(arc.beat)}
+  >
+    <circle class="reach" r="15"/>
+    <circle class="dot" r="6.5"/>
+  </g>
+}
