@@ -37,6 +37,7 @@ body { background: var(--page); }
 }
 
 .panel, .desk { padding: 0.8rem; border-radius: var(--panel-radius); background: var(--panel); }
+.panel h2 { margin: 0; font-size: 1rem; }
 .desk { grid-area: desk; display: grid; grid-template-columns: minmax(0, 1fr); gap: 0.5rem; }
 
 @media (max-width: 1000px) {

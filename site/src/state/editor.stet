@@ -1,17 +1,88 @@
-// The routine that's being written.
+// The routine that's being written. It's kept in the browser, and every change can be undone.
+import storage
+import extra/undo { History }
+import widgets/toasts
 import ../rules/advice { find_trouble }
-import ../rules/library
-import ../rules/timing { accept }
+import ../rules/notebook { Notebook }
+import ../rules/routine { Routine, Throws, max_beats, usual_repeats }
+import ../rules/timing { Balls, accept }
+import ./player
 
-pub var routine = library.starter(3)
+// Undo would wipe out what another tab has done, so its change ends the history.
+live saved = storage.slot("notebook", Notebook {}, on.outside_change: @history.clear())
+var history = History<Routine>.new(max_steps: 200)
+var chosen_beat: Int? = none
 
-pub live throws = @routine.throws()
-pub live accepted = accept(@routine.balls, @throws)
-pub live trouble = find_trouble(@routine)
+pub live current = @saved.value.routine_for(@saved.value.balls)
+pub live throws = @current.throws()
+pub live accepted = accept(@current.balls, @throws)
+pub live trouble = find_trouble(@current)
+pub live can_undo = @history.can_undo()
+pub live can_redo = @history.can_redo()
 
 // The beat whose throw, and whose clip, the controls act on.
-pub var selected: Size? = none
+pub live selected: Size? = if @chosen_beat is some(beat) and 0 <= beat < @throws.size {
+  Size(beat)
+} else {
+  none
+}
 
-pub fn select(beat: Int) {
-  @selected = if 0 <= beat < @throws.size { beat } else { none }
+pub live selected_clip: Size? = if @selected is some(beat) { @current.clip_at(beat) } else { none }
+
+pub fn select(beat: Int?) { @chosen_beat = beat }
+
+pub fn select_clip(index: Size) {
+  @chosen_beat = @current.span(index).start + @current.clips[index].link.size
+}
+
+// Makes this the routine, as one step for Undo. It returns false if the routine is too long.
+fn commit(edited: Routine) -> ignorable Bool {
+  if edited.size() > max_beats {
+    toasts.show("A routine can have up to {max_beats} beats.", kind: :warning)
+    return false
+  }
+
+  if edited != @current {
+    @history.record(@current)
+    open(edited)
+  }
+
+  true
+}
+
+fn open(edited: Routine) {
+  is_another = edited.balls != @current.balls
+  @saved.change(it => it.open(edited))
+  if is_another {
+    @chosen_beat = none
+    player.rewind()
+  }
+}
+
+pub fn take_back() {
+  var earlier = copy @current
+  if @history.undo(edit earlier) { open(earlier) }
+}
+
+pub fn do_again() {
+  var later = copy @current
+  if @history.redo(edit later) { open(later) }
+}
+
+pub fn switch_to(balls: Balls) { commit(@saved.value.routine_for(balls)) }
+
+pub fn clear() {
+  commit(Routine { balls: @current.balls })
+  @chosen_beat = none
+  player.rewind()
+}
+
+// Adds the pattern at the end, and has the figure go on from just before it.
+pub fn add(pattern: Throws) -> ignorable Bool {
+  var edited = copy @current
+  edited.add(pattern, usual_repeats(pattern))
+  if not commit(edited) { return false }
+  select_clip(edited.clips.size - 1)
+  player.cue(edited.span(edited.clips.size - 1).start)
+  true
 }

@@ -60,6 +60,11 @@ pub fn toggle() { @is_playing = not @is_playing }
 pub fn set_speed(percent: SpeedPercent) { @speed_percent = percent }
 pub fn rewind() { @time = -lead_in }
 
+// Goes to a little before this beat.
+pub fn cue(beat: Int) {
+  @time = F64(min(beat, editor.accepted.throws.size)) - lead_in
+}
+
 // Pauses on the next beat if `step` is 1, or the one before if it's -1.
 pub fn step_by(step: Int) {
   @is_playing = false

@@ -18,7 +18,7 @@ pub view Arcs(arcs: [Arc], beats: Int) {
       <text class="ceiling-label" x="6" y={ground - rise + 13.0}>"ceiling"</text>
     }
     for arc in @thrown { <Path arc={arc} scale={@scale}/> }
-    for ball in 0..editor.routine.balls {
+    for ball in 0..editor.current.balls {
       <circle class="start ball-{ball}" cx={beat_x(F64(ball))} cy={ground} r="4.5"/>
     }
     for arc in @thrown { <Landing arc={arc}/> }

@@ -21,7 +21,7 @@ var followed = 0
 pub view Timeline() {
   var is_pointed_at = false
 
-  live arcs = arcs_of(editor.routine.balls, editor.throws)
+  live arcs = arcs_of(editor.current.balls, editor.throws)
   live beats = (@arcs.map(arc => arc.landing()).max() else 0) + 2
 
   // The page turns as the playhead leaves it, unless she's working there or has scrolled elsewhere.
@@ -29,6 +29,12 @@ pub view Timeline() {
     restart on player.beat
 
     if not (player.is_playing and @is_pointed_at) { follow(player.beat) }
+  }
+
+  task follow_selection {
+    restart on editor.selected
+
+    if editor.selected is some(beat) { bring_into_sight(beat) }
   }
 
   <div
@@ -59,7 +65,7 @@ fn is_in_sight(beat: Int) -> Bool {
   0.0 <= beat_x(F64(beat)) - @scrolled <= F64(window_width - margins)
 }
 
-pub fn bring_into_sight(beat: Int) {
+fn bring_into_sight(beat: Int) {
   if not is_in_sight(beat) {
     Window.scroll("timeline", (beat - beats_before) * beat_width, 0)
   }

@@ -1,0 +1,13 @@
+header { grid-area: header; display: flex; flex-wrap: wrap; align-items: center; gap: 0.4rem 0.7rem; }
+header > svg { width: 1.7rem; margin-left: 0.4rem; }
+circle { fill: currentColor; }
+h1 { flex: 1; margin: 0; font-size: 1.2rem; white-space: nowrap; }
+
+.balls { display: flex; align-items: center; gap: 0.5rem; color: var(--muted-foreground); }
+.tools { display: flex; margin-left: auto; }
+
+@media (max-width: 680px) {
+  h1 { flex-basis: 80%; }
+  .balls span { display: none; }
+  .balls button { padding-inline: 0.55rem; }
+}
