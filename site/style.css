@@ -14,6 +14,18 @@
 
 body { background: var(--page); }
 
+/* The look's grays give way to the purples of the bedroom. */
+.app {
+  --background: var(--page);
+  --card: var(--panel);
+  --popover: var(--raised);
+  --muted: var(--raised);
+  --secondary: var(--raised);
+  --accent: var(--line);
+  --border: var(--line);
+  --muted-foreground: #aca5cf;
+}
+
 /* Each ball has the same color on the stage and on the timeline. */
 .ball-0 { color: #ff7a90; }
 .ball-1 { color: #ffd25e; }

@@ -3,6 +3,7 @@
 import widgets/toasts
 import widgets/tooltips
 import ./views/header { Header }
+import ./views/inspector { Inspector }
 import ./views/shelf { Shelf }
 import ./views/stage { Stage }
 import ./views/timeline { Timeline }
@@ -16,6 +17,7 @@ view Page() {
     <section class="desk" aria-label="Routine">
       <Transport/>
       <Timeline/>
+      <Inspector/>
     </section>
     <toasts.ToastList/>
     <tooltips.Tooltips/>

@@ -22,3 +22,6 @@ pub fn open_with(routine: Str, balls: Balls = 3) -> BrowserTab {
 pub fn throws(tab: BrowserTab) -> Text { tab.texts(css(".throw b")).join("") }
 
 pub fn position(tab: BrowserTab) -> Text { tab.texts(css(".position")).join("") }
+
+// The clips on the track, such as "441 × 2".
+pub fn clips(tab: BrowserTab) -> List<Text> { tab.texts(css(".clip .spelling")) }

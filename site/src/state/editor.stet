@@ -1,11 +1,14 @@
 // The routine that's being written. It's kept in the browser, and every change can be undone.
 import storage
+import extra/sortable { Move }
 import extra/undo { History }
 import widgets/toasts
 import ../rules/advice { find_trouble }
+import ../rules/editing { with_landing, with_throw }
+import ../rules/landings { next_landing }
 import ../rules/notebook { Notebook }
-import ../rules/routine { Routine, Throws, max_beats, usual_repeats }
-import ../rules/timing { Balls, accept }
+import ../rules/routine { Repeats, Routine, Throws, max_beats, usual_repeats }
+import ../rules/timing { Balls, Height, accept }
 import ./player
 
 // Undo would wipe out what another tab has done, so its change ends the history.
@@ -85,4 +88,43 @@ pub fn add(pattern: Throws) -> ignorable Bool {
   select_clip(edited.clips.size - 1)
   player.cue(edited.span(edited.clips.size - 1).start)
   true
+}
+
+pub fn set_repeats(index: Size, repeats: Int) {
+  var edited = copy @current
+  edited.clips[index].repeats = Repeats.of(repeats) else return
+  if commit(edited) { select_clip(index) }
+}
+
+pub fn duplicate(index: Size) {
+  var edited = copy @current
+  edited.duplicate(index)
+  if commit(edited) { select_clip(index + 1) }
+}
+
+pub fn remove(index: Size) {
+  var edited = copy @current
+  _ = edited.clips.remove(index)
+  commit(edited)
+  @chosen_beat = none
+}
+
+pub fn reorder(move: Move<Int>) {
+  var edited = copy @current
+  move.apply(edit edited.clips, clip => clip.id)
+  commit(edited)
+  if edited.clips.find_where(clip => clip.id == move.id) is some(index) { select_clip(index) }
+}
+
+pub fn set_throw(beat: Size, height: Int) {
+  commit(with_throw(@current, beat, Height.of(height) else return))
+}
+
+pub fn move_landing(beat: Size, landing: Int) {
+  commit(with_landing(@current, beat, landing) else return)
+}
+
+// Moves the landing to the closest beat that it can have, later if `step` is 1 and earlier if -1.
+pub fn nudge_landing(beat: Size, step: Int) {
+  move_landing(beat, next_landing(@current.balls, @throws, beat, step) else return)
 }

@@ -5,6 +5,7 @@ import ../state/editor
 import ../state/player
 import ../state/settings
 import ./arcs { Arcs }
+import ./track { Track }
 import ./words { beat_number, hand_of }
 
 // When the timeline scrolls to a beat, this many show before it.
@@ -45,6 +46,7 @@ pub view Timeline() {
     on.pointerleave={@is_pointed_at = false}
   >
     <div class="reel" style.width="{@beats * beat_width}px">
+      <Track/>
       <Arcs arcs={@arcs} beats={@beats}/>
       <div class="throws" role="group" aria-label="Throws">
         for arc in @arcs { <Throw arc={arc}/> }

@@ -1,0 +1,22 @@
+.inspector {
+  display: flex;
+  flex-wrap: wrap;
+  align-items: center;
+  justify-content: space-between;
+  gap: 0.5rem 2rem;
+  min-height: 2.5rem;
+  padding-inline: 0.3rem;
+}
+
+.hint { max-width: none; margin: 0; color: var(--muted-foreground); }
+.hint b { color: var(--foreground); }
+
+.controls { display: flex; flex-wrap: wrap; align-items: center; gap: 0.4rem; }
+.controls > b { margin-right: 0.3rem; }
+
+.stepper { display: flex; align-items: center; border-radius: 8px; background: var(--raised); }
+.stepper span { min-width: 2.2rem; font-variant-numeric: tabular-nums; text-align: center; }
+
+@media (max-width: 680px) {
+  .beat-name { flex-basis: 100%; }
+}

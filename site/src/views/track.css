@@ -1,0 +1,63 @@
+.track { height: 38px; padding-top: 4px; }
+
+/* The list's rows have no padding or gaps, so that each clip lies over its own beats. */
+.track :global(ul) { flex-wrap: nowrap; gap: 0; margin: 0; padding: 0; }
+
+.track :global(li) {
+  position: relative;
+  flex: none;
+  gap: 0;
+  min-height: 0;
+  margin: 0;
+  padding: 0;
+  border: 0;
+  background: none;
+}
+
+/* This is the row's handle. */
+.track :global(li button) {
+  position: absolute;
+  top: 3px;
+  right: 4px;
+  z-index: 1;
+  width: 14px;
+  min-width: 0;
+  height: 28px;
+  min-height: 0;
+  margin: 0;
+  padding: 0;
+  color: #a497dd;
+}
+
+.clip { display: flex; height: 34px; cursor: grab; }
+
+.link-throws, .pattern {
+  display: flex;
+  align-items: center;
+  overflow: hidden;
+  white-space: nowrap;
+}
+
+.link-throws {
+  flex: none;
+  justify-content: center;
+  background: linear-gradient(var(--line), var(--line)) center / 100% 20px no-repeat;
+  color: #cfc6f5;
+  font-size: 0.8rem;
+}
+
+.pattern {
+  flex: 1;
+  gap: 0.35rem;
+  margin-right: 2px;
+  padding-inline: 0.6rem 1rem;
+  border-radius: 8px;
+  background: #3b3073;
+}
+
+.pattern b { font-size: 1.05rem; }
+.name { overflow: hidden; margin-left: 0.2rem; color: #cfc6f5; text-overflow: ellipsis; }
+
+.clip:hover .pattern { background: #483b8c; }
+.clip.faulty .pattern { background: #7a2440; }
+.clip.selected .pattern { box-shadow: inset 0 0 0 2px #cdbcff; }
