@@ -16,7 +16,10 @@ svg { display: block; max-width: none; }
 
 .start { fill: var(--page); stroke: currentColor; stroke-width: 2; }
 
-.landing { cursor: grab; touch-action: none; }
+.choice { fill: none; stroke: #cdbcff; stroke-dasharray: 3 3; }
+.dragging, .dragging .landing { cursor: grabbing; }
+
+.landing { cursor: grab; }
 .reach { fill: currentColor; opacity: 0; }
 .landing:hover .reach, .landing.selected .reach { opacity: 0.22; }
 .dot { fill: currentColor; stroke: var(--page); stroke-width: 2; }

@@ -1,16 +1,25 @@
 // An arc for each throw, from its beat to the beat that it lands on.
 import ../rules/diagram { Arc, Scale, beat_width, beat_x, scale_for, sky_height }
 import ../state/editor
+import ../state/landing_drag
 import ../state/settings
 
 const ground = sky_height + 2.0
 const stack_gap = 15.0
 
-pub view Arcs(arcs: [Arc], beats: Int) {
+pub view Arcs(arcs: [Arc]) {
   live scale = scale_for(arcs.map(arc => arc.height))
   live thrown = arcs.filter(arc => arc.height > 0)
 
-  <svg id="arcs" width="100%" height={ground + 12.0} role="img" aria-label="The path of each throw">
+  <svg
+    id="arcs"
+    class.dragging={landing_drag.is_dragging}
+    width="100%"
+    height={ground + 16.0}
+    role="img"
+    aria-label="The path of each throw"
+    on.touchmove={if landing_drag.is_pressed { event.prevent_default() }}
+  >
     <line class="ground" x2="100%" y1={ground} y2={ground}/>
     if @scale.ceiling(settings.current) is some(rise) {
       <rect class="above-ceiling" width="100%" height={ground - rise}/>
@@ -21,6 +30,11 @@ pub view Arcs(arcs: [Arc], beats: Int) {
     for ball in 0..editor.current.balls {
       <circle class="start ball-{ball}" cx={beat_x(F64(ball))} cy={ground} r="4.5"/>
     }
+    <g>
+      for beat in landing_drag.choices {
+        <circle class="choice" cx={beat_x(F64(beat))} cy={ground} r="11"/>
+      }
+    </g>
     for arc in @thrown { <Landing arc={arc}/> }
   </svg>
 }
@@ -49,7 +63,7 @@ view Landing(arc: Arc) {
     class.faulty={arc.is_faulty}
     class.selected={editor.selected == arc.beat}
     transform="translate({beat_x(F64(arc.landing()))} {ground - stack_gap * F64(arc.stacked_on)})"
-    on.click={editor.select(arc.beat)}
+    on.pointerdown={landing_drag.press(arc.beat, event)}
   >
     <circle class="reach" r="15"/>
     <circle class="dot" r="6.5"/>

@@ -2,6 +2,7 @@
 import ../rules/diagram { Arc, arcs_of, beat_width, beat_x }
 import ../rules/pattern { symbol }
 import ../state/editor
+import ../state/landing_drag
 import ../state/player
 import ../state/settings
 import ./arcs { Arcs }
@@ -22,20 +23,21 @@ var followed = 0
 pub view Timeline() {
   var is_pointed_at = false
 
-  live arcs = arcs_of(editor.current.balls, editor.throws)
+  live arcs = arcs_of(editor.current.balls, landing_drag.preview)
   live beats = (@arcs.map(arc => arc.landing()).max() else 0) + 2
 
   // The page turns as the playhead leaves it, unless she's working there or has scrolled elsewhere.
   task follow_playhead {
     restart on player.beat
 
-    if not (player.is_playing and @is_pointed_at) { follow(player.beat) }
+    is_working = @is_pointed_at or landing_drag.is_dragging
+    if not (player.is_playing and is_working) { follow(player.beat) }
   }
 
   task follow_selection {
     restart on editor.selected
 
-    if editor.selected is some(beat) { bring_into_sight(beat) }
+    if editor.selected is some(beat) and not landing_drag.is_pressed { bring_into_sight(beat) }
   }
 
   <div
@@ -47,7 +49,7 @@ pub view Timeline() {
   >
     <div class="reel" style.width="{@beats * beat_width}px">
       <Track/>
-      <Arcs arcs={@arcs} beats={@beats}/>
+      <Arcs arcs={@arcs}/>
       <div class="throws" role="group" aria-label="Throws">
         for arc in @arcs { <Throw arc={arc}/> }
       </div>

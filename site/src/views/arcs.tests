@@ -1,0 +1,74 @@
+import test_tabs { BrowserTab, css, open_tab }
+import ../testing { clips, open_with, throws }
+
+with test_tabs
+
+// Moves the pointer to the line of landings, at a beat that's counted from 0.
+fn point_at_beat(tab: BrowserTab, beat: Int) {
+  tab.point_at(css("#arcs"), 38.0 * F64(beat) + 19.0, 106.0)
+}
+
+fn hold_landing(tab: BrowserTab, from: Int, to: Int) {
+  point_at_beat(tab, from)
+  tab.pointer_down()
+  point_at_beat(tab, to)
+}
+
+test "dragging a landing shows the swap, and dropping it makes it as one step" {
+  tab = open_with("3x8")
+  hold_landing(tab, 5, 6)
+  expect throws(tab) == "33423333" and clips(tab) == ["3 × 8"]
+  point_at_beat(tab, 7)
+  expect throws(tab) == "33531333"
+  tab.pointer_up()
+  expect clips(tab) == ["3 × 2", "531", "3 × 3"]
+  expect tab.texts(css(".throw[aria-pressed=true] b")) == ["5"]
+  tab.click("Undo")
+  expect clips(tab) == ["3 × 8"] and tab.is_disabled("Undo")
+}
+
+// The throw on beat 2 can land anywhere from beat 3, where the first thrown ball lands, to beat 8.
+test "the beats that a landing can go to are marked, and a drop elsewhere does nothing" {
+  tab = open_with("3x12")
+  hold_landing(tab, 5, 9)
+  expect tab.count(css(".choice")) == 6
+  expect tab.attribute(css(".choice:last-of-type"), "cx") == "323"
+  tab.pointer_up()
+  expect clips(tab) == ["3 × 12"] and tab.count(css(".choice")) == 0
+}
+
+test "Escape puts a landing back" {
+  tab = open_with("3x8")
+  hold_landing(tab, 5, 7)
+  tab.press("escape")
+  expect throws(tab) == "33333333"
+  tab.pointer_up()
+  expect tab.is_disabled("Undo")
+}
+
+test "a drag ends if another tab changes the routine" {
+  tab = open_with("3x8")
+  other = open_tab("/")
+  hold_landing(tab, 9, 10)
+  other.click("Clear the track")
+  tab.pointer_up()
+  expect throws(tab) == "" and tab.count(css(".choice")) == 0
+}
+
+test "a finger drags a landing too" {
+  tab = open_with("3x8")
+  tab.finger_down(css("#arcs"), 209.0, 106.0)
+  tab.finger_move(css("#arcs"), 230.0, 106.0)
+  tab.finger_move(css("#arcs"), 247.0, 106.0)
+  tab.finger_up()
+  expect throws(tab) == "33423333"
+}
+
+test "of two balls that land together, the top one can be dragged to the hand that has none" {
+  tab = open_with("4x1 3x5")
+  tab.point_at(css("#arcs"), 171.0, 91.0)
+  tab.pointer_down()
+  point_at_beat(tab, 3)
+  tab.pointer_up()
+  expect throws(tab) == "423333" and tab.count(css(".faulty")) == 0
+}
