@@ -52,6 +52,27 @@ body { background: var(--page); }
 .panel h2 { margin: 0; font-size: 1rem; }
 .desk { grid-area: desk; display: grid; grid-template-columns: minmax(0, 1fr); gap: 0.5rem; }
 
+.side { grid-area: side; display: grid; grid-template-rows: minmax(0, 1fr) auto; gap: 0.6rem; min-height: 0; }
+
+.reports {
+  display: grid;
+  align-content: start;
+  gap: 0.9rem;
+  overflow-y: auto;
+  outline: none;
+  scrollbar-color: var(--line) transparent;
+  scrollbar-width: thin;
+}
+
+.report { display: grid; grid-template-columns: 1.3rem minmax(0, 1fr); gap: 0.2rem 0.5rem; }
+.report > svg { width: 1.25rem; height: 1.25rem; }
+.report > :not(svg) { grid-column: 2; }
+.report p { margin: 0; color: var(--muted-foreground); line-height: 1.35; }
+.report.good > svg { color: var(--success); }
+.report.risky > :is(svg, h2) { color: var(--warning); }
+.report.bad > :is(svg, h2) { color: var(--destructive); }
+.fixes { display: flex; flex-wrap: wrap; gap: 0.35rem; margin-top: 0.2rem; }
+
 @media (max-width: 1000px) {
   .app {
     grid-template:

@@ -2,11 +2,14 @@
 // and what it shows is in views/.
 import widgets/toasts
 import widgets/tooltips
+import ./views/ceiling_report { CeilingReport }
 import ./views/header { Header }
 import ./views/inspector { Inspector }
+import ./views/room_panel { RoomPanel }
 import ./views/shelf { Shelf }
 import ./views/stage { Stage }
 import ./views/timeline { Timeline }
+import ./views/timing_report { TimingReport }
 import ./views/transport { Transport }
 
 view Page() {
@@ -14,6 +17,13 @@ view Page() {
     <Header/>
     <Shelf/>
     <Stage/>
+    <div class="side">
+      <section class="panel reports" aria-label="Checks" aria-live="polite" tabindex="-1">
+        <TimingReport/>
+        <CeilingReport/>
+      </section>
+      <RoomPanel/>
+    </div>
     <section class="desk" aria-label="Routine">
       <Transport/>
       <Timeline/>

@@ -50,6 +50,17 @@ fn lasting_throws(balls: Balls, clip: Clip) -> List<Height> {
   repeated(clip.pattern, clip.repeats) + repeated(clip.pattern, extra)
 }
 
+// The first clip whose link hits the ceiling and needn't, with the links that would fit.
+pub fn lower_links(routine: Routine, room: Room) -> (Size, List<List<Height>>)? {
+  for index, clip in routine.clips {
+    if clip.link.all(height => room.fits(height)) { continue }
+    links = links_into(routine, index, room)
+    if not links.is_empty() { return (index, links) }
+  }
+
+  none
+}
+
 // The least that a link into this clip could have as its highest throw, with no ceiling in the way.
 // It's none if no link would do.
 pub fn height_needed(routine: Routine, index: Size) -> Height? {

@@ -3,13 +3,14 @@ import storage
 import extra/sortable { Move }
 import extra/undo { History }
 import widgets/toasts
-import ../rules/advice { find_trouble }
+import ../rules/advice { find_trouble, link_up }
 import ../rules/editing { with_landing, with_throw }
 import ../rules/landings { next_landing }
 import ../rules/notebook { Notebook }
 import ../rules/routine { Repeats, Routine, Throws, max_beats, usual_repeats }
 import ../rules/timing { Balls, Height, accept }
 import ./player
+import ./settings
 
 // Undo would wipe out what another tab has done, so its change ends the history.
 live saved = storage.slot("notebook", Notebook {}, on.outside_change: @history.clear())
@@ -128,3 +129,14 @@ pub fn move_landing(beat: Size, landing: Int) {
 pub fn nudge_landing(beat: Size, step: Int) {
   move_landing(beat, next_landing(@current.balls, @throws, beat, step) else return)
 }
+
+pub fn set_link(index: Size, link: [Height]) {
+  var edited = copy @current
+  edited.clips[index].link = link
+  if not commit(edited) { return }
+  start = edited.span(index).start
+  @chosen_beat = start
+  player.cue(start)
+}
+
+pub fn link_everything() { commit(link_up(@current, settings.current)) }

@@ -1,6 +1,6 @@
 // A landing that's being dragged. The routine doesn't change until it's dropped.
-import extra/sortable/dragging
 import page
+import extra/sortable/dragging
 import ../rules/diagram { beat_at }
 import ../rules/landings { move_landing }
 import ../rules/timing { Height, max_height }
@@ -10,18 +10,18 @@ import ./editor
 var held: Size? = none
 var target: Int? = none
 
-live drag = dragging.drag<Size>(
-  on.lift: lift(value),
-  on.follow: aim(),
-  on.drop: drop(),
-  on.cancel: let_go(),
-)
+live drag =
+  dragging.drag<Size>(on.lift: lift(value), on.follow: aim(), on.drop: drop(), on.cancel: let_go())
 
 pub live is_pressed = @drag.is_pressed
 pub live is_dragging = @held is not none
 
 // The throws as they'd be after a drop.
-pub live preview = if @target is some(landing) { moved_to(landing) else editor.throws } else { editor.throws }
+pub live preview = if @target is some(landing) {
+  moved_to(landing) else editor.throws
+} else {
+  editor.throws
+}
 
 // The beats that the held landing could be dropped on.
 pub live choices = if @held is some(beat) {

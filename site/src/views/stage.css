@@ -22,3 +22,17 @@ svg { position: absolute; inset: 0; width: 100%; height: 100%; }
   color: #b8aee6;
   font-size: 0.8rem;
 }
+
+.caption {
+  position: absolute;
+  top: 22%;
+  left: 50%;
+  margin: 0;
+  padding: 0.35rem 0.9rem;
+  border-radius: 1rem;
+  background: #b3264b;
+  color: #fff;
+  font-weight: 700;
+  white-space: nowrap;
+  translate: -50% -100%;
+}

@@ -1,11 +1,12 @@
 // The bedroom, with the figure performing in it.
 import ../rules/motion { Ball, Flight, Point, ball_radius }
 import ../rules/pattern { symbol }
+import ../state/editor
 import ../state/player
 import ../state/settings
 import ./bedroom { Bedroom, Ceiling }
 import ./juggler { Juggler }
-import ./words { meters }
+import ./words { beat_number, meters }
 
 // How much shows above the ceiling and below her feet, in centimeters.
 const loft = 20
@@ -31,6 +32,9 @@ pub view Stage() {
       }
     </svg>
     <p class="ceiling-height">"Ceiling {meters(@ceiling)}"</p>
+    if player.pose.has_dropped and editor.trouble is some(trouble) {
+      <p class="caption">"Dropped on beat {beat_number(trouble.beat)}!"</p>
+    }
   </section>
 }
 

@@ -17,12 +17,12 @@
 /* This is the row's handle. */
 .track :global(li button) {
   position: absolute;
-  top: 3px;
-  right: 4px;
+  top: 8px;
+  right: 6px;
   z-index: 1;
-  width: 14px;
+  width: 12px;
   min-width: 0;
-  height: 28px;
+  height: 18px;
   min-height: 0;
   margin: 0;
   padding: 0;

@@ -1,0 +1,64 @@
+// Whether the routine fits in the room, and if it doesn't, what would make it.
+import icons { Icon }
+import ../rules/advice { lower_links }
+import ../rules/pattern { symbol }
+import ../rules/room { Room }
+import ../rules/timing { Height }
+import ../state/editor
+import ../state/settings
+import ./timing_report { LinkButtons }
+import ./words { beat_number, meters }
+
+pub view CeilingReport() {
+  live hits = settings.current.ceiling_hits(editor.throws)
+
+  tallest = editor.throws.max() else return
+  peak_mm = settings.current.peak_mm(tallest)
+
+  if @hits.first() is some(first) {
+    <div class="report ceiling risky">
+      <Icon name={icons.triangle_alert}/>
+      <h2>"{@hits.size.with_noun("throw hits", "throws hit")} the ceiling"</h2>
+      <p>
+        "The first is on beat {beat_number(first)}. "
+        "A throw of {symbol(tallest)} reaches {meters(peak_mm / 10)}."
+      </p>
+      <div class="fixes">
+        <MakeRoom height={tallest}/>
+        if lower_links(editor.current, settings.current) is some((index, links)) {
+          <LinkButtons index={index} links={links}/>
+        }
+      </div>
+    </div>
+  } else {
+    <div class="report ceiling good">
+      <Icon name={icons.circle_check}/>
+      <h2>"It fits under the ceiling"</h2>
+      <p>
+        "The highest throw, {symbol(tallest)}, has "
+        "{spare(10 * settings.current.ceiling_cm - peak_mm)} to spare."
+      </p>
+    </div>
+  }
+}
+
+fn spare(mm: Int) -> Text {
+  if mm < 10 { "less than 1 cm" } else { "{mm / 10} cm" }
+}
+
+// The changes that would each let this throw fit.
+pub view MakeRoom(height: Height) {
+  live kneeling = Room { ..settings.current, is_kneeling: true }
+  live slowest = settings.current.slowest_tempo(height)
+
+  if @slowest is some(tempo) {
+    <button class="small" on.click={settings.set(Room { ..settings.current, tempo })}>
+      "Raise the tempo to {tempo}"
+    </button>
+  }
+  if @kneeling.fits(height) {
+    <button class="small" on.click={settings.set(@kneeling)}>"Kneel down"</button>
+  } else if @slowest is none {
+    <p>"No tempo is fast enough for that in this room."</p>
+  }
+}

@@ -1,0 +1,67 @@
+import test_tabs { BrowserTab, css, open_tab }
+import ../testing { open_with, throws }
+
+with test_tabs
+
+fn report(tab: BrowserTab) -> List<Text> { tab.texts(css(".report.ceiling :is(h2, p, button)")) }
+
+// At 230 a minute a 5 flies for 0.965 s and rises 1.142 m, from hands at 0.96 m. The top of the
+// ball is 0.045 m higher, at 2.147 m.
+test "a routine that fits is told how much room it has to spare" {
+  tab = open_tab("/")
+  expect report(tab) == ["It fits under the ceiling", "The highest throw, 5, has 25 cm to spare."]
+  expect tab.texts(css(".limit")) == ["Throws up to 5 fit"]
+  tab.type("Ceiling", "215")
+  expect report(tab)[1] == "The highest throw, 5, has less than 1 cm to spare."
+  tab.type("Your height", "161")
+  expect report(tab)[0] == "5 throws hit the ceiling"
+}
+
+// At 200 a minute it flies for 1.11 s and rises 1.511 m. It has 1.395 m, which is enough at 208.1.
+test "throws that hit are counted and marked, and there are two ways to make them fit" {
+  tab = open_with("3x2 531x2")
+  tab.type("Tempo", "200")
+  expect report(tab) == [
+    "2 throws hit the ceiling",
+    "The first is on beat 3. A throw of 5 reaches 2.51 m.",
+    "Raise the tempo to 209",
+    "Kneel down",
+  ]
+  expect tab.texts(css(".throw.too-high b")) == ["5", "5"] and tab.count(css(".arc.too-high")) == 2
+
+  tab.click(each("Raise the tempo to 209", "Kneel down"))
+  expect report(tab)[0] == "It fits under the ceiling" and tab.count(css(".too-high")) == 0
+}
+
+test "a throw that can't be made to fit says so" {
+  expect report(open_with("9x1")) == [
+    "1 throw hits the ceiling",
+    "The first is on beat 1. A throw of 9 reaches 5.95 m.",
+    "No tempo is fast enough for that in this room.",
+  ]
+}
+
+test "a link that's too high can be replaced by a lower one" {
+  tab = open_with("4x4 74_71x1", balls: 4)
+  tab.type("Tempo", "270")
+  tab.click("Link with 56")
+  expect throws(tab) == "44445671"
+}
+
+test "the stage shows a ball striking the ceiling" {
+  tab = open_with("531x1")
+  for _ in 0..3 { tab.click("Next beat") }
+  expect tab.count(css(".bonk")) == 0
+  tab.type("Tempo", "200")
+  expect tab.count(css(".bonk")) == 1
+}
+
+test "the room outlasts a reload" {
+  tab = open_tab("/")
+  tab.type("Tempo", "250")
+  tab.type("Ceiling", "305")
+  tab.click("Kneeling")
+  tab.reload()
+  expect tab.texts(css(".room > label span")) == ["250 a min", "3.05 m", "1.60 m"]
+  expect tab.is_checked("Kneeling") and tab.is_visible("Ceiling 3.05 m")
+}
