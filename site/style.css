@@ -9,6 +9,7 @@
   --panel: #1b1733;
   --raised: #29234a;
   --line: #38315f;
+  --loop: #6ee7a8;
   --on-ball: #1a1230;
 }
 

@@ -85,3 +85,11 @@ pub fn link_up(routine: Routine, room: Room) -> Routine {
 
   linked
 }
+
+// The index of the clip whose throws are the highest and the most uneven, of those that she gets
+// through without a drop.
+pub fn hardest_clip(routine: Routine) -> Size? {
+  sound = routine.clips[..find_trouble(routine)?.clip else routine.clips.size]
+  efforts = sound.map(clip => 100 * clip.throws().sum(height => height * height) / clip.size())
+  efforts.find(try efforts.max())
+}

@@ -46,3 +46,7 @@ test "any patterns can be linked up, and their repeats changed afterward" (picks
   expect find_trouble(routine) is none
   expect routine.clips.all(clip => clip.link.all(height => height <= 5))
 }
+
+expect hardest_clip(written("3x30 531x1 441x9")) == 1
+expect hardest_clip(written("3x4 60x2")) == 0
+expect hardest_clip(written("60x2")) is none

@@ -43,6 +43,13 @@ pub fn Performance.last_landing(self) -> Int {
   @show.tosses(@show.opening.size).map(toss => toss.landing()).max() else 0
 }
 
+// The same moment in the first lap, if the show loops.
+pub fn Performance.first_lap_time(self, time: F64) -> F64 {
+  into_laps = beat_of(time) - @show.opening.size
+  if @show.lap.is_empty() or into_laps < 0 { return time }
+  time - F64(into_laps - into_laps % @show.lap.size)
+}
+
 fn side(beat: Int) -> F64 {
   if beat.floor_mod(2) == 0 { 1.0 } else { -1.0 }
 }

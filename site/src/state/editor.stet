@@ -56,6 +56,9 @@ fn commit(edited: Routine) -> ignorable Bool {
 
 fn open(edited: Routine) {
   is_another = edited.balls != @current.balls
+
+  // A loop is a range of beats, which would now be other throws.
+  if is_another or edited.size() != @current.size() { player.stop_looping() }
   @saved.change(it => it.open(edited))
   if is_another {
     @chosen_beat = none

@@ -1,6 +1,7 @@
-// The clock that the figure performs to.
+// The clock that the figure performs to, and the part that she's looping.
 import ../rules/motion { Performance, beat_of }
-import ../rules/show { once_through }
+import ../rules/routine { Span }
+import ../rules/show { Show, looped, once_through }
 import ./editor
 import ./settings
 
@@ -11,27 +12,55 @@ const rest_after_drop = 7.0
 
 pub type SpeedPercent = Int where 5 <= it <= 200
 
-// In beats from the first throw.
+// In beats from the first throw. It goes on growing through the laps of a loop.
 var time = -lead_in
+var chosen_span: Span? = none
 
 pub var is_playing = not Window.matches_media("(prefers-reduced-motion: reduce)")
 
 // This is slow motion, and unlike the tempo it doesn't change how high anything goes.
 pub var speed_percent: SpeedPercent = 100
 
+pub live loop_span: Span? = if @chosen_span is some(span) and span.end <= editor.throws.size {
+  span
+} else {
+  none
+}
+
+// It's none if the loop can't be juggled without a break, and then the clock jumps back instead.
+live seamless: Show? = if @loop_span is some(span) {
+  looped(editor.accepted, span, settings.current)
+} else {
+  none
+}
+
+// The linking throws from the end of the loop to its start.
+pub live way_back = if @seamless is some(laps) and @loop_span is some(span) {
+  some(laps.lap[span.size()..].map(height => height))
+} else {
+  none
+}
+
 pub live performance = Performance {
-  show: once_through(editor.accepted),
+  show: @seamless else once_through(editor.accepted),
   room: settings.current,
-  ends_in_drop: editor.trouble is not none,
+  ends_in_drop: @seamless is none and editor.trouble is not none,
 }
 
 pub live pose = @performance.pose(@time)
 
-// Where she is on the timeline.
-pub live playhead = min(@time, F64(editor.accepted.throws.size))
+// Where she is on the timeline. During a loop's way back, that's the end of the loop.
+pub live playhead = min(@performance.first_lap_time(@time), @last_place)
 pub live beat = beat_of(@playhead)
 
-live finish = if @performance.ends_in_drop {
+live last_place = F64(min(editor.accepted.throws.size, @loop_span?.end else editor.throws.size))
+
+// When she starts again.
+live finish: F64? = if @seamless is not none {
+  none
+} else if @loop_span is some(span) and span.end <= editor.accepted.throws.size {
+  F64(span.end)
+} else if @performance.ends_in_drop {
   F64(editor.accepted.throws.size) + rest_after_drop
 } else {
   F64(@performance.last_landing()) + rest
@@ -53,21 +82,41 @@ task keep_time {
 
 fn advance(beats: F64) {
   @time += beats
-  if @time >= @finish { rewind() }
+  if @finish is some(end) and @time >= end { rewind() }
 }
 
 pub fn toggle() { @is_playing = not @is_playing }
 pub fn set_speed(percent: SpeedPercent) { @speed_percent = percent }
-pub fn rewind() { @time = -lead_in }
+
+// Goes to the start of the loop, or else of the routine.
+pub fn rewind() {
+  @time = if @loop_span is some(span) { min(F64(span.start), @last_place) } else { -lead_in }
+}
 
 // Goes to a little before this beat.
-pub fn cue(beat: Int) {
-  @time = F64(min(beat, editor.accepted.throws.size)) - lead_in
+pub fn cue(beat: Int) { @time = min(F64(beat), @last_place) - lead_in }
+
+// Goes to this beat, and ends the loop if that would never reach it.
+pub fn seek(beat: Int) {
+  if @loop_span is some(span) and beat >= span.end { stop_looping() }
+  @time = min(F64(beat), @last_place)
 }
 
 // Pauses on the next beat if `step` is 1, or the one before if it's -1.
 pub fn step_by(step: Int) {
   @is_playing = false
-  from = if step > 0 { @playhead.floor() } else { @playhead.ceil() }
-  @time = (from + F64(step)).clamp(0.0, F64(editor.accepted.throws.size))
+  now = if @seamless is none { @playhead } else { @time }
+  next = max(if step > 0 { now.floor() + 1.0 } else { now.ceil() - 1.0 }, 0.0)
+  @time = if @seamless is none { min(next, @last_place) } else { next }
+}
+
+pub fn start_looping(span: Span) {
+  @chosen_span = span
+  @is_playing = true
+  rewind()
+}
+
+pub fn stop_looping() {
+  if @loop_span is not none { @time = @playhead }
+  @chosen_span = none
 }

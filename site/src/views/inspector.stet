@@ -5,6 +5,7 @@ import ../rules/library { name_of }
 import ../rules/pattern { symbol }
 import ../rules/timing { max_height }
 import ../state/editor
+import ../state/player
 import ./controls { IconButton }
 import ./words { beat_number, hand_of }
 
@@ -46,6 +47,11 @@ view ClipControls(index: Size) {
         on.click={editor.set_repeats(index, clip.repeats + 1)}
       />
     </div>
+    <IconButton
+      label="Loop this pattern"
+      icon={icons.repeat}
+      on.click={player.start_looping(editor.current.span(index))}
+    />
     <IconButton label="Duplicate" icon={icons.copy_plus} on.click={editor.duplicate(index)}/>
     <IconButton label="Remove" icon={icons.trash} on.click={editor.remove(index)}/>
   </div>

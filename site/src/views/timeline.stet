@@ -6,6 +6,7 @@ import ../state/landing_drag
 import ../state/player
 import ../state/settings
 import ./arcs { Arcs }
+import ./ruler { Ruler }
 import ./track { Track }
 import ./words { beat_number, hand_of }
 
@@ -30,7 +31,9 @@ pub view Timeline() {
   task follow_playhead {
     restart on player.beat
 
-    is_working = @is_pointed_at or landing_drag.is_dragging
+    is_working = @is_pointed_at
+      or landing_drag.is_dragging
+      or (editor.selected is some(beat) and is_in_sight(beat))
     if not (player.is_playing and is_working) { follow(player.beat) }
   }
 
@@ -48,6 +51,7 @@ pub view Timeline() {
     on.pointerleave={@is_pointed_at = false}
   >
     <div class="reel" style.width="{@beats * beat_width}px">
+      <Ruler/>
       <Track/>
       <Arcs arcs={@arcs}/>
       <div class="throws" role="group" aria-label="Throws">
@@ -69,7 +73,7 @@ fn is_in_sight(beat: Int) -> Bool {
   0.0 <= beat_x(F64(beat)) - @scrolled <= F64(window_width - margins)
 }
 
-fn bring_into_sight(beat: Int) {
+pub fn bring_into_sight(beat: Int) {
   if not is_in_sight(beat) {
     Window.scroll("timeline", (beat - beats_before) * beat_width, 0)
   }

@@ -14,6 +14,8 @@
   background: none;
 }
 
+.track :global(li > *) { margin: 0; padding: 0; }
+
 /* This is the row's handle. */
 .track :global(li button) {
   position: absolute;

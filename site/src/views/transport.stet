@@ -3,6 +3,8 @@ import icons { Icon }
 import ../state/editor
 import ../state/player
 import ./controls { IconButton }
+import ./loop_controls { LoopControls }
+import ./timeline { bring_into_sight }
 import ./words { beat_number }
 
 pub view Transport() {
@@ -13,7 +15,7 @@ pub view Transport() {
       <Icon name={if player.is_playing { icons.pause } else { icons.play }}/>
     </button>
     <div class="steps">
-      <IconButton label="Back to the start" icon={icons.skip_back} on.click={player.rewind()}/>
+      <IconButton label="Back to the start" icon={icons.skip_back} on.click={rewind()}/>
       <IconButton label="Previous beat" icon={icons.chevron_left} on.click={player.step_by(-1)}/>
       <IconButton label="Next beat" icon={icons.chevron_right} on.click={player.step_by(1)}/>
     </div>
@@ -31,11 +33,18 @@ pub view Transport() {
       />
       <span>"{player.speed_percent}%"</span>
     </label>
+    <LoopControls/>
   </div>
+}
+
+pub fn rewind() {
+  player.rewind()
+  bring_into_sight(max(player.beat, 0))
 }
 
 fn position() -> Text {
   if player.beat < 0 or editor.throws.is_empty() { return "Ready" }
+  if player.way_back is not none and player.beat == player.loop_span?.end { return "Linking back" }
   if player.beat >= editor.throws.size { return "Finish" }
   "Beat {beat_number(player.beat)} of {editor.throws.size}"
 }

@@ -1,0 +1,94 @@
+import test_tabs { BrowserTab, css, open_tab, wait }
+import ../testing { open_with, position }
+
+with test_tabs
+
+fn note(tab: BrowserTab) -> Text { tab.texts(css(".loop-note")).join("") }
+
+fn positions(tab: BrowserTab, steps: Int) -> List<Text> {
+  var seen = List<Text>()
+  for _ in 0..steps {
+    tab.click("Next beat")
+    seen.push(position(tab))
+  }
+
+  seen
+}
+
+fn point_at_beat(tab: BrowserTab, number: Int) {
+  tab.point_at(css(".ruler"), 38.0 * F64(number) - 19.0, 10.0)
+}
+
+test "the hardest part is looped with its link, and a link back" {
+  tab = open_with("3x4 4_51x1 2_441x1")
+  tab.click("Loop the hardest part")
+  expect note(tab) == "Looping beats 5 to 7, with 2 to link back"
+  expect positions(tab, 5)
+    == ["Beat 6 of 11", "Beat 7 of 11", "Linking back", "Beat 5 of 11", "Beat 6 of 11"]
+  tab.click("Stop looping")
+  expect position(tab) == "Beat 6 of 11"
+  expect positions(tab, 2) == ["Beat 7 of 11", "Beat 8 of 11"]
+}
+
+// Ten seconds are 38.3 beats, which is six laps and 2.3 beats.
+test "a selected clip is looped for as long as it's left" {
+  tab = open_with("3x4 441x2 3x4")
+  tab.set_frame_rate(20)
+  tab.click("Beat 6: 4")
+  tab.click("Loop this pattern")
+  wait(10s)
+  expect note(tab) == "Looping beats 5 to 10" and position(tab) == "Beat 7 of 14"
+}
+
+test "a loop whose way back would hit the ceiling jumps back instead" {
+  tab = open_with("4_51x1 2_3x2")
+  tab.type("Tempo", "150")
+  tab.click("Beat 5: 3")
+  tab.click("Loop this pattern")
+  expect note(tab) == "Looping beats 4 to 6 with a jump, since no link back fits under the ceiling"
+  wait(1.5s)
+  expect position(tab) == "Beat 4 of 6"
+  tab.type("Tempo", "230")
+  expect note(tab) == "Looping beats 4 to 6, with 4 to link back"
+}
+
+test "a loop says when it has a fault in it, and ends when the beats move" {
+  tab = open_with("3x4 441x2")
+  tab.click("Beat 6: 4")
+  tab.click("Loop this pattern")
+  tab.click("Lower throw")
+  expect note(tab) == "Looping beats 5 to 10, as far as the drop"
+  tab.click("More repeats")
+  expect note(tab) == ""
+}
+
+test "there's nothing to loop on an empty track" {
+  expect open_with("").is_disabled("Loop the hardest part")
+}
+
+test "a drag along the ruler loops those beats, and a click beyond them goes there" {
+  tab = open_with("3x12")
+  point_at_beat(tab, 7)
+  tab.pointer_down()
+  point_at_beat(tab, 3)
+  tab.pointer_up()
+  expect note(tab) == "Looping beats 3 to 7"
+  band = tab.bounding_box(css(".loop-band"))
+  expect band.x == tab.bounding_box(css("#beat-2")).x and band.width == 190.0
+
+  point_at_beat(tab, 10)
+  tab.pointer_down()
+  tab.pointer_up()
+  expect note(tab) == "" and position(tab) == "Beat 10 of 12"
+}
+
+test "Escape gives up a drag along the ruler" {
+  tab = open_with("3x12")
+  point_at_beat(tab, 2)
+  tab.pointer_down()
+  point_at_beat(tab, 5)
+  expect tab.count(css(".loop-band")) == 1
+  tab.press("escape")
+  tab.pointer_up()
+  expect note(tab) == "" and tab.count(css(".loop-band")) == 0
+}
