@@ -4,7 +4,9 @@ import widgets/toasts
 import widgets/tooltips
 import ./views/ceiling_report { CeilingReport }
 import ./views/header { Header }
+import ./views/help { Help }
 import ./views/inspector { Inspector }
+import ./views/keys
 import ./views/room_panel { RoomPanel }
 import ./views/shelf { Shelf }
 import ./views/stage { Stage }
@@ -13,7 +15,7 @@ import ./views/timing_report { TimingReport }
 import ./views/transport { Transport }
 
 view Page() {
-  <main class="app dark">
+  <main class="app dark" on.keydown={keys.press_on_page(event)}>
     <Header/>
     <Shelf/>
     <Stage/>
@@ -29,6 +31,7 @@ view Page() {
       <Timeline/>
       <Inspector/>
     </section>
+    <Help/>
     <toasts.ToastList/>
     <tooltips.Tooltips/>
   </main>

@@ -3,6 +3,7 @@ import icons
 import ../rules/timing { Balls }
 import ../state/editor
 import ./controls { IconButton }
+import ./help
 
 const ball_counts: List<Balls> = [2, 3, 4, 5, 6, 7]
 
@@ -47,6 +48,7 @@ pub view Header() {
         disabled={editor.throws.is_empty()}
         on.click={editor.clear()}
       />
+      <IconButton label="Help" icon={icons.circle_question_mark} on.click={help.open()}/>
     </div>
   </header>
 }

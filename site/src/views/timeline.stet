@@ -6,6 +6,7 @@ import ../state/landing_drag
 import ../state/player
 import ../state/settings
 import ./arcs { Arcs }
+import ./keys
 import ./ruler { Ruler }
 import ./track { Track }
 import ./words { beat_number, hand_of }
@@ -93,6 +94,7 @@ view Throw(arc: Arc) {
     aria-label="Beat {beat_number(arc.beat)}: {symbol(arc.height)}"
     aria-pressed={editor.selected == arc.beat}
     on.click={editor.select(arc.beat)}
+    on.keydown={keys.press_on_throw(event, arc.beat)}
   >
     <b>{symbol(arc.height)}</b>
     <small>{hand_of(arc.beat).initial}</small>

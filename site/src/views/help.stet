@@ -1,0 +1,62 @@
+// A dialog that explains the numbers, the timeline and the keys.
+import icons
+import widgets/dialog { Dialog }
+import widgets/shortcuts
+import ./controls { IconButton }
+import ./keys
+
+var is_open = false
+
+pub fn open() { @is_open = true }
+
+pub view Help() {
+  if @is_open {
+    <Dialog class="help" aria-labelledby="help-title" on.close={@is_open = false}>
+      <header>
+        <h2 id="help-title">"How it works"</h2>
+        <IconButton label="Close" icon={icons.x} on.click={@is_open = false}/>
+      </header>
+      <div class="parts">
+        <Numbers/>
+        <Editing/>
+        <section>
+          <h3>"Keys"</h3>
+          <shortcuts.Sheet commands={keys.page_commands}/>
+        </section>
+        <section>
+          <h3>"Keys on a throw"</h3>
+          <shortcuts.Sheet commands={keys.throw_commands}/>
+          <p class="muted">"Type a digit to set the throw and go on to the next."</p>
+        </section>
+      </div>
+    </Dialog>
+  }
+}
+
+view Numbers() {
+  <section>
+    <h3>"The numbers"</h3>
+    <p>
+      "Your hands take turns, one on each beat. A throw's number is how many beats pass before that "
+      "ball is thrown again, so a bigger number goes higher."
+    </p>
+    <ul>
+      <li>"Odd numbers cross to the other hand, and even ones come back to the same hand."</li>
+      <li>"A 0 is an empty hand, a 1 is a quick pass, and a 2 is a ball that you just hold."</li>
+      <li>"The letters a to f stand for 10 to 15."</li>
+      <li>"The figure is your mirror image, so you can copy her."</li>
+    </ul>
+  </section>
+}
+
+view Editing() {
+  <section>
+    <h3>"The timeline"</h3>
+    <ul>
+      <li>"Drag a pattern along the track to move it."</li>
+      <li>"Drag the dot where a ball lands onto another, and the two swap. That never spoils the timing."</li>
+      <li>"Click a beat number to go there, or drag along them to loop."</li>
+      <li>"A faster " <b>"tempo"</b> " makes every throw lower. " <b>"Speed"</b> " only changes how fast you watch."</li>
+    </ul>
+  </section>
+}
