@@ -41,3 +41,13 @@ test "stepping pauses, and shows each ball in the air with its number" {
   tab.click("Back to the start")
   expect position(tab) == "Ready"
 }
+
+test "she plays on with the sound turned on, and off again" {
+  tab = open_tab("/")
+  tab.set_frame_rate(20)
+  tab.click("Sound")
+  wait(3s)
+  expect tab.attribute("Sound", "aria-pressed") == "true" and position(tab) == "Beat 10 of 30"
+  tab.click("Sound")
+  expect tab.attribute("Sound", "aria-pressed") == "false"
+}

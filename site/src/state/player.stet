@@ -48,6 +48,8 @@ pub live performance = Performance {
 }
 
 pub live pose = @performance.pose(@time)
+pub live beats_played = beat_of(@time)
+pub live latest_throw = @performance.show.throw_at(@beats_played)
 
 // Where she is on the timeline. During a loop's way back, that's the end of the loop.
 pub live playhead = min(@performance.first_lap_time(@time), @last_place)

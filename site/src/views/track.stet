@@ -28,6 +28,7 @@ view ClipCard(clip: Clip) {
 
   <div
     class="clip"
+    role="presentation"
     class.selected={@index is not none and editor.selected_clip == @index}
     class.faulty={@index is not none and editor.trouble?.clip == @index}
     style.width="{clip.size() * beat_width}px"

@@ -2,6 +2,7 @@
 import icons { Icon }
 import ../state/editor
 import ../state/player
+import ../state/sound
 import ./controls { IconButton }
 import ./loop_controls { LoopControls }
 import ./timeline { bring_into_sight }
@@ -33,6 +34,12 @@ pub view Transport() {
       />
       <span>"{player.speed_percent}%"</span>
     </label>
+    <IconButton
+      label="Sound"
+      icon={if sound.is_on { icons.volume_2 } else { icons.volume_x }}
+      aria-pressed={sound.is_on}
+      on.click={sound.toggle()}
+    />
     <LoopControls/>
   </div>
 }
