@@ -1,7 +1,9 @@
 // A beat-by-beat juggling editor. The rules are in rules/, what the page remembers is in state/,
 // and what it shows is in views/.
+import widgets/dialog
 import widgets/toasts
 import widgets/tooltips
+import ./state/sharing
 import ./views/ceiling_report { CeilingReport }
 import ./views/header { Header }
 import ./views/help { Help }
@@ -15,6 +17,8 @@ import ./views/timing_report { TimingReport }
 import ./views/transport { Transport }
 
 view Page() {
+  task read_address { sharing.open_shared() }
+
   <main class="app dark" on.keydown={keys.press_on_page(event)}>
     <Header/>
     <Shelf/>
@@ -32,6 +36,7 @@ view Page() {
       <Inspector/>
     </section>
     <Help/>
+    <dialog.ConfirmDialog/>
     <toasts.ToastList/>
     <tooltips.Tooltips/>
   </main>

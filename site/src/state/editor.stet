@@ -6,6 +6,8 @@ import widgets/toasts
 import ../rules/advice { find_trouble, link_up }
 import ../rules/editing { with_landing, with_throw }
 import ../rules/landings { next_landing }
+import ../rules/library { starter }
+import ../rules/notation { write_routine }
 import ../rules/notebook { Notebook }
 import ../rules/routine { Repeats, Routine, Throws, max_beats, usual_repeats }
 import ../rules/timing { Balls, Height, accept }
@@ -77,6 +79,18 @@ pub fn do_again() {
 }
 
 pub fn switch_to(balls: Balls) { commit(@saved.value.routine_for(balls)) }
+
+pub fn would_lose_work(incoming: Routine) -> Bool {
+  own = @saved.value.routine_for(incoming.balls)
+  own != starter(incoming.balls) and write_routine(own) != write_routine(incoming)
+}
+
+// The routine that's replaced is opened first, since Undo only knows of routines that were open.
+pub fn adopt(incoming: Routine) {
+  switch_to(incoming.balls)
+  commit(incoming)
+  player.rewind()
+}
 
 pub fn clear() {
   commit(Routine { balls: @current.balls })

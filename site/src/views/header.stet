@@ -2,6 +2,7 @@
 import icons
 import ../rules/timing { Balls }
 import ../state/editor
+import ../state/sharing
 import ./controls { IconButton }
 import ./help
 
@@ -47,6 +48,12 @@ pub view Header() {
         icon={icons.eraser}
         disabled={editor.throws.is_empty()}
         on.click={editor.clear()}
+      />
+      <IconButton
+        label="Share"
+        icon={icons.share_2}
+        disabled={editor.throws.is_empty()}
+        on.click={sharing.copy_address()}
       />
       <IconButton label="Help" icon={icons.circle_question_mark} on.click={help.open()}/>
     </div>

@@ -1,0 +1,41 @@
+import test_tabs { open_tab }
+import ../testing { open_with, throws }
+
+with test_tabs
+
+test "a copied address opens the same routine in a friend's browser" {
+  tab = open_with("4x2 56_71x2", balls: 4)
+  tab.click("Share")
+  (_, query) = (tab.copied() else "").cut('?')
+  expect query == "balls=4&routine=4x2+56_71x2"
+
+  friend = open_tab("/?{query else ""}", browser: "friend")
+  expect throws(friend) == "44567171"
+  friend.click("Clear the track")
+  friend.reload()
+  expect throws(friend) == ""
+}
+
+test "a shared routine only replaces her own if she agrees" {
+  tab = open_with("441x1")
+  tab.visit("/?balls=3&routine=531x1")
+  tab.click("Keep mine")
+  expect throws(tab) == "441"
+  tab.visit("/?balls=3&routine=531x1")
+  tab.click("Open it")
+  expect throws(tab) == "531"
+}
+
+test "Undo brings back a replaced routine that wasn't the open one" {
+  tab = open_with("53x1", balls: 4)
+  tab.click("3 balls")
+  tab.visit("/?balls=4&routine=534x1")
+  tab.click("Open it")
+  tab.click("Undo")
+  expect throws(tab) == "53"
+}
+
+test "an address that's been mangled changes nothing" {
+  tab = open_tab(each("/?balls=9&routine=3x2", "/?routine=3x2", "/?balls=3&routine=3x99999"))
+  expect tab.is_visible("The routine in that address couldn't be read.") and throws(tab).size == 30
+}
