@@ -13,7 +13,7 @@
   --on-ball: #1a1230;
 }
 
-body { background: var(--page); }
+html, body { background: var(--page); color-scheme: dark; }
 
 /* The look's grays give way to the purples of the bedroom. */
 .app {
@@ -28,7 +28,7 @@ body { background: var(--page); }
 }
 
 /* Each ball has the same color on the stage and on the timeline. */
-.ball-0 { color: #ff7a90; }
+.ball-0 { color: #ff8ac2; }
 .ball-1 { color: #ffd25e; }
 .ball-2 { color: #4fdcd0; }
 .ball-3 { color: #8db4ff; }
@@ -40,7 +40,7 @@ body { background: var(--page); }
   display: grid;
   grid-template:
     "header header header" auto
-    "shelf stage side" minmax(22rem, 1fr)
+    "shelf stage side" minmax(18rem, 1fr)
     "desk desk desk" auto
     / 15.5rem minmax(0, 1fr) 21rem;
   gap: 0.6rem;
@@ -88,7 +88,7 @@ body { background: var(--page); }
 
 @media (max-width: 680px) {
   .app {
-    grid-template: "header" auto "stage" 22rem "desk" auto "side" auto "shelf" auto / minmax(0, 1fr);
+    grid-template: "header" auto "stage" 22rem "desk" auto "shelf" auto "side" auto / minmax(0, 1fr);
     padding-inline: 0.5rem;
   }
 }

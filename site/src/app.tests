@@ -51,3 +51,10 @@ test "she plays on with the sound turned on, and off again" {
   tab.click("Sound")
   expect tab.attribute("Sound", "aria-pressed") == "false"
 }
+
+test "nothing spills over the side of a phone's screen" {
+  tab = open_tab("/")
+  tab.resize(360, 740)
+  tab.click("Add 60")
+  expect not tab.overflows_horizontally(css("html"))
+}

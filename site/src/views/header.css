@@ -8,6 +8,7 @@ h1 { flex: 1; margin: 0; font-size: 1.2rem; white-space: nowrap; }
 
 @media (max-width: 680px) {
   h1 { flex-basis: 80%; }
-  .balls span { display: none; }
-  .balls button { padding-inline: 0.55rem; }
+  header { column-gap: 0.3rem; }
+  .balls { gap: 0.3rem; }
+  .balls button { min-width: 0; padding-inline: 0.45rem; }
 }

@@ -18,5 +18,5 @@
 .stepper span { min-width: 2.2rem; font-variant-numeric: tabular-nums; text-align: center; }
 
 @media (max-width: 680px) {
-  .beat-name { flex-basis: 100%; }
+  .clip-name, .beat-name { flex-basis: 100%; }
 }

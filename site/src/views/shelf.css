@@ -34,3 +34,10 @@ li { margin: 0; }
 .trick b { min-width: 3.2rem; color: var(--primary-text); font-size: 1.05rem; }
 .trick span { flex: 1; }
 .trick small { white-space: nowrap; }
+
+/* On a phone they're one row that scrolls, which keeps the track and the checks close by. */
+@media (max-width: 680px) {
+  ul { display: flex; gap: 0.4rem; margin: 0; overflow-x: auto; }
+  .trick { background: var(--raised); white-space: nowrap; }
+  .trick b { min-width: 0; }
+}

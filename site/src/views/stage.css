@@ -25,8 +25,8 @@ svg { position: absolute; inset: 0; width: 100%; height: 100%; }
 
 .caption {
   position: absolute;
-  top: 22%;
-  left: 50%;
+  top: 0.5rem;
+  left: 0.6rem;
   margin: 0;
   padding: 0.35rem 0.9rem;
   border-radius: 1rem;
@@ -34,5 +34,4 @@ svg { position: absolute; inset: 0; width: 100%; height: 100%; }
   color: #fff;
   font-weight: 700;
   white-space: nowrap;
-  translate: -50% -100%;
 }

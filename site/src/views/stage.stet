@@ -8,16 +8,16 @@ import ./bedroom { Bedroom, Ceiling }
 import ./juggler { Juggler }
 import ./words { beat_number, meters }
 
-// How much shows above the ceiling and below her feet, in centimeters.
-const loft = 20
+// How much of the floor shows below her feet, in centimeters.
 const foreground = 16
 
 pub view Stage() {
   live ceiling = settings.current.ceiling_cm
+  live top = @ceiling + @ceiling / 10
 
   <section class="stage" aria-label="Stage">
     <svg
-      viewBox="-100 {-@ceiling - loft} 200 {@ceiling + loft + foreground}"
+      viewBox="-100 {-@top} 200 {@top + foreground}"
       role="img"
       aria-label="A girl juggling {player.pose.balls.size} balls in her bedroom"
     >

@@ -1,4 +1,4 @@
-.track { height: 38px; padding-top: 4px; }
+.track { height: 44px; }
 
 /* The list's rows have no padding or gaps, so that each clip lies over its own beats. */
 .track :global(ul) { flex-wrap: nowrap; gap: 0; margin: 0; padding: 0; }
@@ -7,19 +7,17 @@
   position: relative;
   flex: none;
   gap: 0;
-  min-height: 0;
+  height: 44px;
   margin: 0;
   padding: 0;
   border: 0;
   background: none;
 }
 
-.track :global(li > *) { margin: 0; padding: 0; }
-
 /* This is the row's handle. */
 .track :global(li button) {
   position: absolute;
-  top: 8px;
+  top: 13px;
   right: 6px;
   z-index: 1;
   width: 12px;
@@ -36,7 +34,8 @@
 .link-throws, .pattern {
   display: flex;
   align-items: center;
-  overflow: hidden;
+  min-width: 0;
+  overflow: clip;
   white-space: nowrap;
 }
 
@@ -50,15 +49,15 @@
 
 .pattern {
   flex: 1;
-  gap: 0.35rem;
   margin-right: 2px;
   padding-inline: 0.6rem 1rem;
   border-radius: 8px;
   background: #3b3073;
 }
 
+.label { position: sticky; left: 0.6rem; display: flex; align-items: baseline; gap: 0.55rem; min-width: 0; }
 .pattern b { font-size: 1.05rem; }
-.name { overflow: hidden; margin-left: 0.2rem; color: #cfc6f5; text-overflow: ellipsis; }
+.name { overflow: hidden; color: #cfc6f5; text-overflow: ellipsis; }
 
 .clip:hover .pattern { background: #483b8c; }
 .clip.faulty .pattern { background: #7a2440; }

@@ -38,13 +38,15 @@ view ClipCard(clip: Clip) {
       <span class="link-throws" style.width="{clip.link.size * beat_width}px">"link"</span>
     }
     <span class="pattern">
-      <span class="spelling">
-        <b>{spell(clip.pattern)}</b>
-        if clip.repeats > 1 { " × {clip.repeats}" }
+      <span class="label">
+        <span class="spelling">
+          <b>{spell(clip.pattern)}</b>
+          if clip.repeats > 1 { " × {clip.repeats}" }
+        </span>
+        if clip.size() - clip.link.size > 2 {
+          <span class="name">{name_of(editor.current.balls, clip.pattern)}</span>
+        }
       </span>
-      if clip.size() - clip.link.size > 2 {
-        <span class="name">{name_of(editor.current.balls, clip.pattern)}</span>
-      }
     </span>
   </div>
 }
