@@ -14,8 +14,7 @@ import ../rules/timing { Balls, Height, accept }
 import ./player
 import ./settings
 
-// Undo would wipe out what another tab has done, so its change ends the history.
-live saved = storage.slot("notebook", Notebook {}, on.outside_change: @history.clear())
+live saved = storage.slot("notebook", Notebook {}, on.outside_change: start_afresh())
 var history = History<Routine>.new(max_steps: 200)
 var chosen_beat: Int? = none
 
@@ -34,6 +33,13 @@ pub live selected: Size? = if @chosen_beat is some(beat) and 0 <= beat < @throws
 }
 
 pub live selected_clip: Size? = if @selected is some(beat) { @current.clip_at(beat) } else { none }
+
+// After another tab's change, Undo would wipe out its work, and the beats may be other throws.
+fn start_afresh() {
+  @history.clear()
+  @chosen_beat = none
+  player.stop_looping()
+}
 
 pub fn select(beat: Int?) { @chosen_beat = beat }
 

@@ -92,3 +92,11 @@ test "Escape gives up a drag along the ruler" {
   tab.pointer_up()
   expect note(tab) == "" and tab.count(css(".loop-band")) == 0
 }
+
+test "a loop ends when another tab changes the routine" {
+  tab = open_with("3x4 441x2")
+  tab.click("Loop the hardest part")
+  expect note(tab) == "Looping beats 5 to 10"
+  open_tab("/").click("Add 3")
+  expect note(tab) == ""
+}
