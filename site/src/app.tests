@@ -1,5 +1,5 @@
 import test_tabs { css, open_tab, wait }
-import ./testing { position }
+import ./testing { open_with, position }
 
 with test_tabs
 
@@ -57,4 +57,11 @@ test "nothing spills over the side of a phone's screen" {
   tab.resize(360, 740)
   tab.click("Add 60")
   expect not tab.overflows_horizontally(css("html"))
+}
+
+test "no run of clicks and keys makes the page panic" {
+  set_time_limit(120s)
+  tab = open_with(each("3x2 4_51x1 2_441x1", "60x1 43x1"))
+  tab.set_frame_rate(4)
+  tab.run_random_steps(30)
 }

@@ -1,4 +1,4 @@
-import ./pattern { repeated }
+import ./pattern { is_pattern, repeated }
 import ./timing { accept }
 
 const hall = Room { ceiling_cm: 600, tempo: 400 }
@@ -69,4 +69,10 @@ test "the links are the gentlest of the shortest" (first: [u8; 5], second: [u8; 
   expect found.all(link => expected.has(link))
   expect found.map(link => effort(link))
     == expected[..min(3, expected.size)].map(link => effort(link))
+}
+
+test "a pattern is just what can be linked into and kept up" (digits: [u8; 4], size: u8) {
+  throws = digits[..Int(size) % 4 + 1].map(digit => Height(digit % 7))
+  can_keep_up = not find_links(cascade, repeated(throws, 20), Room { tempo: 270 }).is_empty()
+  expect is_pattern(3, throws) == can_keep_up
 }

@@ -22,7 +22,9 @@ task sound_throws {
   run while @is_on
   restart on player.beats_played
 
-  if player.is_playing and player.latest_throw is some(height) and height > 0 { ring(pitch(height)) }
+  if player.is_playing and player.latest_throw is some(height) and height > 0 {
+    ring(pitch(height))
+  }
 }
 
 fn pitch(height: Height) -> F64 {

@@ -2,7 +2,7 @@
 import icons { Icon }
 import ../rules/advice { lower_links }
 import ../rules/pattern { symbol }
-import ../rules/room { Room }
+import ../rules/room { Room, flight_tenths }
 import ../rules/timing { Height }
 import ../state/editor
 import ../state/settings
@@ -12,7 +12,7 @@ import ./words { beat_number, meters }
 pub view CeilingReport() {
   live hits = settings.current.ceiling_hits(editor.throws)
 
-  tallest = editor.throws.max() else return
+  tallest = editor.throws.max_by(height => flight_tenths(height)) else return
   peak_mm = settings.current.peak_mm(tallest)
 
   if @hits.first() is some(first) {

@@ -54,9 +54,17 @@ view Editing() {
     <h3>"The timeline"</h3>
     <ul>
       <li>"Drag a pattern along the track to move it."</li>
-      <li>"Drag the dot where a ball lands onto another, and the two swap. That never spoils the timing."</li>
+      <li>
+        "Drag the dot where a ball lands onto another, and the two swap. That never spoils the timing."
+      </li>
       <li>"Click a beat number to go there, or drag along them to loop."</li>
-      <li>"A faster " <b>"tempo"</b> " makes every throw lower. " <b>"Speed"</b> " only changes how fast you watch."</li>
+      <li>
+        "A faster "
+        <b>"tempo"</b>
+        " makes every throw lower. "
+        <b>"Speed"</b>
+        " only changes how fast you watch."
+      </li>
     </ul>
   </section>
 }
