@@ -65,3 +65,10 @@ test "no run of clicks and keys makes the page panic" {
   tab.set_frame_rate(4)
   tab.run_random_steps(30)
 }
+
+test "a faster tempo gets through more beats" {
+  tab = open_tab("/")
+  tab.type("Tempo", "330")
+  wait(3s)
+  expect position(tab) == "Beat 15 of 30"
+}
