@@ -12,5 +12,7 @@ pub proof fn repeating_is_safe(balls: Balls, throws: [Height], start: Int, lap: 
   if throws.size == start + lap + max_height { return }
   last = throws.size - 1
   repeating_is_safe(balls, throws[..last], start, lap)
+
+  // The last throw's ball comes from the same throws as it did a lap earlier.
   prove has_ball(balls, throws, last) == has_ball(balls, throws, last - lap)
 }

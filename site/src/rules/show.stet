@@ -47,13 +47,8 @@ fn can_loop(balls: Balls, opening: [Height], lap: [Height]) -> Bool {
   prove every throws: [Height] {
     if begins_show(throws, opening, lap) { is_juggleable(balls, throws) }
   } by {
-    if begins_show(throws, opening, lap) {
-      if throws.size <= beats {
-        prove throws == checked[..throws.size]
-      } else {
-        prove checked == throws[..beats]
-        repeating_is_safe(balls, throws, opening.size, lap.size)
-      }
+    if begins_show(throws, opening, lap) and throws.size > beats {
+      repeating_is_safe(balls, throws, opening.size, lap.size)
     }
   }
 
