@@ -1,7 +1,6 @@
 .stage {
   grid-area: stage;
   position: relative;
-  min-height: 20rem;
   overflow: hidden;
   border-radius: var(--panel-radius);
   background: #191532;
