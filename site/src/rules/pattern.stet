@@ -89,6 +89,9 @@ fn complete(edit order: List<Height>, rest: [Height]) -> Bool {
 
 // The throws, one time after another.
 pub fn repeated(throws: [Height], times: Int) -> List<Height> {
+  claim result.size == throws.size * max(times, 0)
+  claim every beat, height in result { height == throws[beat % throws.size] }
+
   var all = List<Height>()
   for _ in 0..times { all.extend(throws) }
   all

@@ -20,28 +20,69 @@ pub fn Span.has(self, beat: Int) -> Bool { @start <= beat < @end }
 pub data Clip { key id: Int, link: List<Height> = [], pattern: Throws, repeats: Repeats = 1 }
 pub Clip is Json
 
-pub fn Clip.throws(self) -> List<Height> { @link + repeated(@pattern, @repeats) }
-pub fn Clip.size(self) -> Int { @link.size + @pattern.size * @repeats }
+// What a clip stands for: its link, and then its pattern over and over.
+pub spec fn clip_throws(clip: Clip) -> [Height] {
+  claim result.size == clip.link.size + clip.pattern.size * clip.repeats and result.size > 0
+
+  size = clip.pattern.size
+  clip.link + range_list(0, size * clip.repeats).map(beat => clip.pattern[beat % size])
+}
+
+pub spec fn track_throws(clips: [Clip]) -> [Height] { clips.flat_map(clip => clip_throws(clip)) }
+
+pub fn Clip.throws(self) -> List<Height> {
+  claim result == clip_throws(self)
+
+  @link + repeated(@pattern, @repeats)
+}
+
+pub fn Clip.size(self) -> Int {
+  claim result == clip_throws(self).size
+
+  @link.size + @pattern.size * @repeats
+}
 
 // Its timing may be wrong, as it often is while it's being written.
 pub data Routine { balls: Balls, clips: List<Clip> = [] }
 pub Routine is Json
 
-pub fn Routine.throws(self) -> List<Height> { @clips.flat_map(clip => clip.throws()) }
-pub fn Routine.size(self) -> Int { @clips.sum(clip => clip.size()) }
+pub fn Routine.throws(self) -> List<Height> {
+  claim result == track_throws(@clips)
+
+  @clips.flat_map(clip => clip.throws())
+}
+
+pub fn Routine.size(self) -> Int {
+  claim result == track_throws(@clips).size
+
+  @clips.sum(clip => clip.size())
+}
 
 // The beats of the clip that has this index, with its link.
 pub fn Routine.span(self, index: Size) -> Span {
+  require index < @clips.size
+  claim 0 <= result.start < result.end <= track_throws(@clips).size
+  claim track_throws(@clips)[..result.start] == track_throws(@clips[..index])
+  claim track_throws(@clips)[result.start..result.end] == clip_throws(@clips[index])
+
+  proof splits_at(@clips, index)
   start = @clips[..index].sum(clip => clip.size())
   Span { start, end: start + @clips[index].size() }
 }
 
 // The index of the clip that this beat is in.
 pub fn Routine.clip_at(self, beat: Int) -> Size? {
-  claim if result is some(index) { index < @clips.size }
+  claim (result is none) == not (0 <= beat < track_throws(@clips).size)
+  claim if result is some(index) {
+    index < @clips.size
+      and track_throws(@clips[..index]).size <= beat < track_throws(@clips[..index + 1]).size
+  }
 
   var start = 0
   for index, clip in @clips {
+    invariant start == track_throws(@clips[..index]).size and not (0 <= beat < start)
+
+    proof splits_at(@clips, index)
     if start <= beat < start + clip.size() { return index }
     start += clip.size()
   }
@@ -62,3 +103,11 @@ pub fn Routine.duplicate(edit self, index: Size) {
 
 // How many times a new pattern is repeated: for about eight beats, and at least twice.
 pub fn usual_repeats(pattern: Throws) -> Repeats { max(2, 8.ceil_div(pattern.size)) }
+
+pub proof fn splits_at(clips: [Clip], index: Int) {
+  require 0 <= index < clips.size
+  claim track_throws(clips[..index + 1]) == track_throws(clips[..index]) + clip_throws(clips[index])
+  claim track_throws(clips) == track_throws(clips[..index + 1]) + track_throws(clips[index + 1..])
+
+  flat_map_join(clips[..index + 1], clips[index + 1..], clip => clip_throws(clip))
+}
