@@ -2,24 +2,41 @@
 import ./links { find_links, is_safe_link }
 import ./pattern { is_pattern, repeated }
 import ./room { Room }
-import ./routine { Clip, Routine }
+import ./routine { Clip, Routine, splits_at, track_throws }
 import ./search
 import ./timing { Accepted, Balls, Fault, Height, accept, fault_at, is_juggleable, max_height }
+
+// She can juggle this many of the clips, from the first on, without a drop.
+pub spec fn gets_through(routine: Routine, count: Int) -> Bool {
+  is_juggleable(routine.balls, track_throws(routine.clips[..count]))
+}
 
 // The first throw that can't be made, and the index of its clip.
 pub data Trouble { beat: Size, fault: Fault, clip: Size }
 
 pub fn find_trouble(routine: Routine) -> Trouble? {
   claim (result is none) == is_juggleable(routine.balls, routine.throws())
+  claim if result is some(trouble) {
+    throws = track_throws(routine.clips)
+    trouble.beat < throws.size
+      and is_juggleable(routine.balls, throws[..trouble.beat])
+      and not is_juggleable(routine.balls, throws[..trouble.beat + 1])
+      and fault_at(routine.balls, routine.throws(), trouble.beat) == trouble.fault
+  }
+
+  claim if result is some(trouble) {
+    trouble.clip < routine.clips.size
+      and gets_through(routine, trouble.clip)
+      and not gets_through(routine, trouble.clip + 1)
+  }
 
   throws = routine.throws()
   beat = accept(routine.balls, throws).throws.size
   if beat == throws.size { return none }
-  Trouble {
-    beat,
-    fault: fault_at(routine.balls, throws, beat) else panic("a sound throw wasn't accepted"),
-    clip: routine.clip_at(beat) else panic("a throw is in no clip"),
-  }
+  fault = fault_at(routine.balls, throws, beat) else panic("a sound throw wasn't accepted")
+  clip = routine.clip_at(beat) else panic("a throw is in no clip")
+  proof splits_at(routine.clips, clip)
+  Trouble { beat, fault, clip }
 }
 
 // The links that could replace this clip's own. There are none if an earlier clip is at fault.

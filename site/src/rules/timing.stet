@@ -56,6 +56,16 @@ pub fn thrower(throws: [Height], landing: Int, before: Size) -> Size? {
 pub fn fault_at(balls: Balls, throws: [Height], beat: Size) -> Fault? {
   require beat < throws.size
 
+  // The reason that's given is true.
+  claim if result is some(fault) {
+    match fault {
+      :empty_hand => throws[beat] > 0 and not has_ball(balls, throws, beat)
+      :full_hand => throws[beat] == 0 and has_ball(balls, throws, beat)
+      :collision(other) => 0 <= other < beat and other + throws[other] == beat + throws[beat]
+      :lands_too_soon => throws[beat] > 0 and beat + throws[beat] < balls
+    }
+  }
+
   height = throws[beat]
   is_holding = beat < balls or thrower(throws, beat, beat) is not none
   if height == 0 {
@@ -75,6 +85,9 @@ pub type Accepted { pub readonly balls: Balls, pub readonly throws: List<Height>
 pub fn accept(balls: Balls, throws: [Height]) -> Accepted {
   claim result.balls == balls and result.throws == throws[..result.throws.size]
   claim (result.throws.size == throws.size) == is_juggleable(balls, throws)
+  claim every size in 0..=throws.size {
+    is_juggleable(balls, throws[..size]) == (size <= result.throws.size)
+  }
 
   var count: Size = 0
   while count < throws.size and fault_at(balls, throws, count) is none { count += 1 }
