@@ -1,7 +1,8 @@
 // What's wrong with a routine, and the links that would put it right.
+import ./ball_count { balls_in_play, keeps_every_ball }
 import ./links { find_links, is_safe_link }
 import ./pattern { is_pattern, repeated }
-import ./room { Room }
+import ./room { Room, stays_under_ceiling }
 import ./routine { Clip, Routine, splits_at, track_throws }
 import ./search
 import ./timing { Accepted, Balls, Fault, Height, accept, fault_at, is_juggleable, max_height }
@@ -39,6 +40,17 @@ pub fn find_trouble(routine: Routine) -> Trouble? {
   Trouble { beat, fault, clip }
 }
 
+// She gets to the end of this clip with exactly as many balls on every beat as she began with, and
+// none of its link's throws touches the ceiling.
+pub spec fn is_safely_linked(routine: Routine, index: Int, room: Room) -> Bool {
+  throws = track_throws(routine.clips[..index + 1])
+  is_juggleable(routine.balls, throws)
+    and (every beat in 0..=throws.size {
+      balls_in_play(routine.balls, throws, beat) == routine.balls
+    })
+    and every height in routine.clips[index].link { stays_under_ceiling(room, height) }
+}
+
 // The links that could replace this clip's own. There are none if an earlier clip is at fault.
 pub fn links_into(routine: Routine, index: Size, room: Room) -> List<List<Height>> {
   require index < routine.clips.size
@@ -48,20 +60,72 @@ pub fn links_into(routine: Routine, index: Size, room: Room) -> List<List<Height
     is_safe_link(routine.balls, before, link, lasting_throws(routine.balls, clip), room)
   }
 
+  claim every link in result {
+    is_safely_linked(routine.with_link(index, link), index, room)
+  }
+
   before = accept_before(routine, index) else return []
-  find_links(before, lasting_throws(routine.balls, routine.clips[index]), room)
+  next = lasting_throws(routine.balls, routine.clips[index])
+  links = find_links(before, next, room)
+  prove every link in links {
+    is_safely_linked(routine.with_link(index, link), index, room)
+  } by {
+    linked = routine.with_link(index, link)
+    prove linked.clips[..index] == routine.clips[..index]
+    prove leads_with(next, linked.clips[index])
+    prove track_throws(linked.clips[..index]) == before.throws
+    linking_is_safe(linked, index, next, room)
+  }
+
+  links
+}
+
+proof fn linking_is_safe(linked: Routine, index: Size, next: [Height], room: Room) {
+  require index < linked.clips.size
+
+  spec clip = linked.clips[index]
+  spec before = track_throws(linked.clips[..index])
+
+  require leads_with(next, clip)
+  require is_safe_link(linked.balls, before, clip.link, next, room)
+
+  claim is_safely_linked(linked, index, room)
+
+  splits_at(linked.clips, index)
+  throws = track_throws(linked.clips[..index + 1])
+  prove throws == (before + clip.link + next)[..throws.size]
+  prove is_juggleable(linked.balls, throws)
+  prove every beat in 0..=throws.size {
+    balls_in_play(linked.balls, throws, beat) == linked.balls
+  } by {
+    keeps_every_ball(linked.balls, throws, beat)
+  }
 }
 
 fn accept_before(routine: Routine, index: Size) -> Accepted? {
+  require index < routine.clips.size
+  claim (result is not none) == gets_through(routine, index)
+  claim if result is some(before) {
+    before.balls == routine.balls and before.throws == track_throws(routine.clips[..index])
+  }
+
   throws = routine.clips[..index].flat_map(clip => clip.throws())
   accepted = accept(routine.balls, throws)
   if accepted.throws.size == throws.size { accepted } else { none }
+}
+
+// These throws begin with all the repeats of the clip's pattern.
+spec fn leads_with(throws: [Height], clip: Clip) -> Bool {
+  size = clip.pattern.size * clip.repeats
+  size <= throws.size
+    and every beat in 0..size { throws[beat] == clip.pattern[beat % clip.pattern.size] }
 }
 
 // The throws that a link has to lead into. A true pattern gets extra repeats, until every ball in
 // the air is one of its own, so that the link still works however many repeats it's given later.
 fn lasting_throws(balls: Balls, clip: Clip) -> List<Height> {
   claim result.starts_with(repeated(clip.pattern, clip.repeats))
+  claim leads_with(result, clip)
 
   extra = if is_pattern(balls, clip.pattern) { max_height.ceil_div(clip.pattern.size) } else { 0 }
   repeated(clip.pattern, clip.repeats) + repeated(clip.pattern, extra)
@@ -69,6 +133,15 @@ fn lasting_throws(balls: Balls, clip: Clip) -> List<Height> {
 
 // The first clip whose link hits the ceiling and needn't, with the links that would fit.
 pub fn lower_links(routine: Routine, room: Room) -> (Size, List<List<Height>>)? {
+  claim if result is some((index, links)) {
+    index < routine.clips.size
+      and (any height in routine.clips[index].link { not stays_under_ceiling(room, height) })
+      and not links.is_empty()
+      and every link in links {
+        is_safely_linked(routine.with_link(index, link), index, room)
+      }
+  }
+
   for index, clip in routine.clips {
     if clip.link.all(height => room.fits(height)) { continue }
     links = links_into(routine, index, room)
@@ -93,11 +166,54 @@ pub fn height_needed(routine: Routine, index: Size) -> Height? {
   needed
 }
 
+// Only links have changed, and each new one is safe.
+spec fn is_relinked(routine: Routine, linked: Routine, room: Room) -> Bool {
+  linked.balls == routine.balls
+    and linked.clips.size == routine.clips.size
+    and every index, clip in routine.clips {
+      now = linked.clips[index]
+      now == Clip { ..clip, link: now.link }
+        and (now.link == clip.link or is_safely_linked(linked, index, room))
+    }
+}
+
+proof fn gets_through_fewer(routine: Routine, fewer: Int, count: Int) {
+  require 0 <= fewer <= count <= routine.clips.size
+  claim if gets_through(routine, count) { gets_through(routine, fewer) }
+
+  if fewer < count { splits_at(routine.clips[..count], fewer) }
+}
+
 // Gives each clip that's at fault its gentlest link, until there's one that no link would mend.
 pub fn link_up(routine: Routine, room: Room) -> Routine {
+  claim is_relinked(routine, result, room)
+
+  // It only stops at a fault for which no link is found.
+  claim if find_trouble(result) returns some(trouble)
+      and links_into(result, trouble.clip, room) returns links {
+    links.is_empty()
+  }
+
+  // The clips that she already got through are left alone.
+  claim every count in 0..=routine.clips.size {
+    if gets_through(routine, count) { result.clips[..count] == routine.clips[..count] }
+  }
+
   var linked = routine
   while find_trouble(linked) is some(trouble) {
-    linked.clips[trouble.clip].link = links_into(linked, trouble.clip, room).first() else break
+    invariant is_relinked(routine, linked, room)
+    invariant every count in 0..=routine.clips.size {
+      if gets_through(routine, count) { linked.clips[..count] == routine.clips[..count] }
+    }
+
+    link = links_into(linked, trouble.clip, room).first() else break
+    prove every count in 0..=linked.clips.size {
+      if gets_through(linked, count) { count <= trouble.clip }
+    } by {
+      if count > trouble.clip { gets_through_fewer(linked, trouble.clip + 1, count) }
+    }
+
+    linked = linked.with_link(trouble.clip, link)
   }
 
   linked

@@ -96,6 +96,17 @@ pub fn Routine.add(edit self, take pattern: Throws, repeats: Repeats) {
   @clips.push(Clip { id: @unused_id(), pattern, repeats })
 }
 
+// The routine with this link in place of the one that the clip has.
+pub fn Routine.with_link(take self, index: Size, link: [Height]) -> Routine {
+  require index < @clips.size
+  claim result.balls == @balls
+  claim result.clips == @clips.with_item_at(index, Clip { ..@clips[index], link })
+
+  var linked = self
+  linked.clips[index].link = link
+  linked
+}
+
 // The copy goes after the original. It has no link, since it follows something else.
 pub fn Routine.duplicate(edit self, index: Size) {
   @clips.insert(index + 1, Clip { ..@clips[index], id: @unused_id(), link: [] })

@@ -154,8 +154,7 @@ pub fn nudge_landing(beat: Size, step: Int) {
 }
 
 pub fn set_link(index: Size, link: [Height]) {
-  var edited = copy @current
-  edited.clips[index].link = link
+  edited = @current.with_link(index, link)
   if not commit(edited) { return }
   start = edited.span(index).start
   @chosen_beat = start
