@@ -40,6 +40,25 @@ pub fn find_trouble(routine: Routine) -> Trouble? {
   Trouble { beat, fault, clip }
 }
 
+// How many clips she gets through without a drop.
+fn sound_clips(routine: Routine) -> Size {
+  claim result <= routine.clips.size
+  claim every count in 0..=routine.clips.size { gets_through(routine, count) == (count <= result) }
+
+  sound = find_trouble(routine)?.clip else routine.clips.size
+  prove every count in 0..=routine.clips.size {
+    gets_through(routine, count) == (count <= sound)
+  } by {
+    if count <= sound {
+      gets_through_fewer(routine, count, sound)
+    } else {
+      gets_through_fewer(routine, sound + 1, count)
+    }
+  }
+
+  sound
+}
+
 // She gets to the end of this clip with exactly as many balls on every beat as she began with, and
 // none of its link's throws touches the ceiling.
 pub spec fn is_safely_linked(routine: Routine, index: Int, room: Room) -> Bool {
@@ -131,7 +150,9 @@ fn lasting_throws(balls: Balls, clip: Clip) -> List<Height> {
   repeated(clip.pattern, clip.repeats) + repeated(clip.pattern, extra)
 }
 
-// The first clip whose link hits the ceiling and needn't, with the links that would fit.
+// The first clip whose link hits the ceiling and needn't, with the links that would fit. A later
+// clip may be waiting for the ball that the high throw sends it, so a link that would cause a drop
+// there is left out.
 pub fn lower_links(routine: Routine, room: Room) -> (Size, List<List<Height>>)? {
   claim if result is some((index, links)) {
     index < routine.clips.size
@@ -142,9 +163,20 @@ pub fn lower_links(routine: Routine, room: Room) -> (Size, List<List<Height>>)? 
       }
   }
 
+  // Taking one never makes her drop in a clip that she got through.
+  claim if result is some((index, links)) {
+    every link in links {
+      every count in 0..=routine.clips.size {
+        if gets_through(routine, count) { gets_through(routine.with_link(index, link), count) }
+      }
+    }
+  }
+
   for index, clip in routine.clips {
     if clip.link.all(height => room.fits(height)) { continue }
+    sound = sound_clips(routine)
     links = links_into(routine, index, room)
+      .filter(link => sound_clips((copy routine).with_link(index, link)) >= sound)
     if not links.is_empty() { return (index, links) }
   }
 
@@ -222,7 +254,7 @@ pub fn link_up(routine: Routine, room: Room) -> Routine {
 // The index of the clip whose throws are the highest and the most uneven, of those that she gets
 // through without a drop.
 pub fn hardest_clip(routine: Routine) -> Size? {
-  sound = routine.clips[..find_trouble(routine)?.clip else routine.clips.size]
+  sound = routine.clips[..sound_clips(routine)]
   efforts = sound.map(clip => 100 * clip.throws().sum(height => height * height) / clip.size())
   efforts.find(try efforts.max())
 }

@@ -36,6 +36,29 @@ test "linking up mends every gap, as far as the first that can't be" {
   expect write_routine(link_up(written("51x2 43x1 51x2"), bedroom)) == "4_51x2 43x1 51x2"
 }
 
+fn lowered(text: Str, balls: Balls = 3, room: Room = bedroom) -> (Size, List<List<Height>>)? {
+  lower_links(written(text, balls: balls), room)
+}
+
+test "the first link that's too high and can be lowered is the one that's offered" {
+  room = Room { tempo: 270 }
+  expect lowered("4x4 74_71x2 23_4x4 74_71x2", balls: 4, room: room) == (1, [[5, 6]])
+  expect lowered("4x4 56_71x2 23_4x4 74_71x2", balls: 4, room: room) == (3, [[5, 6]])
+  expect lowered("4x4 56_71x2", balls: 4, room: room) is none
+  expect lowered("4x4 74_71x2", balls: 4) is none
+}
+
+// This is the first routine after one drag. A 5 would lead into 31, but the shower needs the 6.
+test "a lower link isn't offered if it would make her drop further on" {
+  routine = written("3x6 441x2 6_31x1 51x2 2_531x2 3x4")
+  expect find_trouble(routine) is none and links_into(routine, 2, bedroom) == [[5]]
+  expect lower_links(routine, bedroom) is none
+}
+
+test "a lower link is still offered if she'd drop further on either way" {
+  expect lowered("4x4 74_71x2 4x4", balls: 4, room: Room { tempo: 270 }) == (1, [[5, 6]])
+}
+
 const patterns: List<List<Height>> = [[3], [5, 1], [1, 5], [4, 4, 1], [5, 0, 4], [6, 0], [4, 5, 0]]
 
 test "any patterns can be linked up, and their repeats changed afterward" (picks: [(u8, u8); 4]) {
