@@ -53,3 +53,18 @@ test "nothing jumps from one moment to the next" (choices: [u8; 7], is_looped: B
     expect distance(ball.at, after.balls[index].at) < if is_settled { 0.5 } else { 9.0 }
   }
 }
+
+// After an even number of laps the hands are the same, though the balls may have changed places.
+test "a late lap looks like an early one" (choices: [u8; 7], pairs: u8, when: u8) {
+  accepted = accept(3, wander(accept(3, []), choices))
+  room = Room { tempo: 270 }
+  show = looped(accepted, Span { start: 2, end: 7 }, room) else panic("there's no way back")
+  performance = Performance { show, room }
+  time = 20.03 + F64(when) / 8.0
+  later = time + F64(2 * show.lap.size * (Int(pairs) + 200))
+  (early, late) = (performance.pose(time), performance.pose(later))
+  expect distance(early.right_hand, late.right_hand) < 0.01
+  expect distance(early.left_hand, late.left_hand) < 0.01
+  expect early.balls.all(ball => late.balls.any(other => distance(ball.at, other.at) < 0.01))
+  expect (performance.first_lap_time(later) - performance.first_lap_time(time)).abs() < 0.001
+}

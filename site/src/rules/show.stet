@@ -5,6 +5,11 @@ import ./routine { Span }
 import ./search
 import ./timing { Accepted, Balls, Height, accept, can_juggle, is_juggleable, max_height }
 
+part proofs/show
+
+// A show is followed this far, which is thousands of years at any tempo.
+const last_beat = 1 << 44
+
 pub type Show {
   pub readonly balls: Balls,
   pub readonly opening: List<Height>,
@@ -32,8 +37,23 @@ fn nth_throw(opening: [Height], lap: [Height], beat: Int) -> Height {
 
 // It's none before the start, and after the end of a show that has no lap.
 pub fn Show.throw_at(self, beat: Int) -> Height? {
+  claim (result is none) == (beat < 0 or (beat >= @opening.size and @lap.size == 0))
+  claim if 0 <= beat < @opening.size { result == @opening[beat] }
+  claim if beat >= @opening.size and @lap.size > 0 {
+    result == @lap[(beat - @opening.size) % @lap.size]
+  }
+
   if beat < 0 or (beat >= @opening.size and @lap.is_empty()) { return none }
   nth_throw(@opening, @lap, beat)
+}
+
+// Whatever the figure reads from a show, for however many beats, can be juggled.
+pub proof fn reads_no_drop(show: Show, throws: [Height]) {
+  require every beat, height in throws { show.throw_at(beat) == height }
+  claim is_juggleable(show.balls, throws)
+
+  if throws.size > 0 { prove show.throw_at(throws.size - 1) is not none }
+  prove begins_show(throws, show.opening, show.lap)
 }
 
 fn can_loop(balls: Balls, opening: [Height], lap: [Height]) -> Bool {
@@ -57,6 +77,7 @@ fn can_loop(balls: Balls, opening: [Height], lap: [Height]) -> Bool {
 
 pub fn once_through(accepted: Accepted) -> Show {
   claim result.balls == accepted.balls and result.opening == accepted.throws
+  claim result.lap.is_empty()
 
   Show { balls: accepted.balls, opening: accepted.throws, lap: [] }
 }
@@ -91,14 +112,77 @@ pub fn Toss.landing(self) -> Int { @beat + @height }
 
 // The latest throw of each ball, up to and including this beat.
 pub fn Show.tosses(self, beat: Int) -> List<Toss> {
+  require beat < last_beat
+  claim result.size == @balls
+  claim every ball, toss in result { is_latest(self, ball, toss, beat) }
+
+  // No two of the balls that are drawn are ever due on the same beat.
+  claim every ball, toss in result {
+    every other in 0..ball { result[other].landing() != toss.landing() }
+  }
+
   List.filled_by(@balls, ball => @latest_toss(ball, beat))
 }
 
 fn Show.latest_toss(self, ball: Int, beat: Int) -> Toss {
+  require 0 <= ball < @balls and beat < last_beat
+  claim is_latest(self, ball, result, beat)
+  claim terminates
+
   var toss = Toss { beat: ball, height: 0 }
   while toss.landing() <= beat and @throw_at(toss.landing()) is some(height) {
+    invariant is_toss_of(self, ball, toss, beat)
+    decreases beat - toss.beat - toss.height
+
+    proof carries_on(self, toss, height)
     toss = Toss { beat: toss.landing(), height }
   }
 
   toss
+}
+
+// The ball hasn't been thrown since this toss, either because it's not yet due or the show is over.
+spec fn is_latest(show: Show, ball: Int, toss: Toss, beat: Int) -> Bool {
+  landing = toss.beat + toss.height
+  is_toss_of(show, ball, toss, beat)
+    and (landing > beat or (show.lap.size == 0 and landing >= show.opening.size))
+}
+
+// It's one of the show's throws of this ball, made by this beat, or else the ball's place in line.
+spec fn is_toss_of(show: Show, ball: Int, toss: Toss, beat: Int) -> Bool {
+  ball_due(show, toss.beat + toss.height) == ball
+    and if toss.height == 0 {
+      toss.beat == ball
+    } else {
+      0 <= toss.beat <= beat and show.throw_at(toss.beat) == toss.height
+    }
+}
+
+// The ball that's due on a beat is found by following its throws back to the start.
+spec fn ball_due(show: Show, landing: Int) -> Int {
+  decreases max(landing, 0)
+
+  if landing < show.balls { return landing }
+  ball_due(show, last_thrower(show, landing, landing))
+}
+
+// The last beat before `before` whose throw lands on this one, or -1.
+spec fn last_thrower(show: Show, landing: Int, before: Int) -> Int {
+  claim -1 <= result < max(before, 0)
+  claim result == -1 or lands_on(show, result, landing)
+  claim every from in result + 1..before { not lands_on(show, from, landing) }
+  decreases max(before, 0)
+
+  if before <= 0 { return -1 }
+  if lands_on(show, before - 1, landing) {
+    before - 1
+  } else {
+    last_thrower(show, landing, before - 1)
+  }
+}
+
+spec fn lands_on(show: Show, from: Int, landing: Int) -> Bool {
+  (from < show.opening.size or show.lap.size > 0)
+    and from >= 0
+    and from + nth_throw(show.opening, show.lap, from) == landing
 }
