@@ -1,12 +1,13 @@
 // Edits to single beats. A clip is split where its repeats no longer match, so that changing one
 // throw of 3 × 8 leaves the other seven as they were.
-import ./landings
+import ./landings { can_move, is_moved }
 import ./pattern { repeated }
 import ./routine { Clip, Repeats, Routine, Throws }
 import ./timing { Height, is_juggleable }
 
 pub fn with_throw(routine: Routine, beat: Size, height: Height) -> Routine {
   require beat < routine.throws().size
+  claim result.balls == routine.balls
   claim result.throws() == routine.throws().with_item_at(beat, height)
 
   var throws = routine.throws()
@@ -17,6 +18,14 @@ pub fn with_throw(routine: Routine, beat: Size, height: Height) -> Routine {
 // It's none if the throw on `beat` can't be made to land there.
 pub fn with_landing(routine: Routine, beat: Size, landing: Int) -> Routine? {
   require beat < routine.throws().size
+  claim if result is some(edited) {
+    edited.balls == routine.balls and is_moved(routine.throws(), edited.throws(), beat, landing)
+  }
+
+  claim if is_juggleable(routine.balls, routine.throws()) {
+    (result is not none) == can_move(routine.balls, routine.throws(), beat, landing)
+  }
+
   claim if result is some(edited) and is_juggleable(routine.balls, routine.throws()) {
     edited.balls == routine.balls and is_juggleable(edited.balls, edited.throws())
   }

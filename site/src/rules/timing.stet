@@ -44,6 +44,9 @@ pub fn thrower(throws: [Height], landing: Int, before: Size) -> Size? {
   require before <= throws.size
   claim (result is none) == every from in 0..before { from + throws[from] != landing }
   claim if result is some(from) { from < before and from + throws[from] == landing }
+  claim if result is some(from) {
+    every earlier in 0..from { earlier + throws[earlier] != landing }
+  }
 
   for from in max(landing, max_height) - max_height..before {
     if from + throws[from] == landing { return from }
