@@ -2,13 +2,15 @@
 // throw of 3 × 8 leaves the other seven as they were.
 import ./landings { can_move, is_moved }
 import ./pattern { repeated }
-import ./routine { Clip, Repeats, Routine, Throws }
+import ./routine { Clip, Repeats, Routine, Throws, clip_throws, splits_at, track_throws }
 import ./timing { Height, is_juggleable }
+
+part proofs/editing
 
 pub fn with_throw(routine: Routine, beat: Size, height: Height) -> Routine {
   require beat < routine.throws().size
   claim result.balls == routine.balls
-  claim result.throws() == routine.throws().with_item_at(beat, height)
+  claim track_throws(result.clips) == routine.throws().with_item_at(beat, height)
 
   var throws = routine.throws()
   throws[beat] = height
@@ -19,7 +21,8 @@ pub fn with_throw(routine: Routine, beat: Size, height: Height) -> Routine {
 pub fn with_landing(routine: Routine, beat: Size, landing: Int) -> Routine? {
   require beat < routine.throws().size
   claim if result is some(edited) {
-    edited.balls == routine.balls and is_moved(routine.throws(), edited.throws(), beat, landing)
+    edited.balls == routine.balls
+      and is_moved(routine.throws(), track_throws(edited.clips), beat, landing)
   }
 
   claim if is_juggleable(routine.balls, routine.throws()) {
@@ -27,7 +30,7 @@ pub fn with_landing(routine: Routine, beat: Size, landing: Int) -> Routine? {
   }
 
   claim if result is some(edited) and is_juggleable(routine.balls, routine.throws()) {
-    edited.balls == routine.balls and is_juggleable(edited.balls, edited.throws())
+    edited.balls == routine.balls and is_juggleable(edited.balls, track_throws(edited.clips))
   }
 
   with_throws(routine, try landings.move_landing(routine.balls, routine.throws(), beat, landing))
@@ -35,14 +38,23 @@ pub fn with_landing(routine: Routine, beat: Size, landing: Int) -> Routine? {
 
 fn with_throws(routine: Routine, throws: [Height]) -> Routine {
   require throws.size == routine.throws().size
-  claim result.balls == routine.balls and result.throws() == throws
+  claim result.balls == routine.balls and track_throws(result.clips) == throws
 
   var edited = Routine { balls: routine.balls }
   var start = 0, was_changed = false
-  for clip in routine.clips {
+  for index, clip in routine.clips {
+    invariant start == track_throws(routine.clips[..index]).size and start <= throws.size
+    invariant edited.balls == routine.balls and track_throws(edited.clips) == throws[..start]
+
+    proof splits_at(routine.clips, index)
     now = throws[start..start + clip.size()]
     is_changed = now != clip.throws()
-    for piece in split(clip, now) {
+    pieces = split(clip, now)
+    for at, piece in pieces {
+      invariant edited.balls == routine.balls
+      invariant track_throws(edited.clips) == throws[..start] + track_throws(pieces[..at])
+
+      proof splits_at(pieces, at)
       append(edit edited, piece, may_join: is_changed or was_changed)
     }
 
@@ -50,28 +62,53 @@ fn with_throws(routine: Routine, throws: [Height]) -> Routine {
     was_changed = is_changed
   }
 
-  if edited.throws() != throws { panic("splitting the clips changed their throws") }
   edited
 }
 
 // The repeats before the first that changed, those from there to the last that did, and the rest.
 fn split(clip: Clip, throws: [Height]) -> List<Clip> {
+  proved require throws.size == clip_throws(clip).size
+  claim track_throws(result) == throws
+
   link = throws[..clip.link.size]
   repeats = throws[link.size..].chunks(clip.pattern.size).list()
-  first = repeats.find_where(repeat => repeat != clip.pattern) else return [Clip { ..clip, link }]
+  prove repeats.size == clip.repeats
+  prove repeats.flat_map(repeat => repeat) == throws[link.size..]
+  first = repeats.find_where(repeat => repeat != clip.pattern) else {
+    proof spells_repeats(Clip { ..clip, link }, repeats)
+    return [Clip { ..clip, link }]
+  }
+
   last = repeats.find_last_where(repeat => repeat != clip.pattern) else first
 
   var pieces = List<Clip>()
-  if first > 0 { pieces.push(Clip { ..clip, link: [], repeats: first }) }
+  if first > 0 {
+    proof spells_repeats(Clip { ..clip, link: [], repeats: first }, repeats[..first])
+    pieces.push(Clip { ..clip, link: [], repeats: first })
+  }
+
+  prove track_throws(pieces) == repeats[..first].flat_map(repeat => repeat)
   pieces.push(clip_of(repeats[first..=last].flat_map(repeat => repeat)))
+  proof flat_map_join(repeats[..first], repeats[first..=last], repeat => repeat)
+  prove track_throws(pieces) == repeats[..last + 1].flat_map(repeat => repeat)
   rest = repeats.size - last - 1
-  if rest > 0 { pieces.push(Clip { ..clip, link: [], repeats: rest }) }
+  if rest > 0 {
+    proof spells_repeats(Clip { ..clip, link: [], repeats: rest }, repeats[last + 1..])
+    pieces.push(Clip { ..clip, link: [], repeats: rest })
+  }
+
+  proof flat_map_join(repeats[..last + 1], repeats[last + 1..], repeat => repeat)
+  prove track_throws(pieces) == throws[link.size..]
+  proof splits_at(pieces, 0)
   pieces[0].link = link
+  proof splits_at(pieces, 0)
   pieces
 }
 
 // The clip with the shortest pattern that gives these throws, such as 42 × 2 for 4242.
 fn clip_of(throws: Throws) -> Clip {
+  claim clip_throws(result) == throws and result.link.is_empty()
+
   for size in 1..throws.size {
     repeats = throws.size / size
     if repeated(throws[..size], repeats) == throws {
@@ -84,9 +121,15 @@ fn clip_of(throws: Throws) -> Clip {
 
 // If it may, the clip joins the last one when it only carries on the same pattern.
 fn append(edit routine: Routine, clip: Clip, may_join: Bool = false) {
+  claim routine.balls == old routine.balls
+  claim track_throws(routine.clips) == track_throws(old routine.clips) + clip_throws(clip)
+
   if may_join and clip.link.is_empty() and edit routine.clips.last() is some(last) {
     if last.pattern == clip.pattern and Repeats.of(last.repeats + clip.repeats) is some(repeats) {
+      proof repeats_join(last, clip, Clip { ..last, repeats })
       last.repeats = repeats
+      proof splits_at(old routine.clips, routine.clips.size - 1)
+      proof splits_at(routine.clips, routine.clips.size - 1)
       return
     }
   }

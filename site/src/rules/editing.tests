@@ -1,4 +1,5 @@
 import ./notation { write_routine, written }
+import ./routine { max_beats }
 
 fn after_throw(text: Str, beat: Size, height: Height) -> Text {
   write_routine(with_throw(written(text), beat, height))
@@ -45,4 +46,30 @@ test "an edit changes one throw, and leaves every clip its own id" (
   edited = with_throw(routine, beat, height)
   expect edited.throws() == expected
   expect Set.of(edited.clips.map(clip => clip.id)).size == edited.clips.size
+}
+
+// The proof says nothing of a call that panics, so this tries clips of every shape.
+test "a landing is moved in any routine that she could write" (
+  clips: List<Clip>,
+  at: u16,
+  height: Height,
+) {
+  var routine = Routine { balls: 3 }
+  for clip in clips {
+    if routine.size() + clip.size() <= max_beats {
+      routine.clips.push(Clip { ..clip, id: routine.unused_id() })
+    }
+  }
+
+  if routine.clips.is_empty() { return }
+  beat = Int(at) % routine.size()
+  edited = with_landing(routine, beat, beat + height) else return
+  expect edited.throws()[beat] == height and edited.size() == routine.size()
+  expect Set.of(edited.clips.map(clip => clip.id)).size == edited.clips.size
+}
+
+test "the longest routine is split and joined again" {
+  expect after_landing("3x600", 0, 4) == "42x1 3x598"
+  expect after_landing("42x1 3x598", 0, 3) == "3x600"
+  expect after_throw("3x600", 599, 4) == "3x599 4x1"
 }
