@@ -43,11 +43,19 @@ pub fn wander(before: Accepted, choices: [u8]) -> List<Height> {
   throws
 }
 
-// Tries every run of throws that can be juggled, a beat longer each time.
 fn plain_links(before: Accepted, next: [Height], room: Room) -> List<List<Height>> {
+  plain_runs(before, room, run => can_juggle(before.balls, before.throws + run + next))
+}
+
+// Tries every run of throws that can be juggled, a beat longer each time.
+pub fn plain_runs(
+  before: Accepted,
+  room: Room,
+  will_do: fn([Height]) -> Bool,
+) -> List<List<Height>> {
   var runs: List<List<Height>> = [[]]
   for _ in 0..=6 {
-    links = runs.filter(run => can_juggle(before.balls, before.throws + run + next))
+    links = runs.filter(run => will_do(run))
     if not links.is_empty() { return links }
     runs = runs
       .flat_map(run => heights.map(height => run + [height]))
@@ -58,7 +66,7 @@ fn plain_links(before: Accepted, next: [Height], room: Room) -> List<List<Height
   []
 }
 
-fn effort(link: [Height]) -> Int { link.sum(height => height * height) }
+pub fn effort(link: [Height]) -> Int { link.sum(height => height * height) }
 
 test "the links are the gentlest of the shortest" (first: [u8; 5], second: [u8; 9], is_low: Bool) {
   room = Room { tempo: if is_low { 180 } else { 230 } }

@@ -1,4 +1,5 @@
-import ./links { wander }
+import ./links { effort, plain_runs, wander }
+import ./pattern { repeated }
 
 const bedroom = Room {}
 const performed = accept(3, [3, 3, 4, 5, 1, 5, 1, 2, 3])
@@ -28,4 +29,30 @@ test "any part of a routine that fits the room can be looped" (choices: [u8; 12]
   show = looped(accepted, span, Room { tempo: 270 }) else panic("there's no way back")
   expect can_juggle(3, List.filled_by(100, beat => nth_throw(show.opening, show.lap, beat)))
   expect Set.of(show.tosses(1000).map(toss => toss.landing())).size == 3
+}
+
+// The search looks for the arrangement that the loop began with. This asks only that laps can go
+// on.
+test "no shorter or gentler run of throws would keep a loop going" (
+  choices: [u8; 8],
+  a: u8,
+  b: u8,
+  extra: u8,
+  is_low: Bool,
+) {
+  balls = Balls(2 + Int(extra) % 3)
+  room = Room { tempo: if is_low { 180 } else { 230 } }
+  throws = wander(accept(balls, []), choices)
+  start = Int(a) % 8
+  span = Span { start, end: start + 1 + Int(b) % (8 - start) }
+  (opening, part) = (throws[..start], throws[start..span.end])
+  ways = plain_runs(
+    accept(balls, throws[..span.end]),
+    room,
+    run => can_juggle(balls, opening + repeated(part + run, 16)),
+  )
+  found = looped(accept(balls, throws), span, room)
+    .map(show => show.lap[part.size..].map(height => height))
+  expect found.map(way => effort(way)) == ways.map(way => effort(way)).min()
+  if found is some(way) { expect ways.has(way) }
 }

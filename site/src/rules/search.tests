@@ -1,0 +1,147 @@
+// The search, beside a plain one that shares none of its code, for every number of balls and every
+// height of ceiling.
+import random
+import ./advice { height_needed }
+import ./links { find_links }
+import ./pattern { is_pattern }
+import ./room { Room }
+import ./routine { Routine, Span }
+import ./show { looped }
+import ./timing { Balls, accept, max_height }
+
+// How many beats from now each ball is due, in order.
+type Due = List<Int>
+
+fn plain_throw(due: Due, height: Int) -> Due? {
+  if due.has(0) != (height > 0) or (height > 0 and due.has(height)) { return none }
+  due.map(beat => if beat == 0 { height - 1 } else { beat - 1 }).sorted()
+}
+
+fn plain_throws(start: Due, throws: [Height]) -> Due? {
+  var due = start
+  for height in throws { due = try plain_throw(due, height) }
+  due
+}
+
+fn due_after(balls: Balls, throws: [Height]) -> Due {
+  plain_throws(List.filled_by(balls, ball => ball), throws) else panic("that can't be juggled")
+}
+
+// The length of a run of throws, and the sum of their squares.
+data Cost { beats: Int, effort: Int }
+
+fn cost(run: [Height]) -> Cost {
+  Cost { beats: run.size, effort: run.sum(height => height * height) }
+}
+
+// The costs of the three gentlest of the shortest runs that reach a goal. It tries every throw from
+// every arrangement, until one more beat leads to just the same arrangements.
+fn plain_costs(start: Due, highest: Int, is_goal: fn(Due) -> Bool) -> List<Cost> {
+  var efforts = Map<Due, List<Int>>(), beats = 0
+  efforts[start] = [0]
+  loop {
+    var found = List<Int>(), later = Map<Due, List<Int>>()
+    for due, so_far in efforts {
+      if is_goal(due) { found.extend(so_far) }
+    }
+
+    if not found.is_empty() { return lowest(found).map(effort => Cost { beats, effort }) }
+    for due, so_far in efforts {
+      kept = lowest(so_far)
+      for height in 0..=highest {
+        next = plain_throw(due, height) else continue
+        later.get_or_insert(next, []).extend(kept.map(effort => effort + height * height))
+      }
+    }
+
+    if later.size == efforts.size and later.all((due, _) => efforts.has(due)) { return [] }
+    efforts = later
+    beats += 1
+  }
+}
+
+fn lowest(efforts: [Int]) -> List<Int> { efforts.sorted()[..min(3, efforts.size)] }
+
+fn room_up_to(highest: Int) -> Room {
+  for base in [
+    Room { ceiling_cm: 200, stature_cm: 195 },
+    Room { ceiling_cm: 600, is_kneeling: true },
+  ] {
+    for tempo in 120..=400 {
+      room = Room { ..base, tempo }
+      if room.highest_throw() == highest { return room }
+    }
+  }
+
+  panic("no room stops at {highest}")
+}
+
+// Sixteen throws that can be juggled. Most routines fit the room, and the rest may go to any
+// height.
+fn any_throws(balls: Balls, highest: Int, edit rng: random.Rng) -> List<Height> {
+  reach = if rng.below(3) == 0 { max_height } else { max(highest, balls) }
+  var throws = List<Height>()
+  while throws.size < 16 {
+    height = Height(rng.below(reach + 1))
+    if plain_throw(due_after(balls, throws), height) is not none { throws.push(height) }
+  }
+
+  throws
+}
+
+test "the links are the gentlest of the shortest, with any balls under any ceiling" (seed: u32) {
+  set_time_limit(120s)
+  var rng = random.new(seed)
+  for balls in 2..=7 {
+    for highest in 2..=max_height {
+      before = any_throws(balls, highest, edit rng)
+      next = any_throws(balls, highest, edit rng)[4..5 + rng.below(12)]
+      links = find_links(accept(balls, before), next, room_up_to(highest))
+      expect links.map(link => cost(link)) == plain_costs(
+        due_after(balls, before),
+        highest,
+        due => plain_throws(due, next) is not none,
+      )
+      expect Set.of(links).size == links.size
+    }
+  }
+}
+
+test "a loop's way back is the gentlest of the shortest, with any balls under any ceiling" (
+  seed: u32,
+) {
+  set_time_limit(120s)
+  var rng = random.new(seed)
+  for balls in 2..=7 {
+    for highest in 2..=max_height {
+      throws = any_throws(balls, highest, edit rng)
+      start = rng.below(16)
+      span = Span { start, end: start + 1 + rng.below(16 - start) }
+      show = looped(accept(balls, throws), span, room_up_to(highest))
+      home = due_after(balls, throws[..start])
+      expected = plain_costs(due_after(balls, throws[..span.end]), highest, due => due == home)
+      expect show.map(it => cost(it.lap[span.size()..])) == expected.first()
+    }
+  }
+}
+
+test "the throw that a link is said to need is the least that will do" (seed: u32) {
+  set_time_limit(120s)
+  var rng = random.new(seed)
+  for balls in 2..=7 {
+    before = any_throws(balls, balls + 3, edit rng)
+    next = any_throws(balls, balls + 3, edit rng)[4..]
+
+    // A true pattern needs more of a link, since it has to last for any number of repeats.
+    if is_pattern(balls, next) { continue }
+    var routine = Routine { balls }
+    routine.add(before, 1)
+    routine.add(next, 1)
+    needed = height_needed(routine, 1) else panic("there's always a link between these")
+    for highest in max(needed - 1, 0)..=needed {
+      costs =
+        plain_costs(due_after(balls, before), highest, due => plain_throws(due, next) is not none)
+      expect costs.is_empty() == (highest < needed)
+    }
+  }
+}
