@@ -48,6 +48,12 @@ test "a link that's too high can be replaced by a lower one" {
   expect throws(tab) == "44445671"
 }
 
+test "no link is offered for a high throw that a later clip needs" {
+  tab = open_with("3x2 6_31x1 51x2")
+  expect tab.is_visible("The timing works")
+  expect report(tab)[2..] == ["Raise the tempo to 265"]
+}
+
 test "the stage shows a ball striking the ceiling" {
   tab = open_with("531x1")
   for _ in 0..3 { tab.click("Next beat") }
