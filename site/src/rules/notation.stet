@@ -1,7 +1,7 @@
 // A routine as a line of text, such as "3x6 4_51x4 2_3x2": six 3s, a 4 that links into 51 four
 // times, and a 2 that links back into two more 3s.
 import ./pattern { read_throws, spell }
-import ./routine { Clip, Repeats, Routine, Throws, max_beats }
+import ./routine { Clip, Repeats, Routine, Throws, max_beats, track_throws }
 import ./timing { Balls }
 
 pub fn write_routine(routine: Routine) -> Text { routine.clips.map(write_clip).join(" ") }
@@ -13,6 +13,7 @@ fn write_clip(clip: Clip) -> Text {
 
 pub fn read_routine(balls: Balls, text: Str) -> Routine? {
   claim if result is some(routine) { routine.balls == balls }
+  claim if result is some(routine) { track_throws(routine.clips).size <= max_beats }
 
   var routine = Routine { balls }
   for word in text.words() {

@@ -79,7 +79,7 @@ pub fn Room.ceiling_hits(self, throws: [Height]) -> List<Int> {
 // The highest throw that fits. Every lower one does too.
 pub fn Room.highest_throw(self) -> Height {
   claim every height in 0..=result { stays_under_ceiling(self, height) }
-  claim result == max_height or not stays_under_ceiling(self, result + 1)
+  claim every height in result + 1..=max_height { not stays_under_ceiling(self, height) }
 
   var height: Height = 0
   while height < max_height and @fits(height + 1) { height += 1 }
