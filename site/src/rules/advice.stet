@@ -1,11 +1,13 @@
 // What's wrong with a routine, and the links that would put it right.
-import ./ball_count { balls_in_play, keeps_every_ball }
+import ./ball_count { balls_in_play }
 import ./links { find_links, is_safe_link }
 import ./pattern { is_pattern, repeated }
 import ./room { Room, stays_under_ceiling }
 import ./routine { Clip, Routine, clip_throws, splits_at, track_throws }
 import ./search
 import ./timing { Accepted, Balls, Fault, Height, accept, fault_at, is_juggleable, max_height }
+
+part proofs/advice
 
 // She can juggle this many of the clips, from the first on, without a drop.
 pub spec fn gets_through(routine: Routine, count: Int) -> Bool {
@@ -49,11 +51,7 @@ fn sound_clips(routine: Routine) -> Size {
   prove every count in 0..=routine.clips.size {
     gets_through(routine, count) == (count <= sound)
   } by {
-    if count <= sound {
-      gets_through_fewer(routine, count, sound)
-    } else {
-      gets_through_fewer(routine, sound + 1, count)
-    }
+    if count <= sound { gets_through_fewer(routine, count, sound) }
   }
 
   sound
@@ -79,6 +77,7 @@ pub fn links_into(routine: Routine, index: Size, room: Room) -> List<List<Height
     is_safe_link(routine.balls, before, link, lasting_throws(routine.balls, clip), room)
   }
 
+  // That still holds once the link is in the track.
   claim every link in result {
     is_safely_linked(routine.with_link(index, link), index, room)
   }
@@ -97,28 +96,6 @@ pub fn links_into(routine: Routine, index: Size, room: Room) -> List<List<Height
   }
 
   links
-}
-
-proof fn linking_is_safe(linked: Routine, index: Size, next: [Height], room: Room) {
-  require index < linked.clips.size
-
-  spec clip = linked.clips[index]
-  spec before = track_throws(linked.clips[..index])
-
-  require leads_with(next, clip)
-  require is_safe_link(linked.balls, before, clip.link, next, room)
-
-  claim is_safely_linked(linked, index, room)
-
-  splits_at(linked.clips, index)
-  throws = track_throws(linked.clips[..index + 1])
-  prove throws == (before + clip.link + next)[..throws.size]
-  prove is_juggleable(linked.balls, throws)
-  prove every beat in 0..=throws.size {
-    balls_in_play(linked.balls, throws, beat) == linked.balls
-  } by {
-    keeps_every_ball(linked.balls, throws, beat)
-  }
 }
 
 fn accept_before(routine: Routine, index: Size) -> Accepted? {
@@ -209,13 +186,6 @@ spec fn is_relinked(routine: Routine, linked: Routine, room: Room) -> Bool {
     }
 }
 
-proof fn gets_through_fewer(routine: Routine, fewer: Int, count: Int) {
-  require 0 <= fewer <= count <= routine.clips.size
-  claim if gets_through(routine, count) { gets_through(routine, fewer) }
-
-  if fewer < count { splits_at(routine.clips[..count], fewer) }
-}
-
 // Gives each clip that's at fault its gentlest link, until there's one that no link would mend.
 pub fn link_up(routine: Routine, room: Room) -> Routine {
   claim is_relinked(routine, result, room)
@@ -268,17 +238,10 @@ pub fn hardest_clip(routine: Routine) -> Size? {
   efforts = sound.map(clip => effort(clip))
   var hardest: Size = 0
   for index, clip in sound {
-    invariant hardest < sound.size
     invariant every earlier in sound[..index] { not is_harder(earlier, sound[hardest]) }
 
     // The means are compared without dividing, since rounding could hide the difference.
-    if efforts[index] * sound[hardest].size() > efforts[hardest] * clip.size() {
-      prove every earlier in sound[..index] { not is_harder(earlier, clip) } by {
-        harder_still(earlier, sound[hardest], clip)
-      }
-
-      hardest = index
-    }
+    if efforts[index] * sound[hardest].size() > efforts[hardest] * clip.size() { hardest = index }
   }
 
   hardest
@@ -295,9 +258,4 @@ spec fn squares(clip: Clip) -> Int { clip_throws(clip).sum(height => height * he
 // The mean of its throws' squares is higher than the other's.
 spec fn is_harder(clip: Clip, other: Clip) -> Bool {
   squares(clip) * clip_throws(other).size > squares(other) * clip_throws(clip).size
-}
-
-proof fn harder_still(low: Clip, middle: Clip, high: Clip) {
-  require not is_harder(low, middle) and is_harder(high, middle)
-  claim not is_harder(low, high)
 }

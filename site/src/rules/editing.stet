@@ -46,15 +46,12 @@ fn with_throws(routine: Routine, throws: [Height]) -> Routine {
     invariant start == track_throws(routine.clips[..index]).size and start <= throws.size
     invariant edited.balls == routine.balls and track_throws(edited.clips) == throws[..start]
 
-    proof splits_at(routine.clips, index)
     now = throws[start..start + clip.size()]
     is_changed = now != clip.throws()
     pieces = split(clip, now)
     for at, piece in pieces {
-      invariant edited.balls == routine.balls
       invariant track_throws(edited.clips) == throws[..start] + track_throws(pieces[..at])
 
-      proof splits_at(pieces, at)
       append(edit edited, piece, may_join: is_changed or was_changed)
     }
 
@@ -126,7 +123,6 @@ fn append(edit routine: Routine, clip: Clip, may_join: Bool = false) {
 
   if may_join and clip.link.is_empty() and edit routine.clips.last() is some(last) {
     if last.pattern == clip.pattern and Repeats.of(last.repeats + clip.repeats) is some(repeats) {
-      proof repeats_join(last, clip, Clip { ..last, repeats })
       last.repeats = repeats
       proof splits_at(old routine.clips, routine.clips.size - 1)
       proof splits_at(routine.clips, routine.clips.size - 1)

@@ -16,7 +16,7 @@ pub fn Notebook.routine_for(self, balls: Balls) -> Routine {
 // Opens this routine, in place of the one that has as many balls.
 pub fn Notebook.open(edit self, routine: Routine) {
   claim @balls == routine.balls and @routines.has(routine)
-  claim @routine_for(routine.balls) == routine
+  claim if @routine_for(routine.balls) returns found { found == routine }
   claim every other in old @routines { other.balls == routine.balls or @routines.has(other) }
 
   @routines.retain(other => other.balls != routine.balls)

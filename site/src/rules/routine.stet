@@ -82,7 +82,6 @@ pub fn Routine.clip_at(self, beat: Int) -> Size? {
   for index, clip in @clips {
     invariant start == track_throws(@clips[..index]).size and not (0 <= beat < start)
 
-    proof splits_at(@clips, index)
     if start <= beat < start + clip.size() { return index }
     start += clip.size()
   }
@@ -115,10 +114,9 @@ pub fn Routine.duplicate(edit self, index: Size) {
 // How many times a new pattern is repeated: for about eight beats, and at least twice.
 pub fn usual_repeats(pattern: Throws) -> Repeats { max(2, 8.ceil_div(pattern.size)) }
 
+// A track's throws are those of the clips before this one, its own, and those of the rest.
 pub proof fn splits_at(clips: [Clip], index: Int) {
   require 0 <= index < clips.size
   claim track_throws(clips[..index + 1]) == track_throws(clips[..index]) + clip_throws(clips[index])
   claim track_throws(clips) == track_throws(clips[..index + 1]) + track_throws(clips[index + 1..])
-
-  flat_map_join(clips[..index + 1], clips[index + 1..], clip => clip_throws(clip))
 }

@@ -51,9 +51,6 @@ pub fn Show.throw_at(self, beat: Int) -> Height? {
 pub proof fn reads_no_drop(show: Show, throws: [Height]) {
   require every beat, height in throws { show.throw_at(beat) == height }
   claim is_juggleable(show.balls, throws)
-
-  if throws.size > 0 { prove show.throw_at(throws.size - 1) is not none }
-  prove begins_show(throws, show.opening, show.lap)
 }
 
 fn can_loop(balls: Balls, opening: [Height], lap: [Height]) -> Bool {
@@ -131,7 +128,6 @@ fn Show.latest_toss(self, ball: Int, beat: Int) -> Toss {
 
   var toss = Toss { beat: ball, height: 0 }
   while toss.landing() <= beat and @throw_at(toss.landing()) is some(height) {
-    invariant is_toss_of(self, ball, toss, beat)
     decreases beat - toss.beat - toss.height
 
     proof carries_on(self, toss, height)

@@ -1,5 +1,6 @@
 part of editing
 
+// Two clips with one pattern have the same throws as a clip that has the repeats of both.
 proof fn repeats_join(first: Clip, second: Clip, both: Clip) {
   require first.pattern == both.pattern and second.pattern == both.pattern
   require first.link == both.link and second.link.is_empty()
@@ -7,6 +8,7 @@ proof fn repeats_join(first: Clip, second: Clip, both: Clip) {
   claim clip_throws(both) == clip_throws(first) + clip_throws(second)
 }
 
+// A clip's throws are its link and then each of its repeats.
 proof fn spells_repeats(clip: Clip, repeats: [[Height]]) {
   require repeats.size == clip.repeats and every repeat in repeats { repeat == clip.pattern }
   claim clip_throws(clip) == clip.link + repeats.flat_map(repeat => repeat)

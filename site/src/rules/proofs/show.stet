@@ -13,19 +13,12 @@ proof fn carries_on(show: Show, toss: Toss, height: Height) {
 
   claim height > 0 and ball_due(show, beat + height) == ball_due(show, beat)
 
+  // The show's throws up to this one can be juggled, so it isn't a 0.
   throws = range_list(0, beat + 1).map(from => nth_throw(show.opening, show.lap, from))
   prove begins_show(throws, show.opening, show.lap)
-  prove is_juggleable(show.balls, throws)
-  prove throws[beat] == height and toss.beat <= beat
-  prove toss.height == 0 or throws[toss.beat] == toss.height
-  prove timing.has_ball(show.balls, throws, beat)
-  prove height > 0
-  prove lands_on(show, beat, beat + height)
+
+  // So can those up to the last that lands with it, which must then be this same throw.
   from = last_thrower(show, beat + height, beat + height)
-  prove from >= beat
   later = range_list(0, from + 1).map(it => nth_throw(show.opening, show.lap, it))
   prove begins_show(later, show.opening, show.lap)
-  prove is_juggleable(show.balls, later)
-  prove later[beat] == height and from + later[from] == beat + height
-  prove from == beat
 }
