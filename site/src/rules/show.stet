@@ -86,7 +86,7 @@ pub fn looped(accepted: Accepted, span: Span, room: Room) -> Show? {
     show.balls == accepted.balls
       and show.opening == accepted.throws[..span.start]
       and show.lap.starts_with(accepted.throws[span.start..span.end])
-      and every height in show.lap[span.size()..] { stays_under_ceiling(room, height) }
+      and every height in show.lap[span.end - span.start..] { stays_under_ceiling(room, height) }
   }
 
   if not (0 <= span.start < span.end <= accepted.throws.size) { return none }
