@@ -35,6 +35,16 @@ test "Undo brings back a replaced routine that wasn't the open one" {
   expect throws(tab) == "53"
 }
 
+test "Undo brings back a replaced routine after another tab has looked at other balls" {
+  first = open_with("441x2")
+  second = open_tab("/?balls=3&routine=531x1")
+  second.click("Open it")
+  first.click("4 balls")
+  second.click("3 balls")
+  second.click("Undo")
+  expect throws(second) == "441441"
+}
+
 test "an address that's been mangled changes nothing" {
   tab = open_tab(each("/?balls=9&routine=3x2", "/?routine=3x2", "/?balls=3&routine=3x99999"))
   expect tab.is_visible("The routine in that address couldn't be read.") and throws(tab).size == 30

@@ -31,6 +31,17 @@ test "each number of balls has its own routine, and they all outlast a reload" {
   expect throws(tab) == "53535353"
 }
 
+test "Redo outlasts a look at another number of balls" {
+  tab = open_with("3x2")
+  tab.click("Add 42")
+  tab.click("Undo")
+  tab.click("4 balls")
+  tab.click("3 balls")
+  expect not tab.is_disabled("Redo")
+  tab.click("Redo")
+  expect throws(tab) == "3342424242"
+}
+
 test "Undo doesn't wipe out what another tab has done" {
   first = open_with("3x2")
   second = open_tab("/")
