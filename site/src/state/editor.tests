@@ -1,4 +1,5 @@
-import test_tabs { css }
+import random
+import test_tabs { css, open_tab }
 import ../testing { open_with, throws }
 
 with test_tabs
@@ -21,4 +22,54 @@ test "every way of growing a routine can reach 600 beats, and none can pass it" 
   tab.click(button)
   expect throws(tab).size == if excess == 0 { 600 } else { size }
   expect tab.is_visible("A routine can have up to 600 beats.") == (excess == 1)
+}
+
+// What one tab can bring back of one routine, with the nearest last.
+data Versions { earlier: List<Text> = [], later: List<Text> = [] }
+
+// Two tabs take turns at random with two routines. Only an edit of a routine costs it its Redo, and
+// only another tab's change to that same routine costs it its Undo.
+test "Undo and Redo keep every version of each routine, whatever else is done" (seed: u32) {
+  set_time_limit(120s)
+  var rng = random.new(seed)
+  tabs = [open_with("3x2"), open_tab("/")]
+  var versions = Map<(Int, Int), Versions>(), routines = Map<Int, Text>()
+  var turn = 0, balls = 3
+  for _ in 0..30 {
+    if rng.below(4) == 0 { turn = 1 - turn }
+    tab = tabs[turn]
+    before = throws(tab)
+    routines[balls] = before
+    edit own = versions.get_or_insert((turn, balls), Versions {})
+    expect tab.is_disabled("Undo") == own.earlier.is_empty()
+    expect tab.is_disabled("Redo") == own.later.is_empty()
+
+    match rng.below(4) {
+      0 => {
+        balls = if balls == 3 { 4 } else { 3 }
+        tab.click("{balls} balls")
+        if routines.get(balls) is some(left) { expect throws(tab) == left }
+        continue
+      }
+      1 => {
+        tab.click(if before.size > 10 { "Clear the track" } else { "Add {balls}" })
+        own.earlier.push(before)
+        own.later.clear()
+      }
+      2 => {
+        expected = own.earlier.pop() else continue
+        tab.click("Undo")
+        expect throws(tab) == expected
+        own.later.push(before)
+      }
+      else => {
+        expected = own.later.pop() else continue
+        tab.click("Redo")
+        expect throws(tab) == expected
+        own.earlier.push(before)
+      }
+    }
+
+    versions[(1 - turn, balls)] = Versions {}
+  }
 }
