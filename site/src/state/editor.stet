@@ -14,16 +14,21 @@ import ../rules/timing { Balls, Height, accept }
 import ./player
 import ./settings
 
-live saved = storage.slot("notebook", Notebook {}, on.outside_change: start_afresh())
-var history = History<Routine>.new(max_steps: 200)
+// The steps that Undo and Redo can take, and the routine that they start from.
+type Trail { history: History<Routine> = History<Routine>.new(max_steps: 200), latest: Routine }
+
+live saved = storage.slot("notebook", Notebook {}, on.outside_change: follow_other_tab())
+
+// Each routine has its own, so that opening or editing one costs the others nothing.
+var trails = Map<Balls, Trail>()
 var chosen_beat: Int? = none
 
 pub live current = @saved.value.routine_for(@saved.value.balls)
 pub live throws = @current.throws()
 pub live accepted = accept(@current.balls, @throws)
 pub live trouble = find_trouble(@current)
-pub live can_undo = @history.can_undo()
-pub live can_redo = @history.can_redo()
+pub live can_undo = @trails.get(@current.balls)?.history.can_undo() else false
+pub live can_redo = @trails.get(@current.balls)?.history.can_redo() else false
 
 // The beat whose throw, and whose clip, the controls act on.
 pub live selected: Size? = if @chosen_beat is some(beat) and 0 <= beat < @throws.size {
@@ -34,9 +39,10 @@ pub live selected: Size? = if @chosen_beat is some(beat) and 0 <= beat < @throws
 
 pub live selected_clip: Size? = if @selected is some(beat) { @current.clip_at(beat) } else { none }
 
-// After another tab's change, Undo would wipe out its work, and the beats may be other throws.
-fn start_afresh() {
-  @history.clear()
+// In a routine that another tab has changed, Undo would wipe out its work. The beats may now be
+// other throws, too.
+fn follow_other_tab() {
+  @trails.retain((balls, trail) => trail.latest == @saved.value.routine_for(balls))
   @chosen_beat = none
   player.stop_looping()
 }
@@ -55,7 +61,8 @@ fn commit(edited: Routine) -> ignorable Bool {
   }
 
   if edited != @current {
-    @history.record(@current)
+    edit trail = @trails.get_or_insert(@current.balls, Trail { latest: @current })
+    trail.history.record(replace(edit trail.latest, edited))
     open(edited)
   }
 
@@ -75,23 +82,25 @@ fn open(edited: Routine) {
 }
 
 pub fn take_back() {
-  var earlier = copy @current
-  if @history.undo(edit earlier) { open(earlier) }
+  edit trail = @trails.get(@current.balls) else return
+  if trail.history.undo(edit trail.latest) { open(copy trail.latest) }
 }
 
 pub fn do_again() {
-  var later = copy @current
-  if @history.redo(edit later) { open(later) }
+  edit trail = @trails.get(@current.balls) else return
+  if trail.history.redo(edit trail.latest) { open(copy trail.latest) }
 }
 
-pub fn switch_to(balls: Balls) { commit(@saved.value.routine_for(balls)) }
+pub fn switch_to(balls: Balls) {
+  if balls != @current.balls { open(@saved.value.routine_for(balls)) }
+}
 
 pub fn would_lose_work(incoming: Routine) -> Bool {
   own = @saved.value.routine_for(incoming.balls)
   own != starter(incoming.balls) and write_routine(own) != write_routine(incoming)
 }
 
-// The routine that's replaced is opened first, since Undo only knows of routines that were open.
+// The routine that's replaced is opened first, so that this is an edit of it which can be undone.
 pub fn adopt(incoming: Routine) {
   switch_to(incoming.balls)
   commit(incoming)

@@ -29,9 +29,9 @@ data Versions { earlier: List<Text> = [], later: List<Text> = [] }
 
 // Two tabs take turns at random with two routines. Only an edit of a routine costs it its Redo, and
 // only another tab's change to that same routine costs it its Undo.
-test "Undo and Redo keep every version of each routine, whatever else is done" (seed: u32) {
+test "Undo and Redo keep every version of each routine, whatever else is done" {
   set_time_limit(120s)
-  var rng = random.new(seed)
+  var rng = random.new(each(0..10))
   tabs = [open_with("3x2"), open_tab("/")]
   var versions = Map<(Int, Int), Versions>(), routines = Map<Int, Text>()
   var turn = 0, balls = 3

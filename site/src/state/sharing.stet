@@ -42,7 +42,7 @@ fn routine_in_address() -> Routine? {
 fn asks_to_replace(shared: Routine) -> Bool {
   await dialog.confirm(
     "Open the shared routine?",
-    detail: "It replaces your own {shared.balls}-ball routine. Undo brings that back until you leave the page.",
+    detail: "It replaces your own {shared.balls}-ball routine. Undo in this tab brings that back, but not after you leave the page or edit the new one in another tab.",
     accept: "Open it",
     decline: "Keep mine",
   )

@@ -26,8 +26,8 @@ test "each number of balls has its own routine, and they all outlast a reload" {
   tab.reload()
   expect throws(tab) == "53535353"
   tab.click("3 balls")
-  expect throws(tab) == "33"
-  tab.click("Undo")
+  expect throws(tab) == "33" and tab.is_disabled("Undo")
+  tab.click("4 balls")
   expect throws(tab) == "53535353"
 }
 
