@@ -42,6 +42,19 @@ test "Redo outlasts a look at another number of balls" {
   expect throws(tab) == "3342424242"
 }
 
+test "typing a throw over itself isn't a step for Undo, and leaves Redo alone" {
+  tab = open_with("3x2 441x1")
+  tab.click("Beat 1: 3")
+  tab.click("Remove")
+  tab.click("Add 42")
+  tab.click("Undo")
+  tab.click("Beat 1: 4")
+  tab.press("4")
+  expect not tab.is_disabled("Redo")
+  tab.click("Undo")
+  expect throws(tab) == "33441"
+}
+
 test "Undo doesn't wipe out what another tab has done" {
   first = open_with("3x2")
   second = open_tab("/")
