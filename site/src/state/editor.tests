@@ -1,5 +1,5 @@
 import random
-import test_tabs { css, open_tab }
+import test_tabs { BrowserTab, css, open_tab }
 import ../testing { open_with, throws }
 
 with test_tabs
@@ -24,15 +24,28 @@ test "every way of growing a routine can reach 600 beats, and none can pass it" 
   expect tab.is_visible("A routine can have up to 600 beats.") == (excess == 1)
 }
 
+// Half of these put a throw back just as it was.
+fn try_an_edit(tab: BrowserTab, balls: Int, edit rng: random.Rng) {
+  before = throws(tab)
+  if before.is_empty() or rng.below(4) == 0 {
+    tab.click(if before.size > 20 { "Clear the track" } else { "Add {balls}" })
+    return
+  }
+
+  beat = rng.below(before.size)
+  tab.click(css("#beat-{beat}"))
+  tab.press(if rng.below(3) == 0 { "delete" } else { before[beat..beat + 1] })
+}
+
 // What one tab can bring back of one routine, with the nearest last.
 data Versions { earlier: List<Text> = [], later: List<Text> = [] }
 
-// Two tabs take turns at random with two routines. Only an edit of a routine costs it its Redo, and
-// only another tab's change to that same routine costs it its Undo.
+// Two tabs take turns at random with two routines. Only a change to a routine's throws costs it its
+// Redo, and only another tab's change to them costs it its Undo.
 test "Undo and Redo keep every version of each routine, whatever else is done" {
   set_time_limit(120s)
   var rng = random.new(each(0..10))
-  tabs = [open_with("3x2"), open_tab("/")]
+  tabs = [open_with("3x2 441x1 42x1"), open_tab("/")]
   var versions = Map<(Int, Int), Versions>(), routines = Map<Int, Text>()
   var turn = 0, balls = 3
   for _ in 0..30 {
@@ -44,19 +57,20 @@ test "Undo and Redo keep every version of each routine, whatever else is done" {
     expect tab.is_disabled("Undo") == own.earlier.is_empty()
     expect tab.is_disabled("Redo") == own.later.is_empty()
 
-    match rng.below(4) {
+    match rng.below(5) {
       0 => {
         balls = if balls == 3 { 4 } else { 3 }
         tab.click("{balls} balls")
         if routines.get(balls) is some(left) { expect throws(tab) == left }
         continue
       }
-      1 => {
-        tab.click(if before.size > 10 { "Clear the track" } else { "Add {balls}" })
+      1 | 2 => {
+        try_an_edit(tab, balls, edit rng)
+        if throws(tab) == before { continue }
         own.earlier.push(before)
         own.later.clear()
       }
-      2 => {
+      3 => {
         expected = own.earlier.pop() else continue
         tab.click("Undo")
         expect throws(tab) == expected
