@@ -6,6 +6,11 @@ import ./timing { Balls }
 
 pub fn write_routine(routine: Routine) -> Text { routine.clips.map(write_clip).join(" ") }
 
+// They differ at most in their clips' ids, which she never sees, and which any edit may renumber.
+pub fn reads_alike(routine: Routine, other: Routine) -> Bool {
+  routine.balls == other.balls and write_routine(routine) == write_routine(other)
+}
+
 fn write_clip(clip: Clip) -> Text {
   link = if clip.link.is_empty() { "" } else { "{spell(clip.link)}_" }
   "{link}{spell(clip.pattern)}x{clip.repeats}"

@@ -8,6 +8,14 @@ expect written("").clips.is_empty()
 expect write_routine(written(" 3x6  45_60x4 ")) == "3x6 45_60x4"
 expect written("3x300 3x300").size() == 600
 
+test "routines read alike whatever their ids, but not with other clips or balls" {
+  var renumbered = written("3x2 4_51x2")
+  renumbered.clips[0].id = 9
+  expect reads_alike(renumbered, written("3x2 4_51x2"))
+  expect not reads_alike(renumbered, written("3x2 4x1 51x2"))
+  expect not reads_alike(renumbered, written("3x2 4_51x2", balls: 4))
+}
+
 test "text that isn't a routine is refused" {
   text = each("3", "3x", "x3", "3x0", "3x-1", "4_x2", "4_4_4x1", "zx2", "3x601", "3x300 3x301")
   expect read_routine(3, text) is none

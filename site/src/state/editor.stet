@@ -7,7 +7,7 @@ import ../rules/advice { find_trouble, link_up }
 import ../rules/editing { with_landing, with_throw }
 import ../rules/landings { next_landing }
 import ../rules/library { starter }
-import ../rules/notation { write_routine }
+import ../rules/notation { reads_alike }
 import ../rules/notebook { Notebook }
 import ../rules/routine { Repeats, Routine, Throws, max_beats, usual_repeats }
 import ../rules/timing { Balls, Height, accept }
@@ -60,7 +60,7 @@ fn commit(edited: Routine) -> ignorable Bool {
     return false
   }
 
-  if edited != @current {
+  if not reads_alike(edited, @current) {
     edit trail = @trails.get_or_insert(@current.balls, Trail { latest: @current })
     trail.history.record(replace(edit trail.latest, edited))
     open(edited)
@@ -97,7 +97,7 @@ pub fn switch_to(balls: Balls) {
 
 pub fn would_lose_work(incoming: Routine) -> Bool {
   own = @saved.value.routine_for(incoming.balls)
-  own != starter(incoming.balls) and write_routine(own) != write_routine(incoming)
+  not reads_alike(own, starter(incoming.balls)) and not reads_alike(own, incoming)
 }
 
 // The routine that's replaced is opened first, so that this is an edit of it which can be undone.
