@@ -33,10 +33,23 @@ test "throws that hit are counted and marked, and there are two ways to make the
   expect report(tab)[0] == "It fits under the ceiling" and tab.count(css(".too-high")) == 0
 }
 
-test "a throw that can't be made to fit says so" {
-  expect report(open_with("9x1")) == [
+// Kneeling leaves 1.715 m to rise in, which takes 1.1826 s. A 9 flies for 7.7 beats, so that's
+// 390.7 a minute.
+test "a throw that only fits if she both kneels and speeds up is offered both" {
+  tab = open_with("9x1")
+  expect report(tab) == [
     "1 throw hits the ceiling",
     "The first is on beat 1. A throw of 9 reaches 5.95 m.",
+    "Kneel, and raise the tempo to 391",
+  ]
+  tab.click("Kneel, and raise the tempo to 391")
+  expect report(tab)[0] == "It fits under the ceiling"
+}
+
+test "a throw that can't be made to fit says so" {
+  expect report(open_with("ax1")) == [
+    "1 throw hits the ceiling",
+    "The first is on beat 1. A throw of a reaches 7.32 m.",
     "No tempo is fast enough for that in this room.",
   ]
 }
