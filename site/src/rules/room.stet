@@ -101,3 +101,35 @@ pub fn Room.slowest_tempo(self, height: Height) -> Tempo? {
 
   none
 }
+
+// The room as it would be with each change that lets this throw fit: the least rise in tempo, or
+// kneeling.
+pub fn Room.ways_to_fit(self, height: Height) -> List<Room> {
+  claim every way in result {
+    way.ceiling_cm == @ceiling_cm
+      and way.stature_cm == @stature_cm
+      and stays_under_ceiling(way, height)
+  }
+
+  // Each is at her own tempo, or else the slowest that will do.
+  claim every way in result {
+    way.tempo == @tempo or every tempo in min_tempo..way.tempo {
+      not stays_under_ceiling(Room { ..way, tempo }, height)
+    }
+  }
+
+  // She's only told that there's no way when there's none, standing or kneeling.
+  claim if result.is_empty() {
+    every tempo in min_tempo..=max_tempo {
+      every is_kneeling: Bool {
+        not stays_under_ceiling(Room { ..self, tempo, is_kneeling }, height)
+      }
+    }
+  }
+
+  kneeling = Room { ..self, is_kneeling: true }
+  var ways = List<Room>()
+  if @slowest_tempo(height) is some(tempo) { ways.push(Room { ..self, tempo }) }
+  if kneeling.fits(height) { ways.push(kneeling) }
+  ways
+}

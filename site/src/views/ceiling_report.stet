@@ -48,17 +48,14 @@ fn spare(mm: Int) -> Text {
 
 // The changes that would each let this throw fit.
 pub view MakeRoom(height: Height) {
-  live kneeling = Room { ..settings.current, is_kneeling: true }
-  live slowest = settings.current.slowest_tempo(height)
+  live ways = settings.current.ways_to_fit(height)
 
-  if @slowest is some(tempo) {
-    <button class="small" on.click={settings.set(Room { ..settings.current, tempo })}>
-      "Raise the tempo to {tempo}"
-    </button>
+  for place, way in @ways key place {
+    <button class="small" on.click={settings.set(way)}>{describe(settings.current, way)}</button>
   }
-  if @kneeling.fits(height) {
-    <button class="small" on.click={settings.set(@kneeling)}>"Kneel down"</button>
-  } else if @slowest is none {
-    <p>"No tempo is fast enough for that in this room."</p>
-  }
+  if @ways.is_empty() { <p>"No tempo is fast enough for that in this room."</p> }
+}
+
+fn describe(room: Room, way: Room) -> Text {
+  if way.is_kneeling == room.is_kneeling { "Raise the tempo to {way.tempo}" } else { "Kneel down" }
 }
