@@ -103,7 +103,7 @@ pub fn Room.slowest_tempo(self, height: Height) -> Tempo? {
 }
 
 // The room as it would be with each change that lets this throw fit: the least rise in tempo, or
-// kneeling.
+// kneeling, or both if neither is enough.
 pub fn Room.ways_to_fit(self, height: Height) -> List<Room> {
   claim every way in result {
     way.ceiling_cm == @ceiling_cm
@@ -131,5 +131,9 @@ pub fn Room.ways_to_fit(self, height: Height) -> List<Room> {
   var ways = List<Room>()
   if @slowest_tempo(height) is some(tempo) { ways.push(Room { ..self, tempo }) }
   if kneeling.fits(height) { ways.push(kneeling) }
+  if ways.is_empty() and kneeling.slowest_tempo(height) is some(tempo) {
+    ways.push(Room { ..kneeling, tempo })
+  }
+
   ways
 }

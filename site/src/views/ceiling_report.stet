@@ -57,5 +57,6 @@ pub view MakeRoom(height: Height) {
 }
 
 fn describe(room: Room, way: Room) -> Text {
-  if way.is_kneeling == room.is_kneeling { "Raise the tempo to {way.tempo}" } else { "Kneel down" }
+  if way.is_kneeling == room.is_kneeling { return "Raise the tempo to {way.tempo}" }
+  if way.tempo == room.tempo { "Kneel down" } else { "Kneel, and raise the tempo to {way.tempo}" }
 }
