@@ -1,7 +1,7 @@
 // The search, beside a plain one that shares none of its code, for every number of balls and every
 // height of ceiling.
 import random
-import ./advice { height_needed }
+import ./advice { height_needed, lower_links }
 import ./links { find_links }
 import ./pattern { is_pattern }
 import ./room { Room }
@@ -143,5 +143,34 @@ test "the throw that a link is said to need is the least that will do" (seed: u3
         plain_costs(due_after(balls, before), highest, due => plain_throws(due, next) is not none)
       expect costs.is_empty() == (highest < needed)
     }
+  }
+}
+
+// The throws are cut into clips anywhere, as drags can leave them, and may end in a drop.
+test "a link that's too high is offered a lower one whenever any would do" (seed: u32) {
+  set_time_limit(120s)
+  var rng = random.new(seed)
+  for balls in 2..=7 {
+    highest = balls + rng.below(3)
+    throws = any_throws(balls, highest + 2, edit rng)
+    start = 1 + rng.below(6)
+    link_end = start + 1 + rng.below(4)
+    clip_end = link_end + 1 + rng.below(2)
+    end = clip_end + 1 + rng.below(4)
+    var routine = Routine { balls }
+    routine.add(throws[..start], 1)
+    routine.add(throws[link_end..clip_end], 1)
+    routine.add(throws[clip_end..end], 1)
+    routine.clips[1].link = throws[start..link_end]
+    if rng.below(2) == 0 { routine.add([2, 1], 1) }
+
+    costs = plain_costs(
+      due_after(balls, throws[..start]),
+      highest,
+      due => plain_throws(due, throws[link_end..end]) is not none,
+    )
+    is_too_high = throws[start..link_end].any(height => height > highest)
+    expect (lower_links(routine, room_up_to(highest)) is not none)
+      == (is_too_high and not costs.is_empty())
   }
 }
