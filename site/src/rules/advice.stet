@@ -82,8 +82,24 @@ pub fn links_into(routine: Routine, index: Size, room: Room) -> List<List<Height
     is_safely_linked(routine.with_link(index, link), index, room)
   }
 
+  links_leading_to(routine, index, lasting_throws(routine.balls, routine.clips[index]), room)
+}
+
+// The links for this clip that lead into all of `next`, which begins with its pattern's repeats.
+fn links_leading_to(
+  routine: Routine,
+  index: Size,
+  next: [Height],
+  room: Room,
+) -> List<List<Height>> {
+  require index < routine.clips.size
+  proved require leads_with(next, routine.clips[index])
+  claim every link in result {
+    is_safe_link(routine.balls, track_throws(routine.clips[..index]), link, next, room)
+      and is_safely_linked(routine.with_link(index, link), index, room)
+  }
+
   before = accept_before(routine, index) else return []
-  next = lasting_throws(routine.balls, routine.clips[index])
   links = find_links(before, next, room)
   prove every link in links {
     is_safely_linked(routine.with_link(index, link), index, room)
@@ -127,9 +143,19 @@ fn lasting_throws(balls: Balls, clip: Clip) -> List<Height> {
   repeated(clip.pattern, clip.repeats) + repeated(clip.pattern, extra)
 }
 
+// The throws from the start of this clip's pattern, through the clips that come before `end`.
+fn throws_onward(routine: Routine, index: Size, end: Size) -> List<Height> {
+  require index < routine.clips.size and end <= routine.clips.size
+  claim leads_with(result, routine.clips[index])
+
+  clip = routine.clips[index]
+  later = routine.clips[index + 1..max(index + 1, end)]
+  repeated(clip.pattern, clip.repeats) + later.flat_map(it => it.throws())
+}
+
 // The first clip whose link hits the ceiling and needn't, with the links that would fit. A later
 // clip may be waiting for the ball that the high throw sends it, so a link that would cause a drop
-// there is left out.
+// there is left out. If that leaves none, the search has to lead into those later clips too.
 pub fn lower_links(routine: Routine, room: Room) -> (Size, List<List<Height>>)? {
   claim if result is some((index, links)) {
     index < routine.clips.size
@@ -151,13 +177,28 @@ pub fn lower_links(routine: Routine, room: Room) -> (Size, List<List<Height>>)? 
 
   for index, clip in routine.clips {
     if clip.link.all(height => room.fits(height)) { continue }
-    sound = sound_clips(routine)
-    links = links_into(routine, index, room)
-      .filter(link => sound_clips((copy routine).with_link(index, link)) >= sound)
-    if not links.is_empty() { return (index, links) }
+    usual = harmless(routine, index, links_into(routine, index, room))
+    if not usual.is_empty() { return (index, usual) }
+
+    next = throws_onward(routine, index, sound_clips(routine))
+    others = harmless(routine, index, links_leading_to(routine, index, next, room))
+    if not others.is_empty() { return (index, others) }
   }
 
   none
+}
+
+// Those of these links with which she gets as far as she does now.
+fn harmless(routine: Routine, index: Size, links: [List<Height>]) -> List<List<Height>> {
+  require index < routine.clips.size
+  claim every link in result {
+    links.has(link) and every count in 0..=routine.clips.size {
+      if gets_through(routine, count) { gets_through(routine.with_link(index, link), count) }
+    }
+  }
+
+  sound = sound_clips(routine)
+  links.filter(link => sound_clips((copy routine).with_link(index, link)) >= sound)
 }
 
 // The least that a link into this clip could have as its highest throw, with no ceiling in the way.

@@ -58,7 +58,7 @@ test "a lower link isn't offered if it would make her drop further on" {
 // Each is two drags from library patterns. In the first, the 1 needs no link, but then the 3 would
 // collide. In the second, the usual 56 leads into 71 but not into what follows it.
 test "a lower link is found even if the usual ones would make her drop further on" {
-  expect lowered("45_60x2 16_1x1 3x1") == (1, [[1, 4]])
+  expect lowered("45_60x2 16_1x1 3x1") == (1, [[1, 4], [5, 0]])
   expect lowered("4x4 75_71x1 70x1", balls: 4, room: Room { tempo: 270 }) == (1, [[6, 6]])
 }
 
