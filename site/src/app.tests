@@ -42,6 +42,12 @@ test "stepping pauses, and shows each ball in the air with its number" {
   expect position(tab) == "Ready"
 }
 
+test "there's no beat before she's ready" {
+  tab = open_with("3x4")
+  tab.click("Previous beat")
+  expect position(tab) == "Ready"
+}
+
 test "she plays on with the sound turned on, and off again" {
   tab = open_tab("/")
   tab.set_frame_rate(20)

@@ -52,6 +52,23 @@ test "a loop whose way back would hit the ceiling jumps back instead" {
   expect note(tab) == "Looping beats 4 to 6, with 4 to link back"
 }
 
+test "she keeps her place in a later lap when the way back stops fitting" {
+  tab = open_with("4_51x1 2_3x4 4_51x4")
+  tab.click("Beat 5: 3")
+  tab.click("Loop this pattern")
+  expect positions(tab, 7)[6] == "Beat 5 of 17"
+  tab.type("Tempo", "150")
+  expect position(tab) == "Beat 5 of 17" and tab.texts(css(".stage .height")) == ["3", "5"]
+}
+
+test "stepping goes round a loop that jumps back" {
+  tab = open_with("4_51x1 2_3x2 441x1")
+  tab.type("Tempo", "150")
+  tab.click("Beat 5: 3")
+  tab.click("Loop this pattern")
+  expect positions(tab, 4) == ["Beat 5 of 9", "Beat 6 of 9", "Beat 4 of 9", "Beat 5 of 9"]
+}
+
 test "a loop says when it has a fault in it, and ends when the beats move" {
   tab = open_with("3x4 441x2")
   tab.click("Beat 6: 4")
