@@ -1,3 +1,4 @@
+import random
 import test_tabs { BrowserTab, css, open_tab, wait }
 import ../testing { open_with, position }
 
@@ -67,6 +68,26 @@ test "stepping goes round a loop that jumps back" {
   tab.click("Beat 5: 3")
   tab.click("Loop this pattern")
   expect positions(tab, 4) == ["Beat 5 of 9", "Beat 6 of 9", "Beat 4 of 9", "Beat 5 of 9"]
+}
+
+// At these tempos the highest throws are 3, 4 and 5, so a way back may come, go or change.
+test "steps go through a loop's beats in order, whatever the tempo does between them" {
+  (first, last) = each((1, 3), (4, 6), (7, 10), (11, 15))
+  var rng = random.new(first)
+  tab = open_with("4_51x1 2_3x2 45_60x1 12_3x3")
+  tab.click(css("#beat-{first - 1}"))
+  tab.click("Loop this pattern")
+  for step in 0..16 {
+    expected = "Beat {first + step % (last - first + 1)} of 15"
+    expect position(tab) == expected
+    tab.type("Tempo", "{[150, 180, 230][rng.below(3)]}")
+    expect position(tab) == expected
+
+    tab.click("Next beat")
+    for _ in 0..15 {
+      if position(tab) == "Linking back" { tab.click("Next beat") }
+    }
+  }
 }
 
 test "a loop says when it has a fault in it, and ends when the beats move" {
