@@ -43,11 +43,15 @@ pub fn Performance.last_landing(self) -> Int {
   @show.tosses(@show.opening.size).map(toss => toss.landing()).max() else 0
 }
 
+// How many whole laps she has done by this time.
+pub fn Performance.laps_done(self, time: F64) -> Int {
+  if @show.lap.is_empty() { return 0 }
+  max(beat_of(time) - @show.opening.size, 0) / @show.lap.size
+}
+
 // The same moment in the first lap, if the show loops.
 pub fn Performance.first_lap_time(self, time: F64) -> F64 {
-  into_laps = beat_of(time) - @show.opening.size
-  if @show.lap.is_empty() or into_laps < 0 { return time }
-  time - F64(into_laps - into_laps % @show.lap.size)
+  time - F64(@laps_done(time) * @show.lap.size)
 }
 
 fn side(beat: Int) -> F64 {

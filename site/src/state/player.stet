@@ -12,8 +12,10 @@ const rest_after_drop = 7.0
 
 pub type SpeedPercent = Int where 5 <= it <= 200
 
-// In beats from the first throw. It goes on growing through the laps of a loop.
-var time = -lead_in
+// Her place is in beats from the first throw, as if she were in a loop's first lap. The laps are
+// counted apart, so that she stays on her beat when a lap's length changes.
+var place = -lead_in
+var laps = 0
 var chosen_span: Span? = none
 
 pub var is_playing = not Window.matches_media("(prefers-reduced-motion: reduce)")
@@ -35,8 +37,8 @@ live seamless: Show? = if @loop_span is some(span) {
 }
 
 // The linking throws from the end of the loop to its start.
-pub live way_back = if @seamless is some(laps) and @loop_span is some(span) {
-  some(laps.lap[span.size()..].map(height => height))
+pub live way_back = if @seamless is some(show) and @loop_span is some(span) {
+  some(show.lap[span.size()..].map(height => height))
 } else {
   none
 }
@@ -45,6 +47,13 @@ pub live performance = Performance {
   show: @seamless else once_through(editor.accepted),
   room: settings.current,
   ends_in_drop: @seamless is none and editor.trouble is not none,
+}
+
+// In beats from the first throw. It goes on growing through the laps of a loop.
+live time = if @finish is some(end) {
+  min(@place, end)
+} else {
+  @place + F64(@laps * @performance.show.lap.size)
 }
 
 pub live pose = @performance.pose(@time)
@@ -57,11 +66,20 @@ pub live beat = beat_of(@playhead)
 
 live last_place = F64(min(editor.accepted.throws.size, @loop_span?.end else editor.throws.size))
 
+// The beat on which she jumps back, in a loop that has no way back and no drop.
+live jump: F64? = if @seamless is none
+    and @loop_span is some(span)
+    and span.end <= editor.accepted.throws.size {
+  F64(span.end)
+} else {
+  none
+}
+
 // When she starts again.
 live finish: F64? = if @seamless is not none {
   none
-} else if @loop_span is some(span) and span.end <= editor.accepted.throws.size {
-  F64(span.end)
+} else if @jump is not none {
+  @jump
 } else if @performance.ends_in_drop {
   F64(editor.accepted.throws.size) + rest_after_drop
 } else {
@@ -83,8 +101,13 @@ task keep_time {
 }
 
 fn advance(beats: F64) {
-  @time += beats
+  go_to(@time + beats)
   if @finish is some(end) and @time >= end { rewind() }
+}
+
+fn go_to(moment: F64) {
+  @place = @performance.first_lap_time(moment)
+  @laps = @performance.laps_done(moment)
 }
 
 pub fn toggle() { @is_playing = not @is_playing }
@@ -92,24 +115,27 @@ pub fn set_speed(percent: SpeedPercent) { @speed_percent = percent }
 
 // Goes to the start of the loop, or else of the routine.
 pub fn rewind() {
-  @time = if @loop_span is some(span) { min(F64(span.start), @last_place) } else { -lead_in }
+  go_to(if @loop_span is some(span) { min(F64(span.start), @last_place) } else { -lead_in })
 }
 
 // Goes to a little before this beat.
-pub fn cue(beat: Int) { @time = min(F64(beat), @last_place) - lead_in }
+pub fn cue(beat: Int) { go_to(min(F64(beat), @last_place) - lead_in) }
 
 // Goes to this beat, and ends the loop if that would never reach it.
 pub fn seek(beat: Int) {
   if @loop_span is some(span) and beat >= span.end { stop_looping() }
-  @time = min(F64(beat), @last_place)
+  go_to(min(F64(beat), @last_place))
 }
 
 // Pauses on the next beat if `step` is 1, or the one before if it's -1.
 pub fn step_by(step: Int) {
   @is_playing = false
   now = if @seamless is none { @playhead } else { @time }
-  next = max(if step > 0 { now.floor() + 1.0 } else { now.ceil() - 1.0 }, 0.0)
-  @time = if @seamless is none { min(next, @last_place) } else { next }
+  if step < 0 and now <= 0.0 { return }
+
+  next = if step > 0 { max(now.floor() + 1.0, 0.0) } else { now.ceil() - 1.0 }
+  go_to(if @seamless is none { min(next, @last_place) } else { next })
+  if @jump is some(end) and next >= end { rewind() }
 }
 
 pub fn start_looping(span: Span) {
@@ -119,6 +145,6 @@ pub fn start_looping(span: Span) {
 }
 
 pub fn stop_looping() {
-  if @loop_span is not none { @time = @playhead }
+  if @loop_span is not none { go_to(@playhead) }
   @chosen_span = none
 }
