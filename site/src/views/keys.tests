@@ -52,6 +52,15 @@ test "keys play, step and loop" {
   expect tab.is_visible("Looping beats 1 to 2")
 }
 
+test "keys loop beats that cross from one pattern into the next" {
+  tab = open_with("3x4 441x2")
+  tab.click("Beat 3: 3")
+  tab.press("i")
+  for _ in 0..4 { tab.press("right") }
+  tab.press("o")
+  expect tab.texts(css(".loop-note")) == ["Looping beats 3 to 7"]
+}
+
 test "Space pauses when nothing has the focus" {
   tab = test_tabs.open_tab("/")
   tab.press("space")
