@@ -61,6 +61,19 @@ test "keys loop beats that cross from one pattern into the next" {
   expect tab.texts(css(".loop-note")) == ["Looping beats 3 to 7"]
 }
 
+test "any beats can be looped by keys, whichever end is marked first and whatever was looping" {
+  tab = open_with("3x5")
+  is_start_first = each(true, false)
+  for first in 0..5 {
+    for last in first..5 {
+      marks = if is_start_first { [(first, "i"), (last, "o")] } else { [(last, "o"), (first, "i")] }
+      for (beat, key) in marks { tab.press_in(css("#beat-{beat}"), key) }
+      beats = if first == last { "beat {first + 1}" } else { "beats {first + 1} to {last + 1}" }
+      expect tab.texts(css(".loop-note")) == ["Looping {beats}"]
+    }
+  }
+}
+
 test "Space pauses when nothing has the focus" {
   tab = test_tabs.open_tab("/")
   tab.press("space")
