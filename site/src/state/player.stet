@@ -144,6 +144,18 @@ pub fn start_looping(span: Span) {
   rewind()
 }
 
+// The loop keeps its end, unless that's before this beat.
+pub fn loop_from(beat: Int) {
+  end = if @loop_span is some(span) and beat < span.end { span.end } else { editor.throws.size }
+  start_looping(Span { start: beat, end })
+}
+
+// The loop keeps its start, unless that's after this beat.
+pub fn loop_to(beat: Int) {
+  start = if @loop_span is some(span) and span.start <= beat { span.start } else { 0 }
+  start_looping(Span { start, end: beat + 1 })
+}
+
 pub fn stop_looping() {
   if @loop_span is not none { go_to(@playhead) }
   @chosen_span = none

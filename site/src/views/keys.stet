@@ -7,7 +7,7 @@ import ./help
 import ./loop_controls { toggle_loop }
 
 pub type PageAction = play | step(Int) | practice | take_back | do_again | deselect | show_help
-pub type ThrowAction = select(Int) | raise(Int) | nudge(Int) | remove | play
+pub type ThrowAction = select(Int) | raise(Int) | nudge(Int) | remove | loop_from | loop_to | play
 
 pub const page_commands: List<Command<PageAction>> = [
   Command { id: :play, label: "Play or pause", keys: "p" },
@@ -29,6 +29,8 @@ pub const throw_commands: List<Command<ThrowAction>> = [
   Command { id: :nudge(-1), label: "Swap with an earlier landing", keys: "shift+left" },
   Command { id: :nudge(1), label: "Swap with a later landing", keys: "shift+right" },
   Command { id: :remove, label: "Remove its pattern", keys: "delete" },
+  Command { id: :loop_from, label: "Loop from here", keys: "i" },
+  Command { id: :loop_to, label: "Loop up to here", keys: "o" },
   Command { id: :play, label: "Play or pause", keys: "space" },
 ]
 
@@ -72,6 +74,8 @@ fn run_on_throw(command: ThrowAction, beat: Size) {
     :raise(step) => editor.set_throw(beat, editor.throws[beat] + step)
     :nudge(step) => editor.nudge_landing(beat, step)
     :remove => editor.remove(editor.current.clip_at(beat) else return)
+    :loop_from => player.loop_from(beat)
+    :loop_to => player.loop_to(beat)
     :play => player.toggle()
   }
 }
