@@ -63,10 +63,11 @@ pub fn Room.tenths_to_ceiling(self) -> F64 {
   F64(@tempo) / 6.0 * (8.0 * F64(space) / F64(gravity_mm)).sqrt()
 }
 
-// The beats whose throws would hit the ceiling.
+// The beats whose throws would hit the ceiling, once each and in order.
 pub fn Room.ceiling_hits(self, throws: [Height]) -> List<Int> {
   claim every beat in result { 0 <= beat < throws.size }
   claim every beat, height in throws { result.has(beat) != stays_under_ceiling(self, height) }
+  claim every at in 1..result.size { result[at - 1] < result[at] }
 
   var hits = List<Int>()
   for beat, height in throws {
