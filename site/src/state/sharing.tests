@@ -49,3 +49,13 @@ test "an address that's been mangled changes nothing" {
   tab = open_tab(each("/?balls=9&routine=3x2", "/?routine=3x2", "/?balls=3&routine=3x99999"))
   expect tab.is_visible("The routine in that address couldn't be read.") and throws(tab).size == 30
 }
+
+test "her own routine can be opened again after a shared one and a reload" {
+  tab = open_with("3x2 4_51x2")
+  tab.visit("/?balls=3&routine=531x1")
+  tab.click("Open it")
+  tab.reload()
+  tab.click("Replaced routines")
+  tab.click("Open 3 balls: 3 × 2, link 4, 51 × 2")
+  expect throws(tab) == "3345151"
+}
