@@ -25,3 +25,33 @@ pub fn position(tab: BrowserTab) -> Text { tab.texts(css(".position")).join("") 
 
 // The clips on the track, such as "441 × 2".
 pub fn clips(tab: BrowserTab) -> List<Text> { tab.texts(css(".clip .spelling")) }
+
+// The list of replaced routines, with entries such as "3 balls: 3 × 2, link 4, 51 × 2".
+pub fn replaced(tab: BrowserTab) -> List<Text> {
+  tab.click("Replaced routines")
+  var entries = List<Text>()
+  for index, balls in tab.texts(css(".replaced li h3")) {
+    patterns = tab.texts(css(".replaced li:nth-child({index + 1}) .patterns span"))
+    entries.push("{balls}: {patterns.join(", ")}")
+  }
+
+  tab.click("Close")
+  entries
+}
+
+// How that list puts a routine such as "3x2 4_51x2".
+pub fn entry(routine: Str, balls: Int = 3) -> Text {
+  parts = routine.words().list().map(word => if word.has('_') { "link {word}" } else { "{word}" })
+  "{balls} balls: {parts.join(", ").replace("_", ", ").replace("x", " × ")}"
+}
+
+pub fn open_entry(tab: BrowserTab, name: Str) {
+  tab.click("Replaced routines")
+  tab.click("Open {name}")
+}
+
+// Goes to a shared routine's address, and agrees if she's asked.
+pub fn open_shared(tab: BrowserTab, routine: Str, balls: Int = 3) {
+  tab.visit("/?balls={balls}&routine={routine.replace(" ", "+")}")
+  if tab.is_visible("Open it") { tab.click("Open it") }
+}

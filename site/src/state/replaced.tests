@@ -1,0 +1,65 @@
+import json
+import random
+import test_tabs { BrowserTab, open_tab }
+import ../rules/library { starter }
+import ../rules/notation { write_routine }
+import ../rules/notebook { Notebook }
+import ../rules/timing { Balls }
+import ../testing { entry, open_entry, open_shared, open_with, replaced }
+
+with test_tabs
+
+// What she'd find after closing the page.
+fn saved(tab: BrowserTab) -> Notebook {
+  json.decode<Notebook>(tab.stored(:local, "notebook") else panic("nothing is saved"))
+}
+
+data Written { balls: Balls, text: Text }
+
+fn saved_routine(tab: BrowserTab, balls: Balls) -> Written {
+  Written { balls, text: write_routine(saved(tab).routine_for(balls)) }
+}
+
+fn Written.name(self) -> Text { entry(@text, balls: @balls) }
+
+// The rule for what's kept, in the ticket's words.
+fn note_opening(edit kept: List<Written>, own: Written, incoming: Written) {
+  is_starter = own.text == write_routine(starter(own.balls))
+  if own.text != "" and not is_starter and own != incoming and not kept.has(own) {
+    kept.insert(0, own)
+  }
+}
+
+// Two tabs take turns at random with two routines. There are few shared ones, so they recur.
+test "opening a routine never loses one that she has worked on, whatever else is done" {
+  set_time_limit(120s)
+  var rng = random.new(each(0..6))
+  tabs = [open_with("3x2 4_51x1"), open_tab("/")]
+  var kept = List<Written>()
+  for _ in 0..24 {
+    tab = tabs[rng.below(2)]
+    match rng.below(8) {
+      0 | 1 => {
+        balls: Balls = 3 + rng.below(2)
+        shared = Written { balls, text: "{balls}x{1 + rng.below(3)}" }
+        note_opening(edit kept, saved_routine(tab, balls), shared)
+        open_shared(tab, shared.text, balls: balls)
+        expect saved(tab).balls == balls and saved_routine(tab, balls) == shared
+      }
+      2 | 3 => {
+        chosen = rng.choice(kept) else continue
+        note_opening(edit kept, saved_routine(tab, chosen.balls), chosen)
+        open_entry(tab, chosen.name())
+        expect saved(tab).balls == chosen.balls and saved_routine(tab, chosen.balls) == chosen
+      }
+      4 => tab.click("Add {saved(tab).balls}")
+      5 => tab.reload()
+      else => {
+        button = ["Undo", "Redo", "Clear the track", "3 balls", "4 balls"][rng.below(5)]
+        if tab.is_enabled(button) { tab.click(button) }
+      }
+    }
+
+    expect replaced(tabs[rng.below(2)]) == kept.map(it => it.name())
+  }
+}
