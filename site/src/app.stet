@@ -9,6 +9,7 @@ import ./views/header { Header }
 import ./views/help { Help }
 import ./views/inspector { Inspector }
 import ./views/keys
+import ./views/replaced_list { ReplacedList }
 import ./views/room_panel { RoomPanel }
 import ./views/shelf { Shelf }
 import ./views/stage { Stage }
@@ -36,6 +37,7 @@ view Page() {
       <Inspector/>
     </section>
     <Help/>
+    <ReplacedList/>
     <dialog.ConfirmDialog/>
     <toasts.ToastList/>
     <tooltips.Tooltips/>

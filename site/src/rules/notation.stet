@@ -8,7 +8,19 @@ pub fn write_routine(routine: Routine) -> Text { routine.clips.map(write_clip).j
 
 // They differ at most in their clips' ids, which she never sees, and which any edit may renumber.
 pub fn reads_alike(routine: Routine, other: Routine) -> Bool {
-  routine.balls == other.balls and write_routine(routine) == write_routine(other)
+  spec has_same_clips = routine.clips.size == other.clips.size
+    and every index, clip in routine.clips { Clip { ..other.clips[index], id: clip.id } == clip }
+  claim result == (routine.balls == other.balls and has_same_clips)
+
+  if routine.balls != other.balls or routine.clips.size != other.clips.size { return false }
+  for index, clip in routine.clips {
+    twin = other.clips[index]
+    if clip.link != twin.link or clip.pattern != twin.pattern or clip.repeats != twin.repeats {
+      return false
+    }
+  }
+
+  true
 }
 
 fn write_clip(clip: Clip) -> Text {

@@ -6,12 +6,13 @@ import widgets/toasts
 import ../rules/advice { find_trouble, link_up }
 import ../rules/editing { with_landing, with_throw }
 import ../rules/landings { next_landing }
-import ../rules/library { starter }
 import ../rules/notation { reads_alike }
 import ../rules/notebook { Notebook }
+import ../rules/replacing { displaces }
 import ../rules/routine { Repeats, Routine, Throws, max_beats, usual_repeats }
 import ../rules/timing { Balls, Height, accept }
 import ./player
+import ./replaced
 import ./settings
 
 // The steps that Undo and Redo can take, and the routine that they start from.
@@ -60,13 +61,15 @@ fn commit(edited: Routine) -> ignorable Bool {
     return false
   }
 
-  if not reads_alike(edited, @current) {
-    edit trail = @trails.get_or_insert(@current.balls, Trail { latest: @current })
-    trail.history.record(replace(edit trail.latest, edited))
-    open(edited)
-  }
-
+  record(edited)
   true
+}
+
+fn record(edited: Routine) {
+  if reads_alike(edited, @current) { return }
+  edit trail = @trails.get_or_insert(@current.balls, Trail { latest: @current })
+  trail.history.record(replace(edit trail.latest, edited))
+  open(edited)
 }
 
 fn open(edited: Routine) {
@@ -95,16 +98,28 @@ pub fn switch_to(balls: Balls) {
   if balls != @current.balls { open(@saved.value.routine_for(balls)) }
 }
 
-pub fn would_lose_work(incoming: Routine) -> Bool {
+// Her own routine, if opening this one would displace it.
+pub fn displaced_by(incoming: Routine) -> Routine? {
   own = @saved.value.routine_for(incoming.balls)
-  not reads_alike(own, starter(incoming.balls)) and not reads_alike(own, incoming)
+  if displaces(incoming, own) { own } else { none }
 }
 
-// The routine that's replaced is opened first, so that this is an edit of it which can be undone.
-pub fn adopt(incoming: Routine) {
+// Opens this routine in place of hers, which is kept. It returns false if hers couldn't be.
+pub fn adopt(incoming: Routine) -> ignorable Bool {
+  // A tab that was asleep may have missed her latest work in another.
+  @saved.read_again()
+  if not replaced.keep(@saved.value.routine_for(incoming.balls), incoming) {
+    toasts.show("That wasn't opened, since this browser has no room to keep yours.", kind: :error)
+    return false
+  }
+
+  // Hers is opened first, so that this is a step for its Undo. There's no limit on beats here,
+  // since a routine that was saved too long has to open again.
   switch_to(incoming.balls)
-  commit(incoming)
+  record(incoming)
+  @chosen_beat = none
   player.rewind()
+  true
 }
 
 pub fn clear() {

@@ -10,14 +10,14 @@ import ../testing { entry, open_entry, open_shared, open_with, replaced }
 with test_tabs
 
 // What she'd find after closing the page.
-fn saved(tab: BrowserTab) -> Notebook {
+fn notebook(tab: BrowserTab) -> Notebook {
   json.decode<Notebook>(tab.stored(:local, "notebook") else panic("nothing is saved"))
 }
 
 data Written { balls: Balls, text: Text }
 
 fn saved_routine(tab: BrowserTab, balls: Balls) -> Written {
-  Written { balls, text: write_routine(saved(tab).routine_for(balls)) }
+  Written { balls, text: write_routine(notebook(tab).routine_for(balls)) }
 }
 
 fn Written.name(self) -> Text { entry(@text, balls: @balls) }
@@ -44,15 +44,15 @@ test "opening a routine never loses one that she has worked on, whatever else is
         shared = Written { balls, text: "{balls}x{1 + rng.below(3)}" }
         note_opening(edit kept, saved_routine(tab, balls), shared)
         open_shared(tab, shared.text, balls: balls)
-        expect saved(tab).balls == balls and saved_routine(tab, balls) == shared
+        expect notebook(tab).balls == balls and saved_routine(tab, balls) == shared
       }
       2 | 3 => {
         chosen = rng.choice(kept) else continue
         note_opening(edit kept, saved_routine(tab, chosen.balls), chosen)
         open_entry(tab, chosen.name())
-        expect saved(tab).balls == chosen.balls and saved_routine(tab, chosen.balls) == chosen
+        expect notebook(tab).balls == chosen.balls and saved_routine(tab, chosen.balls) == chosen
       }
-      4 => tab.click("Add {saved(tab).balls}")
+      4 => tab.click("Add {notebook(tab).balls}")
       5 => tab.reload()
       else => {
         button = ["Undo", "Redo", "Clear the track", "3 balls", "4 balls"][rng.below(5)]

@@ -28,7 +28,8 @@ pub action open_shared() {
   found = routine_in_address()
   router.replace("?")
   if found is some(shared) {
-    if not editor.would_lose_work(shared) or await asks_to_replace(shared) { editor.adopt(shared) }
+    if editor.displaced_by(shared) is some(own) and not await asks_to_replace(own) { return }
+    editor.adopt(shared)
   } else {
     toasts.show("The routine in that address couldn't be read.", kind: :error)
   }
@@ -39,10 +40,16 @@ fn routine_in_address() -> Routine? {
   read_routine(balls, try router.query("routine"))
 }
 
-fn asks_to_replace(shared: Routine) -> Bool {
+fn asks_to_replace(own: Routine) -> Bool {
+  detail = if own.clips.is_empty() {
+    "It replaces your empty {own.balls}-ball track."
+  } else {
+    "It replaces your own {own.balls}-ball routine, which will be kept in “Replaced routines”, at the top of the page."
+  }
+
   await dialog.confirm(
     "Open the shared routine?",
-    detail: "It replaces your own {shared.balls}-ball routine. Undo in this tab brings that back, but not after you leave the page or edit the new one in another tab.",
+    detail: detail,
     accept: "Open it",
     decline: "Keep mine",
   )

@@ -7,7 +7,7 @@ h1 { flex: 1; margin: 0; font-size: 1.2rem; white-space: nowrap; }
 .tools { display: flex; margin-left: auto; }
 
 @media (max-width: 680px) {
-  h1 { flex-basis: 80%; }
+  h1 { flex-basis: calc(100% - 6rem); }
   header { column-gap: 0.3rem; }
   .balls { gap: 0.3rem; }
   .balls button { min-width: 0; padding-inline: 0.45rem; }

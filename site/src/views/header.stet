@@ -5,6 +5,7 @@ import ../state/editor
 import ../state/sharing
 import ./controls { IconButton }
 import ./help
+import ./replaced_list { ReplacedButton }
 
 const ball_counts: List<Balls> = [2, 3, 4, 5, 6, 7]
 
@@ -16,6 +17,7 @@ pub view Header() {
       <circle class="ball-2" cx="24" cy="21" r="5.5"/>
     </svg>
     <h1>"Juggling Routine Timeline"</h1>
+    <ReplacedButton/>
     <div class="balls">
       <span>"Balls"</span>
       <div class="segmented" role="group" aria-label="Number of balls">

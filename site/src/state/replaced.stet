@@ -1,0 +1,19 @@
+// The list of replaced routines. It's saved apart from the notebook, so that it outlasts a damaged
+// one, and editing doesn't slow down as it grows.
+import storage
+import ../rules/replacing { Replaced }
+import ../rules/routine { Routine }
+
+live saved = storage.slot("replaced-routines", Replaced {})
+
+pub live routines = @saved.value.routines
+
+// It returns false, and changes nothing, if her routine needs keeping and the browser has no room.
+pub fn keep(own: Routine, incoming: Routine) -> Bool {
+  was_added = @saved.change(it => it.keep(own, incoming))
+  if not (was_added and @saved.has_failed) { return true }
+
+  // An entry that only this tab has would look safe, and be gone after a reload.
+  @saved.change(it => it.delete(own))
+  false
+}

@@ -1,0 +1,64 @@
+// The routines that others have replaced, in a dialog, and the button that shows it.
+import icons { Icon }
+import widgets/dialog { Dialog }
+import ../rules/pattern { spell }
+import ../rules/routine { Routine }
+import ../state/editor
+import ../state/replaced
+import ./controls { IconButton }
+
+var is_open = false
+
+pub view ReplacedButton() {
+  <button class="ghost opener" aria-label="Replaced routines" on.click={@is_open = true}>
+    <Icon name={icons.archive}/>
+    <span>"Replaced routines"</span>
+  </button>
+}
+
+pub view ReplacedList() {
+  if @is_open {
+    <Dialog class="replaced" aria-labelledby="replaced-title" on.close={@is_open = false}>
+      <header>
+        <h2 id="replaced-title">"Replaced routines"</h2>
+        <IconButton label="Close" icon={icons.x} on.click={@is_open = false}/>
+      </header>
+      if replaced.routines.is_empty() {
+        <p class="muted">
+          "There are none yet. When you open another routine in place of your own, yours is kept here."
+        </p>
+      } else {
+        <ul>
+          for place, routine in replaced.routines key place { <Entry routine={routine}/> }
+        </ul>
+      }
+    </Dialog>
+  }
+}
+
+view Entry(routine: Routine) {
+  live parts = describe(routine)
+  live name = "{routine.balls} balls: {@parts.join(", ")}"
+
+  <li>
+    <h3>"{routine.balls} balls"</h3>
+    <button class="small" aria-label="Open {@name}" on.click={open(routine)}>"Open"</button>
+    <p class="patterns">
+      for place, part in @parts key place { <span>{part}</span> }
+    </p>
+  </li>
+}
+
+fn describe(routine: Routine) -> List<Text> {
+  var parts = List<Text>()
+  for clip in routine.clips {
+    if not clip.link.is_empty() { parts.push("link {spell(clip.link)}") }
+    parts.push("{spell(clip.pattern)} × {clip.repeats}")
+  }
+
+  parts
+}
+
+fn open(routine: Routine) {
+  if editor.adopt(routine) { @is_open = false }
+}

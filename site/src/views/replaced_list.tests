@@ -1,0 +1,99 @@
+import test_tabs { BrowserTab, css, open_tab }
+import ../testing { entry, open_entry, open_shared, open_with, replaced, throws }
+
+with test_tabs
+
+// The track is 423x3, and the list is 531x4 and then 3x6 441x2.
+fn after_three_shared() -> BrowserTab {
+  tab = open_tab("/?balls=3&routine=3x6+441x2")
+  expect not tab.is_visible("Open it") and replaced(tab).is_empty()
+  for routine in ["531x4", "423x3"] {
+    tab.visit("/?balls=3&routine={routine}")
+    tab.click("Open it")
+  }
+
+  tab.reload()
+  tab
+}
+
+test "replaced routines are listed newest first, and outlast a reload" {
+  tab = after_three_shared()
+  expect throws(tab) == "423423423"
+  expect replaced(tab) == ["3 balls: 531 × 4", "3 balls: 3 × 6, 441 × 2"]
+}
+
+test "an entry opens as one step for Undo, and the routine that it replaces is kept once" {
+  tab = after_three_shared()
+  three = [entry("423x3"), entry("531x4"), entry("3x6 441x2")]
+  open_entry(tab, entry("3x6 441x2"))
+  expect throws(tab) == "333333441441" and replaced(tab) == three
+  open_entry(tab, entry("531x4"))
+  expect throws(tab) == "531531531531" and replaced(tab) == three
+  tab.click("Undo")
+  expect throws(tab) == "333333441441" and replaced(tab) == three
+
+  tab.visit("/?balls=3&routine=42x4")
+  tab.click("Keep mine")
+  expect throws(tab) == "333333441441" and replaced(tab) == three
+  tab.click("4 balls")
+  tab.click("Add 53")
+  with_four = throws(tab)
+  open_entry(tab, entry("423x3"))
+  expect tab.attribute("3 balls", "aria-pressed") == "true" and throws(tab) == "423423423"
+  tab.click("4 balls")
+  expect throws(tab) == with_four and replaced(tab) == three
+}
+
+test "an entry stays as it was when the routine that was opened from it is edited" {
+  tab = after_three_shared()
+  open_entry(tab, entry("531x4"))
+  tab.click("Add 3")
+  expect replaced(tab) == [entry("423x3"), entry("531x4"), entry("3x6 441x2")]
+}
+
+test "the question says where hers will be kept, unless it's an empty track" {
+  tab = open_with("441x2")
+  tab.visit("/?balls=3&routine=531x1")
+  expect tab.has_text(css("dialog"), "3-ball routine, which will be kept in “Replaced routines”")
+  tab.click("Keep mine")
+  tab.click("Clear the track")
+  tab.visit("/?balls=3&routine=531x1")
+  expect tab.is_visible("It replaces your empty 3-ball track.")
+  tab.click("Open it")
+  expect throws(tab) == "531" and replaced(tab).is_empty()
+}
+
+test "what's kept is her latest work, even if this tab slept through it" {
+  tab = after_three_shared()
+  notebook = `{"balls":3,"routines":[{"balls":3,"clips":[{"id":1,"pattern":[4,2],"repeats":5}]}]}`
+  tab.store(:local, "notebook", notebook, is_heard: false)
+  open_entry(tab, entry("531x4"))
+  expect throws(tab) == "531531531531" and replaced(tab)[0] == entry("42x5")
+}
+
+test "a routine isn't replaced until there's room to keep it" {
+  tab = open_with("441x2")
+  tab.set_storage_full(true)
+  open_shared(tab, "3x2")
+  expect tab.is_visible("That wasn't opened, since this browser has no room to keep yours.")
+  expect throws(tab) == "441441" and replaced(tab).is_empty()
+  tab.set_storage_full(false)
+  open_shared(tab, "3x2")
+  expect throws(tab) == "33" and replaced(tab) == [entry("441x2")]
+}
+
+test "a routine that was saved too long is kept, and opens again" {
+  tab = open_tab("/")
+  clips = `[{"id":1,"pattern":[4,2],"repeats":301}]`
+  tab.store(:local, "notebook", `{"balls":3,"routines":[{"balls":3,"clips":` + clips + "}]}")
+  open_shared(tab, "3x2")
+  open_entry(tab, entry("42x301"))
+  expect throws(tab).size == 602
+}
+
+test "the list outlasts a damaged notebook" {
+  tab = after_three_shared()
+  tab.store(:local, "notebook", "damaged")
+  tab.reload()
+  expect throws(tab).size == 30 and replaced(tab) == [entry("531x4"), entry("3x6 441x2")]
+}
