@@ -55,3 +55,10 @@ pub fn open_shared(tab: BrowserTab, routine: Str, balls: Int = 3) {
   tab.visit("/?balls={balls}&routine={routine.replace(" ", "+")}")
   if tab.is_visible("Open it") { tab.click("Open it") }
 }
+
+pub fn delete_entry(tab: BrowserTab, name: Str, answer: Str = "Delete it") {
+  tab.click("Replaced routines")
+  tab.click("Delete {name}")
+  tab.click(answer)
+  tab.click("Close")
+}

@@ -17,3 +17,5 @@ pub fn keep(own: Routine, incoming: Routine) -> Bool {
   @saved.change(it => it.delete(own))
   false
 }
+
+pub fn delete(entry: Routine) { @saved.change(it => it.delete(entry)) }

@@ -5,7 +5,7 @@ import ../rules/library { starter }
 import ../rules/notation { write_routine }
 import ../rules/notebook { Notebook }
 import ../rules/timing { Balls }
-import ../testing { entry, open_entry, open_shared, open_with, replaced }
+import ../testing { delete_entry, entry, open_entry, open_shared, open_with, replaced }
 
 with test_tabs
 
@@ -38,7 +38,7 @@ test "opening a routine never loses one that she has worked on, whatever else is
   var kept = List<Written>()
   for _ in 0..24 {
     tab = tabs[rng.below(2)]
-    match rng.below(8) {
+    match rng.below(9) {
       0 | 1 => {
         balls: Balls = 3 + rng.below(2)
         shared = Written { balls, text: "{balls}x{1 + rng.below(3)}" }
@@ -54,6 +54,10 @@ test "opening a routine never loses one that she has worked on, whatever else is
       }
       4 => tab.click("Add {notebook(tab).balls}")
       5 => tab.reload()
+      6 => {
+        if kept.is_empty() { continue }
+        delete_entry(tab, kept.remove(rng.below(kept.size)).name())
+      }
       else => {
         button = ["Undo", "Redo", "Clear the track", "3 balls", "4 balls"][rng.below(5)]
         if tab.is_enabled(button) { tab.click(button) }

@@ -44,7 +44,7 @@ fn asks_to_replace(own: Routine) -> Bool {
   detail = if own.clips.is_empty() {
     "It replaces your empty {own.balls}-ball track."
   } else {
-    "It replaces your own {own.balls}-ball routine, which will be kept in “Replaced routines”, at the top of the page."
+    "It replaces your own {own.balls}-ball routine, which will be kept in “Replaced routines”, under the box icon at the top of the page."
   }
 
   await dialog.confirm(

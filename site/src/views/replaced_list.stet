@@ -42,7 +42,10 @@ view Entry(routine: Routine) {
 
   <li>
     <h3>"{routine.balls} balls"</h3>
-    <button class="small" aria-label="Open {@name}" on.click={open(routine)}>"Open"</button>
+    <button class="small primary" aria-label="Open {@name}" on.click={open(routine)}>"Open"</button>
+    <button class="small ghost" aria-label="Delete {@name}" on.click={ask_to_delete(routine)}>
+      "Delete"
+    </button>
     <p class="patterns">
       for place, part in @parts key place { <span>{part}</span> }
     </p>
@@ -61,4 +64,17 @@ fn describe(routine: Routine) -> List<Text> {
 
 fn open(routine: Routine) {
   if editor.adopt(routine) { @is_open = false }
+}
+
+action ask_to_delete(routine: Routine) {
+  skip if running
+
+  is_sure = await dialog.confirm(
+    "Delete this {routine.balls}-ball routine?",
+    detail: "Undo can't put it back in the list. It has {describe(routine).join(", ")}.",
+    accept: "Delete it",
+    decline: "Keep it",
+    is_destructive: true,
+  )
+  if is_sure { replaced.delete(routine) }
 }

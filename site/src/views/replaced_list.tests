@@ -1,5 +1,5 @@
 import test_tabs { BrowserTab, css, open_tab }
-import ../testing { entry, open_entry, open_shared, open_with, replaced, throws }
+import ../testing { delete_entry, entry, open_entry, open_shared, open_with, replaced, throws }
 
 with test_tabs
 
@@ -22,7 +22,7 @@ test "replaced routines are listed newest first, and outlast a reload" {
   expect replaced(tab) == ["3 balls: 531 × 4", "3 balls: 3 × 6, 441 × 2"]
 }
 
-test "an entry opens as one step for Undo, and the routine that it replaces is kept once" {
+test "an entry opens as one step for Undo, and stays in the list until she deletes it" {
   tab = after_three_shared()
   three = [entry("423x3"), entry("531x4"), entry("3x6 441x2")]
   open_entry(tab, entry("3x6 441x2"))
@@ -42,6 +42,31 @@ test "an entry opens as one step for Undo, and the routine that it replaces is k
   expect tab.attribute("3 balls", "aria-pressed") == "true" and throws(tab) == "423423423"
   tab.click("4 balls")
   expect throws(tab) == with_four and replaced(tab) == three
+
+  delete_entry(tab, entry("531x4"), answer: "Keep it")
+  expect replaced(tab) == three
+  delete_entry(tab, entry("531x4"))
+  tab.reload()
+  expect replaced(tab) == [entry("423x3"), entry("3x6 441x2")]
+}
+
+test "the entry that she was asked about is deleted, though another tab has moved it down" {
+  tab = after_three_shared()
+  tab.click("Replaced routines")
+  tab.click("Delete {entry("531x4")}")
+  other = open_tab("/")
+  open_shared(other, "42x4")
+  tab.click("Delete it")
+  expect replaced(other) == [entry("423x3"), entry("3x6 441x2")]
+}
+
+test "the list and its button fit a phone" {
+  tab = open_with("3x1 45_60x1 123456789abc123456789abc123456789abc123456789abcx1 441x2 531x2")
+  open_shared(tab, "3x2")
+  tab.resize(360, 740)
+  expect tab.bounding_box("Replaced routines").y < tab.bounding_box(css("h1")).y + 10.0
+  tab.click("Replaced routines")
+  expect tab.count(css(".replaced li")) == 1 and not tab.overflows_horizontally(css(".replaced"))
 }
 
 test "an entry stays as it was when the routine that was opened from it is edited" {
