@@ -1,6 +1,6 @@
 import random
 import test_tabs { BrowserTab, css, open_tab, wait }
-import ../testing { open_with, position }
+import ../testing { entry, open_entry, open_shared, open_with, position }
 
 with test_tabs
 
@@ -136,5 +136,62 @@ test "a loop ends when another tab changes the routine" {
   tab.click("Loop the hardest part")
   expect note(tab) == "Looping beats 5 to 10"
   open_tab("/").click("Add 3")
+  expect note(tab) == ""
+}
+
+fn pick(tab: BrowserTab, number: Int) { tab.click(css("#beat-{number - 1}")) }
+
+// Opens a routine, and loops the pattern that this beat is in.
+fn looping(routine: Str, number: Int) -> BrowserTab {
+  tab = open_with(routine)
+  pick(tab, number)
+  tab.click("Loop this pattern")
+  tab
+}
+
+fn drag_half_box_to_front(tab: BrowserTab) {
+  tab.drag(css(".clip b", text: "441"), css(".track li:first-child .clip b"))
+}
+
+test "a loop follows its pattern along the track, until that's removed" {
+  tab = looping("3x6 441x2 3x4", 7)
+  expect note(tab) == "Looping beats 7 to 12"
+  drag_half_box_to_front(tab)
+  expect note(tab) == "Looping beats 1 to 6"
+  tab.click("Undo")
+  expect note(tab) == "Looping beats 7 to 12"
+  pick(tab, 7)
+  tab.click("More repeats")
+  expect note(tab) == "Looping beats 7 to 15"
+  pick(tab, 1)
+  tab.click("Remove")
+  expect note(tab) == "Looping beats 1 to 9"
+  pick(tab, 1)
+  tab.click("Remove")
+  expect note(tab) == ""
+}
+
+test "a loop takes in its pattern's new link, and she starts again there" {
+  tab = looping("3x6 51x2", 7)
+  expect note(tab) == "Looping beats 7 to 10, as far as the drop"
+  tab.click("Link with 4")
+  expect note(tab) == "Looping beats 7 to 11, with 2 to link back"
+  expect position(tab) == "Beat 7 of 11"
+}
+
+test "a loop ends when another routine is opened, even one that's just as long" {
+  tab = open_with("3x16")
+  open_shared(tab, "3x6 441x2 3x4")
+  tab.press_in(css("#beat-4"), "i")
+  tab.press_in(css("#beat-8"), "o")
+  expect note(tab) == "Looping beats 5 to 9"
+  drag_half_box_to_front(tab)
+  expect note(tab) == ""
+
+  tab.click("Undo")
+  pick(tab, 7)
+  tab.click("Loop this pattern")
+  expect note(tab) == "Looping beats 7 to 12"
+  open_entry(tab, entry("3x16"))
   expect note(tab) == ""
 }
