@@ -18,6 +18,11 @@ pub fn open_with(routine: Str, balls: Balls = 3) -> BrowserTab {
   tab
 }
 
+// What she'd find after closing the page.
+pub fn notebook(tab: BrowserTab) -> Notebook {
+  json.decode<Notebook>(tab.stored(:local, "notebook") else panic("nothing is saved"))
+}
+
 // The numbers along the timeline.
 pub fn throws(tab: BrowserTab) -> Text { tab.texts(css(".throw b")).join("") }
 

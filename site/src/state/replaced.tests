@@ -1,18 +1,11 @@
-import json
 import random
 import test_tabs { BrowserTab, open_tab }
 import ../rules/library { starter }
 import ../rules/notation { write_routine }
-import ../rules/notebook { Notebook }
 import ../rules/timing { Balls }
-import ../testing { delete_entry, entry, open_entry, open_shared, open_with, replaced }
+import ../testing { delete_entry, entry, notebook, open_entry, open_shared, open_with, replaced }
 
 with test_tabs
-
-// What she'd find after closing the page.
-fn notebook(tab: BrowserTab) -> Notebook {
-  json.decode<Notebook>(tab.stored(:local, "notebook") else panic("nothing is saved"))
-}
 
 data Written { balls: Balls, text: Text }
 
