@@ -15,6 +15,7 @@ pub data Span { start: Int, end: Int }
 
 pub fn Span.size(self) -> Int { @end - @start }
 pub fn Span.has(self, beat: Int) -> Bool { @start <= beat < @end }
+pub fn Span.overlaps(self, other: Span) -> Bool { @start < other.end and other.start < @end }
 
 // Once its throws have been edited, a clip's pattern may be a run that doesn't bear repeating.
 pub data Clip { key id: Int, link: List<Height> = [], pattern: Throws, repeats: Repeats = 1 }

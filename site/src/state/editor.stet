@@ -6,6 +6,7 @@ import widgets/toasts
 import ../rules/advice { find_trouble, link_up }
 import ../rules/editing { with_landing, with_throw }
 import ../rules/landings { next_landing }
+import ../rules/looping { Change }
 import ../rules/notation { reads_alike }
 import ../rules/notebook { Notebook }
 import ../rules/replacing { displaces }
@@ -15,8 +16,11 @@ import ./player
 import ./replaced
 import ./settings
 
-// The steps that Undo and Redo can take, and the routine that they start from.
-type Trail { history: History<Routine> = History<Routine>.new(max_steps: 200), latest: Routine }
+// A routine, and the kind of step that led to it.
+type Version { routine: Routine, change: Change = :other }
+
+// The steps that Undo and Redo can take, and the version that they start from.
+type Trail { history: History<Version> = History<Version>.new(max_steps: 200), latest: Version }
 
 live saved = storage.slot("notebook", Notebook {}, on.outside_change: follow_other_tab())
 
@@ -43,7 +47,7 @@ pub live selected_clip: Size? = if @selected is some(beat) { @current.clip_at(be
 // In a routine that another tab has changed, Undo would wipe out its work. The beats may now be
 // other throws, too.
 fn follow_other_tab() {
-  @trails.retain((balls, trail) => trail.latest == @saved.value.routine_for(balls))
+  @trails.retain((balls, trail) => trail.latest.routine == @saved.value.routine_for(balls))
   @chosen_beat = none
   player.stop_looping()
 }
@@ -55,30 +59,38 @@ pub fn select_clip(index: Size) {
 }
 
 // Makes this the routine, as one step for Undo. It returns false if the routine is too long.
-fn commit(edited: Routine) -> ignorable Bool {
+fn commit(edited: Routine, change: Change) -> ignorable Bool {
   if edited.size() > max_beats {
     toasts.show("A routine can have up to {max_beats} beats.", kind: :warning)
     return false
   }
 
-  record(edited)
+  record(edited, change)
   true
 }
 
-fn record(edited: Routine) {
-  if reads_alike(edited, @current) { return }
-  edit trail = @trails.get_or_insert(@current.balls, Trail { latest: @current })
-  trail.history.record(replace(edit trail.latest, edited))
-  open(edited)
+// Swapping two clips that read alike is no step for Undo, but a loop still has to go with its own.
+fn record(edited: Routine, change: Change) {
+  is_step = not reads_alike(edited, @current)
+  is_swap = change == :clips and edited != @current
+  if not (is_step or is_swap) { return }
+
+  edit trail =
+    @trails.get_or_insert(@current.balls, Trail { latest: Version { routine: @current } })
+  if is_step {
+    trail.history.record(replace(edit trail.latest, Version { routine: edited, change }))
+  } else {
+    trail.latest.routine = edited
+  }
+
+  open(edited, change)
 }
 
-fn open(edited: Routine) {
-  is_another = edited.balls != @current.balls
-
-  // A loop is a range of beats, which would now be other throws.
-  if is_another or edited.size() != @current.size() { player.stop_looping() }
+fn open(edited: Routine, change: Change) {
+  before = copy @current
   @saved.change(it => it.open(edited))
-  if is_another {
+  player.follow(before, edited, change)
+  if edited.balls != before.balls {
     @chosen_beat = none
     player.rewind()
   }
@@ -86,16 +98,17 @@ fn open(edited: Routine) {
 
 pub fn take_back() {
   edit trail = @trails.get(@current.balls) else return
-  if trail.history.undo(edit trail.latest) { open(copy trail.latest) }
+  undone = trail.latest.change
+  if trail.history.undo(edit trail.latest) { open(copy trail.latest.routine, undone) }
 }
 
 pub fn do_again() {
   edit trail = @trails.get(@current.balls) else return
-  if trail.history.redo(edit trail.latest) { open(copy trail.latest) }
+  if trail.history.redo(edit trail.latest) { open(copy trail.latest.routine, trail.latest.change) }
 }
 
 pub fn switch_to(balls: Balls) {
-  if balls != @current.balls { open(@saved.value.routine_for(balls)) }
+  if balls != @current.balls { open(@saved.value.routine_for(balls), :other) }
 }
 
 // Her own routine, if opening this one would displace it.
@@ -116,14 +129,14 @@ pub fn adopt(incoming: Routine) -> ignorable Bool {
   // Hers is opened first, so that this is a step for its Undo. There's no limit on beats here,
   // since a routine that was saved too long has to open again.
   switch_to(incoming.balls)
-  record(incoming)
+  record(incoming, :other)
   @chosen_beat = none
   player.rewind()
   true
 }
 
 pub fn clear() {
-  commit(Routine { balls: @current.balls })
+  commit(Routine { balls: @current.balls }, :other)
   @chosen_beat = none
   player.rewind()
 }
@@ -132,7 +145,7 @@ pub fn clear() {
 pub fn add(pattern: Throws) -> ignorable Bool {
   var edited = copy @current
   edited.add(pattern, usual_repeats(pattern))
-  if not commit(edited) { return false }
+  if not commit(edited, :other) { return false }
   select_clip(edited.clips.size - 1)
   player.cue(edited.span(edited.clips.size - 1).start)
   true
@@ -141,35 +154,35 @@ pub fn add(pattern: Throws) -> ignorable Bool {
 pub fn set_repeats(index: Size, repeats: Int) {
   var edited = copy @current
   edited.clips[index].repeats = Repeats.of(repeats) else return
-  if commit(edited) { select_clip(index) }
+  if commit(edited, :clips) { select_clip(index) }
 }
 
 pub fn duplicate(index: Size) {
   var edited = copy @current
   edited.duplicate(index)
-  if commit(edited) { select_clip(index + 1) }
+  if commit(edited, :clips) { select_clip(index + 1) }
 }
 
 pub fn remove(index: Size) {
   var edited = copy @current
   _ = edited.clips.remove(index)
-  commit(edited)
+  commit(edited, :clips)
   @chosen_beat = none
 }
 
 pub fn reorder(move: Move<Int>) {
   var edited = copy @current
   move.apply(edit edited.clips, clip => clip.id)
-  commit(edited)
+  commit(edited, :clips)
   if edited.clips.find_where(clip => clip.id == move.id) is some(index) { select_clip(index) }
 }
 
 pub fn set_throw(beat: Size, height: Int) {
-  commit(with_throw(@current, beat, Height.of(height) else return))
+  commit(with_throw(@current, beat, Height.of(height) else return), :throws)
 }
 
 pub fn move_landing(beat: Size, landing: Int) {
-  commit(with_landing(@current, beat, landing) else return)
+  commit(with_landing(@current, beat, landing) else return, :throws)
 }
 
 // Moves the landing to the closest beat that it can have, later if `step` is 1 and earlier if -1.
@@ -179,10 +192,10 @@ pub fn nudge_landing(beat: Size, step: Int) {
 
 pub fn set_link(index: Size, link: [Height]) {
   edited = @current.with_link(index, link)
-  if not commit(edited) { return }
+  if not commit(edited, :clips) { return }
   start = edited.span(index).start
   @chosen_beat = start
-  player.cue(start)
+  if not player.is_looping_a_clip { player.cue(start) }
 }
 
-pub fn link_everything() { commit(link_up(@current, settings.current)) }
+pub fn link_everything() { commit(link_up(@current, settings.current), :clips) }

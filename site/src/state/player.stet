@@ -1,6 +1,7 @@
 // The clock that the figure performs to, and the part that she's looping.
+import ../rules/looping { Change, clip_spanning, loop_fate }
 import ../rules/motion { Performance, beat_of }
-import ../rules/routine { Span }
+import ../rules/routine { Routine, Span }
 import ../rules/show { Show, looped, once_through }
 import ./editor
 import ./settings
@@ -28,6 +29,9 @@ pub live loop_span: Span? = if @chosen_span is some(span) and span.end <= editor
 } else {
   none
 }
+
+pub live is_looping_a_clip =
+  @loop_span is some(span) and clip_spanning(editor.current, span) is not none
 
 // It's none if the loop can't be juggled without a break, and then the clock jumps back instead.
 live seamless: Show? = if @loop_span is some(span) {
@@ -154,6 +158,18 @@ pub fn loop_from(beat: Int) {
 pub fn loop_to(beat: Int) {
   start = if @loop_span is some(span) and span.start <= beat { span.start } else { 0 }
   start_looping(Span { start, end: beat + 1 })
+}
+
+// The routine has just changed, so the loop's beats may now be other throws.
+pub fn follow(before: Routine, after: Routine, change: Change) {
+  match loop_fate(@chosen_span else return, before, after, change) {
+    :ends => stop_looping()
+    :stays => {}
+    :follows(span) => {
+      @chosen_span = span
+      rewind()
+    }
+  }
 }
 
 pub fn stop_looping() {

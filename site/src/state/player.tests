@@ -138,7 +138,6 @@ test "no edit, Undo or Redo leaves a loop on another pattern's throws" {
       expect position(tab) == "Beat {first} of {after.sizes.sum()}"
     }
 
-    // A step that leaves the routine reading the same isn't one for Undo.
-    if after.text != track.text { track = after }
+    if after.text != track.text or outcome == :follows { track = after }
   }
 }

@@ -1,6 +1,6 @@
 import random
 import test_tabs { BrowserTab, css, open_tab, wait }
-import ../testing { entry, open_entry, open_shared, open_with, position }
+import ../testing { delete_entry, entry, open_entry, open_shared, open_with, position, throws }
 
 with test_tabs
 
@@ -90,6 +90,7 @@ test "steps go through a loop's beats in order, whatever the tempo does between 
   }
 }
 
+// The lower throw splits the clip, so the loop is no longer one pattern's.
 test "a loop says when it has a fault in it, and ends when the beats move" {
   tab = open_with("3x4 441x2")
   tab.click("Beat 6: 4")
@@ -194,4 +195,57 @@ test "a loop ends when another routine is opened, even one that's just as long" 
   expect note(tab) == "Looping beats 7 to 12"
   open_entry(tab, entry("3x16"))
   expect note(tab) == ""
+}
+
+test "a loop follows past a duplicate, and stays on its beats when a landing is moved" {
+  tab = looping("3x6 441x2 3x4", 7)
+  pick(tab, 1)
+  tab.click("Duplicate")
+  expect note(tab) == "Looping beats 13 to 18"
+  pick(tab, 13)
+  tab.click("Swap with a later landing")
+  expect throws(tab)[12..18] == "531441" and note(tab) == "Looping beats 13 to 18"
+  tab.click("Undo")
+  tab.click("Undo")
+  expect note(tab) == "Looping beats 7 to 12"
+}
+
+test "a loop that's dragged along the ruler follows too, and she stays paused" {
+  tab = open_with("3x6 441x2 3x4")
+  point_at_beat(tab, 7)
+  tab.pointer_down()
+  point_at_beat(tab, 12)
+  tab.pointer_up()
+  expect positions(tab, 2) == ["Beat 8 of 16", "Beat 9 of 16"]
+  pick(tab, 13)
+  tab.click("Fewer repeats")
+  expect note(tab) == "Looping beats 7 to 12" and position(tab) == "Beat 7 of 15"
+  expect tab.is_visible("Play")
+}
+
+test "a loop follows its pattern past one that reads the same" {
+  tab = looping("441x2", 1)
+  tab.click("Duplicate")
+  tab.drag(css(".track li:first-child .clip b"), css(".track li:last-child .clip .name"))
+  expect note(tab) == "Looping beats 7 to 12"
+  tab.click("Undo")
+  expect note(tab) == "Looping beats 1 to 6" and throws(tab) == "441441"
+}
+
+test "a loop follows when several gaps are linked at once, and back" {
+  tab = looping("3x2 51x2 441x1", 7)
+  tab.click("Link 2 gaps at once")
+  expect note(tab) == "Looping beats 8 to 11, with 4 to link back"
+  tab.click("Undo")
+  expect note(tab) == "Looping beats 7 to 9, as far as the drop"
+}
+
+test "a loop outlasts an edit that's refused, and another tab's deleting of an entry" {
+  tab = open_with("42x1")
+  open_shared(tab, "441x2 3x594")
+  pick(tab, 1)
+  tab.click("Loop this pattern")
+  tab.click("More repeats")
+  delete_entry(open_tab("/"), entry("42x1"))
+  expect note(tab) == "Looping beats 1 to 6"
 }
