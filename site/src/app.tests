@@ -1,4 +1,4 @@
-import test_tabs { css, open_tab, wait }
+import test_tabs { BoundingBox, BrowserTab, css, open_tab, wait }
 import ./testing { open_with, position }
 
 with test_tabs
@@ -77,4 +77,29 @@ test "a faster tempo gets through more beats" {
   tab.type("Tempo", "330")
   wait(3s)
   expect position(tab) == "Beat 15 of 30"
+}
+
+// All of each match is inside this box.
+fn is_within(tab: BrowserTab, target: Str, outer: BoundingBox) -> Bool {
+  tab.bounding_boxes(target).all(box => {
+    outer.x <= box.x
+      and box.x + box.width <= outer.x + outer.width
+      and outer.y <= box.y
+      and box.y + box.height <= outer.y + outer.height
+  })
+}
+
+test "a small laptop shows both reports and a picked number's controls, with no scrolling" {
+  tab = open_with("3x6 51x2 612x2")
+  tab.resize(1366, 640)
+  tab.click("Beat 7: 5")
+  screen = BoundingBox { x: 0.0, y: 0.0, width: 1366.0, height: 640.0 }
+  panel = tab.bounding_box(css(".reports"))
+  for target in ["Link with 4", "Raise the tempo to 265", css(".report")] {
+    expect is_within(tab, target, panel)
+  }
+
+  for target in [css("h1"), css(".reports"), "More repeats", "Higher throw"] {
+    expect is_within(tab, target, screen)
+  }
 }
