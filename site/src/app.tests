@@ -103,3 +103,31 @@ test "a small laptop shows both reports and a picked number's controls, with no 
     expect is_within(tab, target, screen)
   }
 }
+
+// Between them these have each kind of report, at its longest, and each kind of note on a loop.
+test "a laptop's window cuts nothing off, whatever the reports and the loop have to say" {
+  set_time_limit(120s)
+  (routine, tempo, looped) = each(
+    ("3x40", 230, 0),
+    ("3x6 51x2 612x2", 230, 6),
+    ("3x2 6_31x1 51x2 3x2 60x2 3x2 711x2 3x30", 230, 2),
+    ("3x2 6_31x1 51x2 3x2 60x2 441x2", 180, 2),
+    ("3x4 711x2 f1x1", 150, 4),
+    ("4_51x1 2_3x2", 150, 4),
+    ("3x3 43x1 9x1", 230, 3),
+  )
+
+  tab = open_with(routine)
+  tab.type("Tempo", "{tempo}")
+  tab.click(css("#beat-{looped}"))
+  for is_looping in [false, true] {
+    if is_looping { tab.click("Loop this pattern") }
+    for (width, height) in [(1366, 640), (1280, 640), (1366, 768), (1536, 730), (1920, 1000)] {
+      tab.resize(width, height)
+      screen = BoundingBox { x: 0.0, y: 0.0, width: F64(width), height: F64(height) }
+      expect is_within(tab, css("h1, .panel, .stage, .desk, .controls"), screen)
+      expect is_within(tab, css(".report"), tab.bounding_box(css(".reports")))
+      expect tab.bounding_box(css(".stage")).height >= 180.0
+    }
+  }
+}
