@@ -74,6 +74,18 @@ html, body { background: var(--page); color-scheme: dark; }
 .report.bad > :is(svg, h2) { color: var(--destructive); }
 .fixes { display: flex; flex-wrap: wrap; gap: 0.35rem; margin-top: 0.2rem; }
 
+/* A laptop has no room for the reports above the desk, so they go on down beside it.
+   timeline.stet has the same query, to know how wide the timeline is. */
+@media (min-width: 1200px) and (max-height: 799px) {
+  .app {
+    grid-template-areas: "header header header" "shelf stage side" "desk desk side";
+    grid-template-rows: auto minmax(11.5rem, 1fr) auto;
+    padding-block: 0.4rem 0.5rem;
+  }
+
+  .desk { gap: 0.35rem; padding-block: 0.45rem 0.3rem; }
+}
+
 @media (max-width: 1000px) {
   .app {
     grid-template:

@@ -104,7 +104,8 @@ test "a small laptop shows both reports and a picked number's controls, with no 
   }
 }
 
-// Between them these have each kind of report, at its longest, and each kind of note on a loop.
+// Between them these have each kind of report and of button in one, and each kind of note on a
+// loop.
 test "a laptop's window cuts nothing off, whatever the reports and the loop have to say" {
   set_time_limit(120s)
   (routine, tempo, looped) = each(
@@ -112,6 +113,8 @@ test "a laptop's window cuts nothing off, whatever the reports and the loop have
     ("3x6 51x2 612x2", 230, 6),
     ("3x2 6_31x1 51x2 3x2 60x2 3x2 711x2 3x30", 230, 2),
     ("3x2 6_31x1 51x2 3x2 60x2 441x2", 180, 2),
+    ("3x2 53_1x1 3x3 51x2", 170, 2),
+    ("3x2 5_31x1 3x3 711x2", 195, 2),
     ("3x4 711x2 f1x1", 150, 4),
     ("4_51x1 2_3x2", 150, 4),
     ("3x3 43x1 9x1", 230, 3),

@@ -3,6 +3,13 @@ p { margin: 0; }
 .loop-note { color: var(--loop); font-weight: 600; }
 .loop-hint { color: var(--muted-foreground); }
 
+/* On a laptop the words take two lines beside the button, since a row of their own costs height. */
+@media (min-width: 1200px) and (max-height: 799px) {
+  .looping { flex: 1 1 20rem; flex-wrap: nowrap; justify-content: end; }
+  .looping button { flex: none; }
+  p { line-height: 1.2; text-align: right; }
+}
+
 @media (max-width: 1100px) {
   .loop-hint { display: none; }
 }

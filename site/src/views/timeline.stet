@@ -17,6 +17,10 @@ const beats_before = 2
 // The timeline is as wide as the window, less about this many pixels.
 const margins = 64
 
+// In a laptop's window, style.css puts the reports beside it, and they take this many more.
+const laptop = "(min-width: 1200px) and (max-height: 799px)"
+const reports_width = 346
+
 var scrolled = 0.0
 
 // The beat that the playhead was on when the timeline last followed it.
@@ -71,7 +75,8 @@ fn follow(beat: Int) {
 
 fn is_in_sight(beat: Int) -> Bool {
   (window_width, _) = Window.size()
-  0.0 <= beat_x(F64(beat)) - @scrolled <= F64(window_width - margins)
+  beside = if Window.matches_media(laptop) { reports_width } else { 0 }
+  0.0 <= beat_x(F64(beat)) - @scrolled <= F64(window_width - margins - beside)
 }
 
 pub fn bring_into_sight(beat: Int) {

@@ -56,3 +56,13 @@ test "the timeline stays put while the selected throw is in sight" {
   wait(4s)
   expect tab.bounding_box(css("#beat-0")).x > 0.0 and tab.bounding_box(css(".playhead")).x > 390.0
 }
+
+test "the playhead stays in sight when the reports are beside the timeline" {
+  tab = open_with("3x40")
+  tab.resize(1366, 640)
+  for _ in 0..36 {
+    tab.click("Next beat")
+    (line, timeline) = (tab.bounding_box(css(".playhead")), tab.bounding_box(css("#timeline")))
+    expect timeline.x < line.x < timeline.x + timeline.width
+  }
+}
