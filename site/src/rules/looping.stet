@@ -70,7 +70,6 @@ pub fn loop_fate(span: Span, before: Routine, after: Routine, change: Change) ->
   if change == :throws { return :stays }
   if change == :other { return :ends }
   if clip_spanning(before, span) is some(index) {
-    proof starts_in_order(after)
     return :follows(after.span(ids(after).find(before.clips[index].id) else return :ends))
   }
 

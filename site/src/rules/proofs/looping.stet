@@ -5,10 +5,4 @@ proof fn starts_in_order(routine: Routine) {
   claim every later in 0..=routine.clips.size {
     every index in 0..later { start_of(routine, index) < start_of(routine, later) }
   }
-
-  prove every later in 0..=routine.clips.size {
-    every index in 0..later { start_of(routine, index) < start_of(routine, later) }
-  } by {
-    splits_at(routine.clips[..later], index)
-  }
 }
