@@ -7,6 +7,9 @@ import ../state/editor
 import ../state/replaced
 import ./controls { IconButton }
 
+// The question before a Delete names this many of a routine's parts, so that it fits the window.
+const parts_named = 12
+
 var is_open = false
 
 pub view ReplacedButton() {
@@ -69,9 +72,12 @@ fn open(routine: Routine) {
 action ask_to_delete(routine: Routine) {
   skip if running
 
+  parts = describe(routine)
+  named = parts[..min(parts.size, parts_named)].join(", ")
+  rest = if parts.size > parts_named { " and more" } else { "" }
   is_sure = await dialog.confirm(
     "Delete this {routine.balls}-ball routine?",
-    detail: "Undo can't put it back in the list. It has {describe(routine).join(", ")}.",
+    detail: "It has {named}{rest}. Undo can't put it back in the list.",
     accept: "Delete it",
     decline: "Keep it",
     is_destructive: true,

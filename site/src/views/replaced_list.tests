@@ -122,3 +122,18 @@ test "the list outlasts a damaged notebook" {
   tab.reload()
   expect throws(tab).size == 30 and replaced(tab) == [entry("531x4"), entry("3x6 441x2")]
 }
+
+test "its button leaves the header one row on a phone that's on its side" {
+  tab = open_tab("/")
+  tab.resize(720, 360)
+  expect tab.bounding_box("Help").y < tab.bounding_box(css("h1")).y
+}
+
+test "the question before a Delete names a long routine by how it begins" {
+  (count, ending) = each((12, "."), (13, " and more."))
+  tab = open_with("42x1 ".repeat(count))
+  open_shared(tab, "3x2")
+  tab.click("Replaced routines")
+  tab.click("Delete {entry("42x1 ".repeat(count))}")
+  expect tab.has_text(css("dialog.confirm"), "It has {"42 × 1, ".repeat(11)}42 × 1{ending}")
+}
