@@ -1,7 +1,7 @@
 // Helpers for the page's tests.
 import json
 import test_tabs { BrowserTab, css, open_tab }
-import ./rules/notation { written }
+import ./rules/notation { write_routine, written }
 import ./rules/notebook { Notebook }
 import ./rules/timing { Balls }
 
@@ -21,6 +21,12 @@ pub fn open_with(routine: Str, balls: Balls = 3) -> BrowserTab {
 // What she'd find after closing the page.
 pub fn notebook(tab: BrowserTab) -> Notebook {
   json.decode<Notebook>(tab.stored(:local, "notebook") else panic("nothing is saved"))
+}
+
+// The open routine as it's saved, written as in a shared address.
+pub fn saved_text(tab: BrowserTab) -> Text {
+  saved = notebook(tab)
+  write_routine(saved.routine_for(saved.balls))
 }
 
 // The numbers along the timeline.
@@ -47,7 +53,7 @@ pub fn replaced(tab: BrowserTab) -> List<Text> {
 // How that list puts a routine such as "3x2 4_51x2".
 pub fn entry(routine: Str, balls: Int = 3) -> Text {
   parts = routine.words().list().map(word => if word.has('_') { "link {word}" } else { "{word}" })
-  "{balls} balls: {parts.join(", ").replace("_", ", ").replace("x", " × ")}"
+  "{balls} balls: {parts.join(", ").replace("_", ", ").replace("x", " × ").replace("@", " at ")}"
 }
 
 pub fn open_entry(tab: BrowserTab, name: Str) {

@@ -85,7 +85,11 @@ fn split(clip: Clip, throws: [Height]) -> List<Clip> {
   }
 
   prove track_throws(pieces) == repeats[..first].flat_map(repeat => repeat)
-  pieces.push(clip_of(repeats[first..=last].flat_map(repeat => repeat)))
+  pieces.push(Clip {
+    ..clip_of(repeats[first..=last].flat_map(repeat => repeat)),
+    tempo: clip.tempo,
+  })
+
   proof flat_map_join(repeats[..first], repeats[first..=last], repeat => repeat)
   prove track_throws(pieces) == repeats[..last + 1].flat_map(repeat => repeat)
   rest = repeats.size - last - 1
@@ -116,13 +120,15 @@ fn clip_of(throws: Throws) -> Clip {
   Clip { id: 0, pattern: throws }
 }
 
-// If it may, the clip joins the last one when it only carries on the same pattern.
+// If it may, the clip joins the last one when it only carries on the same pattern and tempo.
 fn append(edit routine: Routine, clip: Clip, may_join: Bool = false) {
   claim routine.balls == old routine.balls
   claim track_throws(routine.clips) == track_throws(old routine.clips) + clip_throws(clip)
 
   if may_join and clip.link.is_empty() and edit routine.clips.last() is some(last) {
-    if last.pattern == clip.pattern and Repeats.of(last.repeats + clip.repeats) is some(repeats) {
+    if last.pattern == clip.pattern
+        and last.tempo == clip.tempo
+        and Repeats.of(last.repeats + clip.repeats) is some(repeats) {
       last.repeats = repeats
       proof splits_at(old routine.clips, routine.clips.size - 1)
       proof splits_at(routine.clips, routine.clips.size - 1)

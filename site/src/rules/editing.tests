@@ -27,6 +27,14 @@ test "an edit that's reversed joins the clips up again" {
 
 expect after_throw("3x2 3x2 441x1", 6, 2) == "3x2 3x2 442x1"
 
+test "every piece of a clip keeps its tempo, and only clips with the same one join" {
+  expect after_landing("3x8@160", 2, 6) == "3x2@160 42x1@160 3x4@160"
+  expect after_landing("3x2@160 42x1@160 3x4@160", 2, 5) == "3x8@160"
+  expect after_landing("3x2@160 42x1 3x4", 2, 5) == "3x2@160 3x6"
+  expect after_landing("3x2@160 42x1@161 3x4@161", 2, 5) == "3x2@160 3x6@161"
+  expect after_throw("4_51x3@300", 2, 2) == "4_52x1@300 51x2@300"
+}
+
 data Part { link: [Height; 2], link_size: u8, pattern: [Height; 2], repeats: u8 }
 
 test "an edit changes one throw, and leaves every clip its own id" (

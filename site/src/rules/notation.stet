@@ -1,6 +1,7 @@
-// A routine as a line of text, such as "3x6 4_51x4 2_3x2": six 3s, a 4 that links into 51 four
-// times, and a 2 that links back into two more 3s.
+// A routine as a line of text, such as "3x6 4_51x4@250 2_3x2": six 3s, a 4 that links into 51 four
+// times at a tempo of 250, and a 2 that links back into two more 3s.
 import ./pattern { read_throws, spell }
+import ./room { Tempo }
 import ./routine { Clip, Repeats, Routine, Throws, max_beats, track_throws }
 import ./timing { Balls }
 
@@ -15,9 +16,8 @@ pub fn reads_alike(routine: Routine, other: Routine) -> Bool {
   if routine.balls != other.balls or routine.clips.size != other.clips.size { return false }
   for index, clip in routine.clips {
     twin = other.clips[index]
-    if clip.link != twin.link or clip.pattern != twin.pattern or clip.repeats != twin.repeats {
-      return false
-    }
+    if clip.link != twin.link or clip.pattern != twin.pattern { return false }
+    if clip.repeats != twin.repeats or clip.tempo != twin.tempo { return false }
   }
 
   true
@@ -25,7 +25,8 @@ pub fn reads_alike(routine: Routine, other: Routine) -> Bool {
 
 fn write_clip(clip: Clip) -> Text {
   link = if clip.link.is_empty() { "" } else { "{spell(clip.link)}_" }
-  "{link}{spell(clip.pattern)}x{clip.repeats}"
+  tempo = if clip.tempo is some(own) { "@{own}" } else { "" }
+  "{link}{spell(clip.pattern)}x{clip.repeats}{tempo}"
 }
 
 pub fn read_routine(balls: Balls, text: Str) -> Routine? {
@@ -42,7 +43,8 @@ pub fn read_routine(balls: Balls, text: Str) -> Routine? {
 }
 
 fn read_clip(word: Str, id: Int) -> Clip? {
-  (throws, times) = word.cut('x')
+  (untimed, tempo) = word.cut('@')
+  (throws, times) = untimed.cut('x')
   (first, second) = throws.cut('_')
   (link, pattern) = if second is some(after_link) { (first, after_link) } else { ("", first) }
   Clip {
@@ -50,5 +52,10 @@ fn read_clip(word: Str, id: Int) -> Clip? {
     link: try read_throws(link),
     pattern: try Throws.of(try read_throws(pattern)),
     repeats: try Repeats.of(try (try times).to_int()),
+    tempo: if tempo is some(digits) {
+      some(try Tempo.of(try digits.parse_digits(10)))
+    } else {
+      none
+    },
   }
 }

@@ -21,6 +21,15 @@ test "text that isn't a routine is refused" {
   expect read_routine(3, text) is none
 }
 
+test "a tempo is a whole number from 120 to 400" {
+  expect written("3x6@120 4_612x2@400 2_3x4").clips.map(clip => clip.tempo else 0) == [120, 400, 0]
+  tempo = each("119", "401", "", "150.5", "-150", "+150", "1e2", "150@150", "9".repeat(30))
+  expect read_routine(3, "3x6@{tempo}") is none
+}
+
+expect read_routine(3, "3@150x6") is none
+expect not reads_alike(written("3x6@230"), written("3x6"))
+
 test "a routine reads back as it's written" (clips: List<Clip>) {
   var routine = Routine { balls: 4 }
   for clip in clips { routine.clips.push(Clip { ..clip, id: routine.unused_id() }) }

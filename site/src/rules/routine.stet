@@ -2,6 +2,7 @@
 // it.
 import json { Json }
 import ./pattern { repeated }
+import ./room { Tempo }
 import ./timing { Balls, Height }
 
 // This is two and a half minutes at a usual tempo.
@@ -18,7 +19,15 @@ pub fn Span.has(self, beat: Int) -> Bool { @start <= beat < @end }
 pub fn Span.overlaps(self, other: Span) -> Bool { @start < other.end and other.start < @end }
 
 // Once its throws have been edited, a clip's pattern may be a run that doesn't bear repeating.
-pub data Clip { key id: Int, link: List<Height> = [], pattern: Throws, repeats: Repeats = 1 }
+pub data Clip {
+  key id: Int,
+  link: List<Height> = [],
+  pattern: Throws,
+  repeats: Repeats = 1,
+  // It's none if the clip goes at the room's tempo.
+  tempo: Tempo? = none,
+}
+
 pub Clip is Json
 
 // What a clip stands for: its link, and then its pattern over and over.

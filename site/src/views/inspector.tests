@@ -1,5 +1,5 @@
 import test_tabs { css }
-import ../testing { clips, open_with, throws }
+import ../testing { clips, open_with, saved_text, throws }
 
 with test_tabs
 
@@ -75,4 +75,24 @@ test "each clip lies over its own beats" {
     left = tab.bounding_box(css(".track li:nth-child({clip}) .clip")).x
     expect left == tab.bounding_box(css("#beat-{beat}")).x
   }
+}
+
+test "a tempo goes to every piece of its pattern, and the track shows it" {
+  tab = open_with("3x8@160")
+  tab.click("Beat 3: 3")
+  tab.click("Swap with a later landing")
+  expect saved_text(tab) == "3x2@160 42x1@160 3x4@160"
+  expect tab.texts(css(".clip .own-tempo")) == ["@160", "@160", "@160"]
+  tab.click("Swap with an earlier landing")
+  expect saved_text(tab) == "3x8@160"
+}
+
+test "a pattern with a tempo doesn't join one without, and its duplicate has it too" {
+  tab = open_with("3x2@160 42x1 3x4")
+  tab.click("Beat 3: 4")
+  tab.click("Swap with an earlier landing")
+  expect saved_text(tab) == "3x2@160 3x6"
+  tab.click("Beat 1: 3")
+  tab.click("Duplicate")
+  expect saved_text(tab) == "3x2@160 3x2@160 3x6" and tab.count(css(".own-tempo")) == 2
 }

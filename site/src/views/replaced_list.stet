@@ -6,6 +6,7 @@ import ../rules/routine { Routine }
 import ../state/editor
 import ../state/replaced
 import ./controls { IconButton }
+import ./words { repeats_and_tempo }
 
 // The question before a Delete names this many of a routine's parts, so that it fits the window.
 const parts_named = 12
@@ -59,7 +60,7 @@ fn describe(routine: Routine) -> List<Text> {
   var parts = List<Text>()
   for clip in routine.clips {
     if not clip.link.is_empty() { parts.push("link {spell(clip.link)}") }
-    parts.push("{spell(clip.pattern)} × {clip.repeats}")
+    parts.push(repeats_and_tempo(clip))
   }
 
   parts

@@ -29,7 +29,7 @@
   color: #a497dd;
 }
 
-.clip { display: flex; height: 34px; cursor: grab; }
+.clip { position: relative; display: flex; height: 34px; cursor: grab; }
 
 .link-throws, .pattern {
   display: flex;
@@ -58,6 +58,20 @@
 .label { position: sticky; left: 0.6rem; display: flex; align-items: baseline; gap: 0.55rem; min-width: 0; }
 .pattern b { font-size: 1.05rem; }
 .name { overflow: hidden; color: #cfc6f5; text-overflow: ellipsis; }
+
+/* It hangs from the clip's edge, since a clip of one beat has no room for it inside. */
+.own-tempo {
+  position: absolute;
+  bottom: -6px;
+  left: 1px;
+  padding-inline: 2px;
+  border-radius: 4px;
+  background: #cdbcff;
+  color: var(--on-ball);
+  font-size: 0.75rem;
+  font-weight: 600;
+  line-height: 12px;
+}
 
 .clip:hover .pattern { background: #483b8c; }
 .clip.faulty .pattern { background: #7a2440; }

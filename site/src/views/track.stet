@@ -5,13 +5,14 @@ import ../rules/library { name_of }
 import ../rules/pattern { spell }
 import ../rules/routine { Clip }
 import ../state/editor
+import ./words { repeats_and_tempo }
 
 pub view Track() {
   <div class="track">
     <Sortable
       items={editor.current.clips}
       id={clip => clip.id}
-      name={clip => describe(clip)}
+      name={clip => repeats_and_tempo(clip)}
       label="Track"
       flow={:across}
       on.move={editor.reorder(value)}
@@ -20,8 +21,6 @@ pub view Track() {
     </Sortable>
   </div>
 }
-
-fn describe(clip: Clip) -> Text { "{spell(clip.pattern)} × {clip.repeats}" }
 
 view ClipCard(clip: Clip) {
   live index = editor.current.clips.find_where(other => other.id == clip.id)
@@ -48,5 +47,6 @@ view ClipCard(clip: Clip) {
         }
       </span>
     </span>
+    if clip.tempo is some(own) { <span class="own-tempo">"@{own}"</span> }
   </div>
 }

@@ -1,4 +1,12 @@
 // How numbers are put to the reader.
+import ../rules/pattern { spell }
+import ../rules/routine { Clip }
+
+// Such as "441 × 2", or "441 × 2 at 150" if it has its own tempo.
+pub fn repeats_and_tempo(clip: Clip) -> Text {
+  tempo = if clip.tempo is some(own) { " at {own}" } else { "" }
+  "{spell(clip.pattern)} × {clip.repeats}{tempo}"
+}
 
 pub fn meters(cm: Int) -> Text { "{cm / 100}.{(cm % 100).zero_pad(2)} m" }
 
