@@ -2,6 +2,7 @@
 // centimeters from the floor between the juggler's feet. She's seen as in a mirror, so the right
 // hand, which throws on the even beats, is on the right.
 import math { pi }
+import ./pace { beat_of }
 import ./room { Room, ball_radius_mm, flight_tenths, gravity_mm }
 import ./show { Show, Toss }
 import ./timing { Height }
@@ -25,8 +26,6 @@ pub data Pose { right_hand: Point, left_hand: Point, balls: List<Ball>, has_drop
 
 // If `ends_in_drop`, she stops at the end of the show, and lets the balls that are in the air fall.
 pub data Performance { show: Show, room: Room, ends_in_drop: Bool = false }
-
-pub fn beat_of(time: F64) -> Int { time.floor().to_int() else panic("the time isn't a number") }
 
 pub fn Performance.pose(self, time: F64) -> Pose {
   tosses = @show.tosses(beat_of(time))

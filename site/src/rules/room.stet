@@ -1,4 +1,4 @@
-// How high each throw goes, and whether it fits under the ceiling.
+// How high each throw goes at one steady tempo, and whether it fits under the ceiling.
 //
 // A ball spends 1.3 of its beats in the hand, and the rest in the air. In t seconds of flight it
 // rises by g t² / 8. The exceptions are a 1, which is passed across in half a beat, and a 2, which
@@ -57,24 +57,12 @@ pub fn Room.fits(self, height: Height) -> Bool {
   @peak_mm(height) < 10 * @ceiling_cm
 }
 
+// How far a ball can rise before it touches the ceiling.
+pub fn Room.space_mm(self) -> Int { 10 * @ceiling_cm - @hand_mm() - ball_radius_mm }
+
 // The length of a flight that would just touch the ceiling.
 pub fn Room.tenths_to_ceiling(self) -> F64 {
-  space = 10 * @ceiling_cm - @hand_mm() - ball_radius_mm
-  F64(@tempo) / 6.0 * (8.0 * F64(space) / F64(gravity_mm)).sqrt()
-}
-
-// The beats whose throws would hit the ceiling, once each and in order.
-pub fn Room.ceiling_hits(self, throws: [Height]) -> List<Int> {
-  claim every beat in result { 0 <= beat < throws.size }
-  claim every beat, height in throws { result.has(beat) != stays_under_ceiling(self, height) }
-  claim every at in 1..result.size { result[at - 1] < result[at] }
-
-  var hits = List<Int>()
-  for beat, height in throws {
-    if not @fits(height) { hits.push(beat) }
-  }
-
-  hits
+  F64(@tempo) / 6.0 * (8.0 * F64(@space_mm()) / F64(gravity_mm)).sqrt()
 }
 
 // The highest throw that fits. Every lower one does too.

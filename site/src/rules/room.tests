@@ -6,7 +6,6 @@ expect brisk.peak_mm(5) == 960 + 1049 + 45
 expect (Room { ..brisk, is_kneeling: true }).peak_mm(5) == 640 + 1049 + 45
 expect brisk.peak_mm(2) == 960 + 45
 expect brisk.highest_throw() == 5
-expect brisk.ceiling_hits([6, 3, 0, 5, 7]) == [0, 4]
 
 test "a ball that only just touches the ceiling is a hit" {
   expect (Room { ..brisk, ceiling_cm: 206 }).fits(5)

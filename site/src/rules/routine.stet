@@ -1,8 +1,9 @@
 // A routine is a track of clips. Each is a pattern that's repeated, with the link that leads into
 // it.
 import json { Json }
+import ./pace { Pace }
 import ./pattern { repeated }
-import ./room { Tempo }
+import ./room { Room, Tempo }
 import ./timing { Balls, Height }
 
 // This is two and a half minutes at a usual tempo.
@@ -52,6 +53,8 @@ pub fn Clip.size(self) -> Int {
   @link.size + @pattern.size * @repeats
 }
 
+pub fn Clip.tempo_in(self, room: Room) -> Tempo { @tempo else room.tempo }
+
 // Its timing may be wrong, as it often is while it's being written.
 pub data Routine { balls: Balls, clips: List<Clip> = [] }
 pub Routine is Json
@@ -66,6 +69,14 @@ pub fn Routine.size(self) -> Int {
   claim result == track_throws(@clips).size
 
   @clips.sum(clip => clip.size())
+}
+
+// Each beat has its clip's tempo, and the last goes on after the end.
+pub fn Routine.pace(self, room: Room) -> Pace {
+  Pace {
+    opening: @clips.flat_map(clip => List.filled(clip.size(), clip.tempo_in(room))),
+    lap: [@clips.last()?.tempo else room.tempo],
+  }
 }
 
 // The beats of the clip that has this index, with its link.

@@ -30,6 +30,7 @@ var chosen_beat: Int? = none
 
 pub live current = @saved.value.routine_for(@saved.value.balls)
 pub live throws = @current.throws()
+pub live pace = @current.pace(settings.current)
 pub live accepted = accept(@current.balls, @throws)
 pub live trouble = find_trouble(@current)
 pub live can_undo = @trails.get(@current.balls)?.history.can_undo() else false

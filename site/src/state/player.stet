@@ -1,6 +1,7 @@
 // The clock that the figure performs to, and the part that she's looping.
 import ../rules/looping { Change, clip_spanning, loop_fate }
-import ../rules/motion { Performance, beat_of }
+import ../rules/motion { Performance }
+import ../rules/pace { beat_of }
 import ../rules/routine { Routine, Span }
 import ../rules/show { Show, looped, once_through }
 import ./editor

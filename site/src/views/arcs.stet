@@ -8,7 +8,7 @@ const ground = sky_height + 2.0
 const stack_gap = 15.0
 
 pub view Arcs(arcs: [Arc]) {
-  live scale = scale_for(arcs.map(arc => arc.height))
+  live scale = scale_for(arcs)
   live thrown = arcs.filter(arc => arc.height > 0)
 
   <svg
@@ -50,9 +50,9 @@ view Path(arc: Arc, scale: Scale) {
     class="arc {ball_class(arc)}"
     class.held={arc.height == 2}
     class.faulty={arc.is_faulty}
-    class.too-high={not settings.current.fits(arc.height)}
+    class.too-high={arc.is_too_high}
     class.selected={editor.selected == arc.beat}
-    d="M {beat_x(F64(arc.beat))} {ground} q {@reach / 2} {-2.0 * scale.rise(arc.height)} {@reach} 0"
+    d="M {beat_x(F64(arc.beat))} {ground} q {@reach / 2} {-2.0 * scale.rise(arc)} {@reach} 0"
   />
 }
 

@@ -1,8 +1,9 @@
 // Whether the routine fits in the room, and if it doesn't, what would make it.
 import icons { Icon }
 import ../rules/advice { lower_links }
+import ../rules/flight { ceiling_hits, highest_beat, peak_mm }
 import ../rules/pattern { symbol }
-import ../rules/room { Room, flight_tenths }
+import ../rules/room { Room }
 import ../rules/timing { Height }
 import ../state/editor
 import ../state/settings
@@ -10,10 +11,12 @@ import ./timing_report { LinkButtons }
 import ./words { beat_number, meters }
 
 pub view CeilingReport() {
-  live hits = settings.current.ceiling_hits(editor.throws)
+  live hits = ceiling_hits(settings.current, editor.pace, editor.throws)
+  live highest = highest_beat(editor.pace, editor.throws)
 
-  tallest = editor.throws.max_by(height => flight_tenths(height)) else return
-  peak_mm = settings.current.peak_mm(tallest)
+  beat = @highest else return
+  tallest = editor.throws[beat]
+  peak = peak_mm(settings.current, editor.pace, beat, tallest)
 
   if @hits.first() is some(first) {
     <div class="report ceiling risky">
@@ -21,7 +24,7 @@ pub view CeilingReport() {
       <h2>"{@hits.size.with_noun("throw hits", "throws hit")} the ceiling"</h2>
       <p>
         "The first is on beat {beat_number(first)}. "
-        "A throw of {symbol(tallest)} reaches {meters(peak_mm / 10)}."
+        "A throw of {symbol(tallest)} reaches {meters(peak / 10)}."
       </p>
       <div class="fixes">
         <MakeRoom height={tallest}/>
@@ -36,7 +39,7 @@ pub view CeilingReport() {
       <h2>"It fits under the ceiling"</h2>
       <p>
         "The highest throw, {symbol(tallest)}, has "
-        "{spare(10 * settings.current.ceiling_cm - peak_mm)} to spare."
+        "{spare(10 * settings.current.ceiling_cm - peak)} to spare."
       </p>
     </div>
   }

@@ -84,3 +84,21 @@ test "the room outlasts a reload" {
   expect tab.texts(css(".room > label span")) == ["250 a min", "3.05 m", "1.60 m"]
   expect tab.is_checked("Kneeling") and tab.is_visible("Ceiling 3.05 m")
 }
+
+test "a throw just before a slower pattern goes higher" {
+  tab = open_with("3x4@120 531x2")
+  expect report(tab) == ["It fits under the ceiling", "The highest throw, 5, has 25 cm to spare."]
+  tab.drag(css(".clip b", text: "531"), css(".track li:first-child .clip b"))
+  expect report(tab)[..2]
+    == ["1 throw hits the ceiling", "The first is on beat 4. A throw of 5 reaches 2.57 m."]
+  expect tab.count(css(".throw.too-high")) == 1 and tab.count(css("#beat-3.too-high")) == 1
+  expect tab.count(css(".arc.too-high")) == 1
+}
+
+// At 120 a minute a 3 flies for 0.85 s, and at 400 a 6 only flies for 0.705 s.
+test "the highest throw needn't be the largest number, and the library goes by the room's tempo" {
+  tab = open_with("3x4@120 45_60x2@400")
+  expect report(tab) == ["It fits under the ceiling", "The highest throw, 3, has 51 cm to spare."]
+  expect tab.texts(css(".limit")) == ["Throws up to 5 fit"]
+  expect tab.texts(css(".trick:has(.warning) b")) == ["612", "60", "711"]
+}

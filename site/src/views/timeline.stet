@@ -29,7 +29,7 @@ var followed = 0
 pub view Timeline() {
   var is_pointed_at = false
 
-  live arcs = arcs_of(editor.current.balls, landing_drag.preview)
+  live arcs = arcs_of(editor.current.balls, landing_drag.preview, editor.pace, settings.current)
   live beats = (@arcs.map(arc => arc.landing()).max() else 0) + 2
 
   // The page turns as the playhead leaves it, unless she's working there or has scrolled elsewhere.
@@ -87,13 +87,11 @@ pub fn bring_into_sight(beat: Int) {
 
 // Only one of these takes the Tab key, and the arrow keys go on from there.
 view Throw(arc: Arc) {
-  live is_too_high = not settings.current.fits(arc.height)
-
   <button
     id="beat-{arc.beat}"
     class="plain throw"
     class.faulty={arc.is_faulty}
-    class.too-high={@is_too_high}
+    class.too-high={arc.is_too_high}
     style.width="{beat_width}px"
     tabindex={if arc.beat == (editor.selected else 0) { 0 } else { -1 }}
     aria-label="Beat {beat_number(arc.beat)}: {symbol(arc.height)}"

@@ -25,12 +25,13 @@ pub view TimingReport() {
       </p>
     </div>
   } else {
+    length = editor.pace.seconds(0.0, F64(editor.throws.size))
     <div class="report timing good">
       <Icon name={icons.circle_check}/>
       <h2>"The timing works"</h2>
       <p>
         "{editor.throws.size.with_noun("beat", "beats")} in "
-        "{seconds(editor.throws.size, settings.current.tempo)}, and no two balls land together."
+        "{seconds(length)}, and no two balls land together."
       </p>
     </div>
   }

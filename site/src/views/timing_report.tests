@@ -13,6 +13,13 @@ test "a routine that works is given its length" {
   expect report(tab)[0] == "Nothing to juggle yet"
 }
 
+test "the length takes each beat at its own tempo" {
+  tab = open_with("3x6@150 441x2")
+  expect report(tab)[1] == "12 beats in 4.0 s, and no two balls land together."
+  tab.type("Tempo", "300")
+  expect report(tab)[1] == "12 beats in 3.6 s, and no two balls land together."
+}
+
 test "each kind of fault is explained" {
   (routine, beat, explanation) = each(
     ("3x3 43x1", 5, "This 3 and the 4 from beat 4 would both land on beat 8."),

@@ -10,9 +10,7 @@ pub fn repeats_and_tempo(clip: Clip) -> Text {
 
 pub fn meters(cm: Int) -> Text { "{cm / 100}.{(cm % 100).zero_pad(2)} m" }
 
-pub fn seconds(beats: Int, tempo: Int) -> Text {
-  "{(60.0 * F64(beats) / F64(tempo)).to_fixed(1)} s"
-}
+pub fn seconds(time: F64) -> Text { "{time.to_fixed(1)} s" }
 
 // The code counts beats from 0, and people count them from 1.
 pub fn beat_number(beat: Int) -> Int { beat + 1 }

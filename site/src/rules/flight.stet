@@ -1,0 +1,134 @@
+// How high a throw goes in a routine, where each beat of its flight may have its own tempo.
+//
+// A tenth of a beat lasts 6 / tempo seconds. A flight can take in 14 tempos, whose product is too
+// large for an Int, so its time is a fraction of big integers, and no verdict depends on rounding.
+import big { Integer }
+import ./pace { Pace, tempo_on }
+import ./room { Room, Tempo, ball_radius_mm, flight_tenths, gravity_mm, stays_under_ceiling }
+import ./timing { Height }
+
+// How many beats a throw is in the air for all or part of, starting with its own.
+pub fn beats_flown(height: Height) -> Int { flight_tenths(height).ceil_div(10) }
+
+// The first `count` beats of a flight of this many tenths take `numerator / denominator` seconds.
+spec fn numerator(pace: Pace, beat: Int, tenths: Int, count: Int) -> Int {
+  decreases max(count, 0)
+
+  if count <= 0 { return 0 }
+  numerator(pace, beat, tenths, count - 1) * tempo_on(pace, beat + count - 1)
+    + denominator(pace, beat, count - 1) * (6 * min(tenths - 10 * (count - 1), 10))
+}
+
+spec fn denominator(pace: Pace, beat: Int, count: Int) -> Int {
+  claim result > 0
+  decreases max(count, 0)
+
+  if count <= 0 {
+    1
+  } else {
+    denominator(pace, beat, count - 1) * tempo_on(pace, beat + count - 1)
+  }
+}
+
+spec data Seconds { over: Int, under: Int }
+
+spec fn air_time(pace: Pace, beat: Int, height: Height) -> Seconds {
+  tenths = if height == 1 { 5 } else if height <= 2 { 0 } else { 10 * height - 13 }
+  count = (tenths + 9) / 10
+  Seconds { over: numerator(pace, beat, tenths, count), under: denominator(pace, beat, count) }
+}
+
+// The ball's rise is less than the space that it has. The room's own tempo doesn't come into it.
+pub spec fn clears_ceiling(room: Room, pace: Pace, beat: Int, height: Height) -> Bool {
+  time = air_time(pace, beat, height)
+  space = 10 * room.ceiling_cm - (if room.is_kneeling { 4 } else { 6 }) * room.stature_cm - 45
+  9810 * (time.over * time.over) < 8 * space * (time.under * time.under)
+}
+
+// In seconds.
+type Flight { over: Integer, under: Integer }
+
+fn flight_of(pace: Pace, beat: Size, height: Height) -> Flight {
+  claim result.over.value() == air_time(pace, beat, height).over
+  claim result.under.value() == air_time(pace, beat, height).under
+
+  tenths = flight_tenths(height)
+  var over = Integer.from_int(0), under = Integer.from_int(1)
+  for flown in 0..beats_flown(height) {
+    invariant over.value() == numerator(pace, beat, tenths, flown)
+    invariant under.value() == denominator(pace, beat, flown)
+
+    tempo = pace.at(beat + flown)
+    over = over.mul_int(tempo).add(under.mul_int(6 * min(tenths - 10 * flown, 10)))
+    under = under.mul_int(tempo)
+  }
+
+  Flight { over, under }
+}
+
+// The tempo of the whole flight, if it has just one, as most do.
+fn steady_tempo(pace: Pace, beat: Size, height: Height) -> Tempo? {
+  claim if result is some(tempo) {
+    every flown in 0..beats_flown(height) { tempo_on(pace, beat + flown) == tempo }
+  }
+
+  tempo = pace.at(beat)
+  for flown in 1..beats_flown(height) {
+    if pace.at(beat + flown) != tempo { return none }
+  }
+
+  tempo
+}
+
+pub fn clears(room: Room, pace: Pace, beat: Size, height: Height) -> Bool {
+  claim result == clears_ceiling(room, pace, beat, height)
+
+  if steady_tempo(pace, beat, height) is some(tempo) {
+    return (Room { ..room, tempo }).fits(height)
+  }
+
+  Flight { over, under } = flight_of(pace, beat, height)
+  over.mul(over).mul_int(gravity_mm).compare(under.mul(under).mul_int(8 * room.space_mm())) < 0
+}
+
+// How far above the floor the top of the ball gets, rounded down.
+pub fn peak_mm(room: Room, pace: Pace, beat: Size, height: Height) -> Int {
+  Flight { over, under } = flight_of(pace, beat, height)
+  rise = over.mul(over).mul_int(gravity_mm).div_rem_floor(under.mul(under).mul_int(8))
+  room.hand_mm() + ball_radius_mm + (rise?.quotient.to_int() else panic("a flight has no end"))
+}
+
+pub fn flight_seconds(pace: Pace, beat: Int, height: Height) -> F64 {
+  pace.seconds(F64(beat), F64(beat) + F64(flight_tenths(height)) / 10.0)
+}
+
+// The beats whose throws would hit the ceiling, once each and in order.
+pub fn ceiling_hits(room: Room, pace: Pace, throws: [Height]) -> List<Size> {
+  claim every beat in result { beat < throws.size }
+  claim every beat, height in throws {
+    result.has(beat) != clears_ceiling(room, pace, beat, height)
+  }
+
+  claim every at in 1..result.size { result[at - 1] < result[at] }
+
+  var hits = List<Size>()
+  for beat, height in throws {
+    if not clears(room, pace, beat, height) { hits.push(beat) }
+  }
+
+  hits
+}
+
+// The beat whose throw goes highest, and the earliest in a tie.
+pub fn highest_beat(pace: Pace, throws: [Height]) -> Size? {
+  var highest: Size = 0, longest = flight_of(pace, 0, try throws.first())
+  for beat, height in throws {
+    flight = flight_of(pace, beat, height)
+    if flight.over.mul(longest.under).compare(longest.over.mul(flight.under)) > 0 {
+      highest = beat
+      longest = flight
+    }
+  }
+
+  highest
+}
