@@ -79,6 +79,19 @@ test "a faster tempo gets through more beats" {
   expect position(tab) == "Beat 15 of 30"
 }
 
+// The cascade's beats are 0.4 s each, and the half box's are 0.26 s.
+test "she takes each pattern at its own tempo" {
+  tab = open_with("3x6@150 441x2")
+  tab.click("Next beat")
+  tab.click("Play")
+  wait(2.35s)
+  expect position(tab) == "Beat 6 of 12"
+  wait(100ms)
+  expect position(tab) == "Beat 7 of 12"
+  wait(1.05s)
+  expect position(tab) == "Beat 11 of 12"
+}
+
 // All of each match is inside this box.
 fn is_within(tab: BrowserTab, target: Str, outer: BoundingBox) -> Bool {
   tab.bounding_boxes(target).all(box => {

@@ -2,7 +2,8 @@
 // centimeters from the floor between the juggler's feet. She's seen as in a mirror, so the right
 // hand, which throws on the even beats, is on the right.
 import math { pi }
-import ./pace { beat_of }
+import ./flight { flight_seconds }
+import ./pace { Pace, beat_of }
 import ./room { Room, ball_radius_mm, flight_tenths, gravity_mm }
 import ./show { Show, Toss }
 import ./timing { Height }
@@ -12,6 +13,9 @@ pub const ball_radius = F64(ball_radius_mm) / 10.0
 // A hand throws from near the middle and catches further out.
 const throwing_x = 11.0
 const catching_x = 33.0
+
+// In centimeters a second, each second.
+const gravity = F64(gravity_mm) / 10.0
 
 const usual_dwell = 1.3
 const trail_beats = 0.7
@@ -25,7 +29,7 @@ pub data Ball { at: Point, flight: Flight? = none }
 pub data Pose { right_hand: Point, left_hand: Point, balls: List<Ball>, has_dropped: Bool }
 
 // If `ends_in_drop`, she stops at the end of the show, and lets the balls that are in the air fall.
-pub data Performance { show: Show, room: Room, ends_in_drop: Bool = false }
+pub data Performance { show: Show, pace: Pace, room: Room, ends_in_drop: Bool = false }
 
 pub fn Performance.pose(self, time: F64) -> Pose {
   tosses = @show.tosses(beat_of(time))
@@ -94,11 +98,13 @@ fn Performance.is_held(self, toss: Toss, time: F64) -> Bool {
 fn Performance.ball(self, toss: Toss, tosses: [Toss], time: F64) -> Ball {
   if @is_held(toss, time) { return Ball { at: @in_hand(toss, tosses, time) } }
 
-  elapsed = time - F64(toss.beat)
-  to_floor = @beats_to_floor(toss.height)
+  // The tempo may change under a ball, so its flight is worked out in seconds.
+  thrown = F64(toss.beat)
+  elapsed = @pace.seconds(thrown, time)
+  to_floor = @seconds_to_floor(toss)
   if elapsed >= to_floor { return Ball { at: @in_air(toss, to_floor) } }
 
-  tail = max(elapsed - trail_beats, 0.0)
+  tail = @pace.seconds(thrown, max(time - trail_beats, thrown))
   Ball {
     at: @in_air(toss, elapsed),
     flight: Flight {
@@ -125,23 +131,17 @@ fn Performance.in_hand(self, toss: Toss, tosses: [Toss], time: F64) -> Point {
   }
 }
 
-// In centimeters a beat, each beat.
-fn Performance.gravity(self) -> F64 {
-  seconds = 60.0 / F64(@room.tempo)
-  F64(gravity_mm) / 10.0 * seconds * seconds
-}
-
 fn Performance.in_air(self, toss: Toss, elapsed: F64) -> Point {
-  flight = flight_beats(toss.height)
+  flight = flight_seconds(@pace, toss.beat, toss.height)
   from = side(toss.beat) * throwing_x
   to = side(toss.landing()) * catching_x
   Point {
     x: from + (to - from) * elapsed / flight,
-    y: @hand_level() + @gravity() * elapsed * (flight - elapsed) / 2.0,
+    y: @hand_level() + gravity * elapsed * (flight - elapsed) / 2.0,
   }
 }
 
-fn Performance.beats_to_floor(self, height: Height) -> F64 {
-  rising = flight_beats(height) / 2.0
-  rising + (rising * rising + 2.0 * (@hand_level() - ball_radius) / @gravity()).sqrt()
+fn Performance.seconds_to_floor(self, toss: Toss) -> F64 {
+  rising = flight_seconds(@pace, toss.beat, toss.height) / 2.0
+  rising + (rising * rising + 2.0 * (@hand_level() - ball_radius) / gravity).sqrt()
 }

@@ -1,19 +1,45 @@
+import ./flight { peak_mm }
 import ./links { wander }
+import ./room { Tempo }
 import ./routine { Span }
 import ./show { looped, once_through }
 import ./timing { accept }
 
 fn performance_of(throws: [Height], ends_in_drop: Bool = false) -> Performance {
-  Performance { show: once_through(accept(3, throws)), room: Room { tempo: 240 }, ends_in_drop }
+  Performance {
+    show: once_through(accept(3, throws)),
+    pace: Pace { lap: [240] },
+    room: Room {},
+    ends_in_drop,
+  }
 }
 
 fn distance(a: Point, b: Point) -> F64 { (a.x - b.x).hypot(a.y - b.y) }
 
 test "a ball peaks at the height that the ceiling warnings go by" (room: Room, height: Height) {
   if height < 3 { return }
-  performance = Performance { show: once_through(accept(3, [height])), room }
+  performance = Performance {
+    show: once_through(accept(3, [height])),
+    pace: Pace { lap: [room.tempo] },
+    room,
+  }
+
   top = performance.pose(flight_beats(height) / 2.0).balls[0].at.y + ball_radius
   expect (top * 10.0 - F64(room.peak_mm(height))).abs() <= 1.001
+}
+
+test "through any tempos, a ball peaks at that height too, and comes down on time" (
+  room: Room,
+  tempos: [Tempo; 5],
+  height: Height,
+) {
+  if height < 3 { return }
+  pace = Pace { lap: tempos[..] }
+  performance = Performance { show: once_through(accept(3, [height])), pace, room }
+  top = performance.pose(pace.later(0.0, flight_seconds(pace, 0, height) / 2.0)).balls[0].at.y
+  expect ((top + ball_radius) * 10.0 - F64(peak_mm(room, pace, 0, height))).abs() <= 1.001
+  caught = performance.pose(flight_beats(height) - 0.00001).balls[0].at
+  expect distance(caught, Point { x: side(height) * 33.0, y: performance.hand_level() }) < 0.1
 }
 
 test "an odd throw crosses to the other hand, and an even one comes back" {
@@ -41,7 +67,11 @@ test "nothing jumps from one moment to the next" (choices: [u8; 7], is_looped: B
   accepted = accept(3, wander(accept(3, []), choices))
   room = Room { tempo: 270 }
   show = if is_looped { looped(accepted, Span { start: 2, end: 7 }, room) } else { none }
-  performance = Performance { show: show else once_through(accepted), room }
+  performance = Performance {
+    show: show else once_through(accepted),
+    pace: Pace { lap: [270] },
+    room,
+  }
 
   // Throws and catches all fall on tenths of a beat.
   time = F64(Int(when) % 200) / 10.0 - 3.0
@@ -59,7 +89,7 @@ test "a late lap looks like an early one" (choices: [u8; 7], pairs: u8, when: u8
   accepted = accept(3, wander(accept(3, []), choices))
   room = Room { tempo: 270 }
   show = looped(accepted, Span { start: 2, end: 7 }, room) else panic("there's no way back")
-  performance = Performance { show, room }
+  performance = Performance { show, pace: Pace { lap: [270] }, room }
   time = 20.03 + F64(when) / 8.0
   later = time + F64(2 * show.lap.size * (Int(pairs) + 200))
   (early, late) = (performance.pose(time), performance.pose(later))

@@ -37,3 +37,16 @@ pub fn Pace.seconds(self, from: F64, to: F64) -> F64 {
 
   total + 60.0 * (to - start) / F64(tempo)
 }
+
+// The time that it is this many seconds later.
+pub fn Pace.later(self, time: F64, seconds: F64) -> F64 {
+  var now = time, left = seconds
+  loop {
+    beat = beat_of(now)
+    beat_length = 60.0 / F64(@at(beat))
+    rest_of_beat = (F64(beat + 1) - now) * beat_length
+    if left < rest_of_beat { return now + left / beat_length }
+    now = F64(beat + 1)
+    left -= rest_of_beat
+  }
+}

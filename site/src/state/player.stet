@@ -50,6 +50,7 @@ pub live way_back = if @seamless is some(show) and @loop_span is some(span) {
 
 pub live performance = Performance {
   show: @seamless else once_through(editor.accepted),
+  pace: editor.pace,
   room: settings.current,
   ends_in_drop: @seamless is none and editor.trouble is not none,
 }
@@ -99,14 +100,14 @@ task keep_time {
     now = await Window.next_frame()
 
     // A hidden tab gets no frames, so a long gap counts as a short one.
-    minutes = min(now - last_frame, 100.0) / 60_000.0
+    seconds = min(now - last_frame, 100.0) / 1000.0
     last_frame = now
-    advance(minutes * F64(settings.current.tempo * @speed_percent) / 100.0)
+    advance(seconds * F64(@speed_percent) / 100.0)
   }
 }
 
-fn advance(beats: F64) {
-  go_to(@time + beats)
+fn advance(seconds: F64) {
+  go_to(@performance.pace.later(@time, seconds))
   if @finish is some(end) and @time >= end { rewind() }
 }
 

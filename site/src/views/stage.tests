@@ -28,3 +28,10 @@ test "the ceiling is drawn at its height, and every ball is drawn" {
   expect tab.attribute(css(".cornice"), "y1") == "-300"
   expect tab.count(css(".stage .ball")) == 5
 }
+
+// The 5 on beat 4 flies for 1.1326 s. Two beats are 0.5217 s of that, so it's up by 1.563 m.
+test "a ball is thrown as high as the slower beats ahead call for, even if she'll drop first" {
+  tab = open_with(each("531x2 3x4@120", "531x2 0x4@120"))
+  for _ in 0..6 { tab.click("Next beat") }
+  expect place(tab, 2).1 == "252" and tab.count(css(".bonk")) == 1
+}
