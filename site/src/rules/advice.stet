@@ -1,8 +1,10 @@
 // What's wrong with a routine, and the links that would put it right.
 import ./ball_count { balls_in_play }
+import ./flight { all_clear, clears_ceiling }
 import ./links { find_links, is_safe_link }
+import ./pace { Pace }
 import ./pattern { is_pattern, repeated }
-import ./room { Room, stays_under_ceiling }
+import ./room { Room }
 import ./routine { Clip, Routine, clip_throws, splits_at, track_throws }
 import ./search
 import ./timing { Accepted, Balls, Fault, Height, accept, fault_at, is_juggleable, max_height }
@@ -65,7 +67,32 @@ pub spec fn is_safely_linked(routine: Routine, index: Int, room: Room) -> Bool {
     and (every beat in 0..=throws.size {
       balls_in_play(routine.balls, throws, beat) == routine.balls
     })
-    and every height in routine.clips[index].link { stays_under_ceiling(room, height) }
+    and has_low_link(routine, index, room)
+}
+
+// None of this clip's link's throws touches the ceiling, at the tempos that they fly through.
+spec fn has_low_link(routine: Routine, index: Int, room: Room) -> Bool {
+  start = track_throws(routine.clips[..index]).size
+  every at, height in routine.clips[index].link {
+    clears_ceiling(room, routine.pace(room), start + at, height)
+  }
+}
+
+fn link_fits(routine: Routine, index: Size, room: Room) -> Bool {
+  require index < routine.clips.size
+  claim result == has_low_link(routine, index, room)
+
+  link = routine.clips[index].link
+  link.is_empty() or all_clear(room, routine.pace(room), routine.span(index).start, link)
+}
+
+// The tempos from the start of this clip's pattern on.
+pub fn pace_ahead(routine: Routine, index: Size, room: Room) -> Pace {
+  pace = routine.pace(room)
+  Pace {
+    ..pace,
+    opening: pace.opening[routine.span(index).start + routine.clips[index].link.size..],
+  }
 }
 
 // The links that could replace this clip's own. There are none if an earlier clip is at fault.
@@ -74,7 +101,7 @@ pub fn links_into(routine: Routine, index: Size, room: Room) -> List<List<Height
   claim every link in result {
     clip = routine.clips[index]
     before = routine.clips[..index].flat_map(earlier => earlier.throws())
-    is_safe_link(routine.balls, before, link, lasting_throws(routine.balls, clip), room)
+    is_safe_link(routine.balls, before, link, lasting_throws(routine.balls, clip))
   }
 
   // That still holds once the link is in the track.
@@ -95,12 +122,13 @@ fn links_leading_to(
   require index < routine.clips.size
   proved require leads_with(next, routine.clips[index])
   claim every link in result {
-    is_safe_link(routine.balls, track_throws(routine.clips[..index]), link, next, room)
+    is_safe_link(routine.balls, track_throws(routine.clips[..index]), link, next)
       and is_safely_linked(routine.with_link(index, link), index, room)
   }
 
   before = accept_before(routine, index) else return []
-  links = find_links(before, next, room)
+  links = find_links(before, next, room, pace_ahead(routine, index, room))
+    .filter(link => link_fits((copy routine).with_link(index, link), index, room))
   prove every link in links {
     is_safely_linked(routine.with_link(index, link), index, room)
   } by {
@@ -159,7 +187,7 @@ fn throws_onward(routine: Routine, index: Size, end: Size) -> List<Height> {
 pub fn lower_links(routine: Routine, room: Room) -> (Size, List<List<Height>>)? {
   claim if result is some((index, links)) {
     index < routine.clips.size
-      and (any height in routine.clips[index].link { not stays_under_ceiling(room, height) })
+      and not has_low_link(routine, index, room)
       and not links.is_empty()
       and every link in links {
         is_safely_linked(routine.with_link(index, link), index, room)
@@ -175,8 +203,8 @@ pub fn lower_links(routine: Routine, room: Room) -> (Size, List<List<Height>>)? 
     }
   }
 
-  for index, clip in routine.clips {
-    if clip.link.all(height => room.fits(height)) { continue }
+  for index in 0..routine.clips.size {
+    if link_fits(routine, index, room) { continue }
     usual = harmless(routine, index, links_into(routine, index, room))
     if not usual.is_empty() { return (index, usual) }
 
@@ -201,19 +229,16 @@ fn harmless(routine: Routine, index: Size, links: [List<Height>]) -> List<List<H
   links.filter(link => sound_clips((copy routine).with_link(index, link)) >= sound)
 }
 
-// The least that a link into this clip could have as its highest throw, with no ceiling in the way.
-// It's none if no link would do.
-pub fn height_needed(routine: Routine, index: Size) -> Height? {
-  start = search.air_after(try accept_before(routine, index))
-  next = lasting_throws(routine.balls, routine.clips[index])
-  var needed: Height? = none
-  for highest in reverse 0..=max_height {
-    paths = search.shortest_paths(start, highest, air => search.after_all(air, next) is not none)
-    if paths.is_empty() { break }
-    needed = highest
-  }
+// For each length, the link into this clip that's as low as any, with no ceiling in the way.
+pub fn lowest_links(routine: Routine, index: Size) -> List<List<Height>> {
+  start = search.air_after(accept_before(routine, index) else return [])
+  search.lowest_paths(start, :leads_into(lasting_throws(routine.balls, routine.clips[index])))
+}
 
-  needed
+// The least that a link into this clip could have as its highest throw. It's none if no link would
+// do.
+pub fn height_needed(routine: Routine, index: Size) -> Height? {
+  lowest_links(routine, index).map(link => link.max() else 0).min()
 }
 
 // Only links have changed, and each new one is safe.
@@ -227,14 +252,35 @@ spec fn is_relinked(routine: Routine, linked: Routine, room: Room) -> Bool {
     }
 }
 
+fn new_links_fit(routine: Routine, linked: Routine, room: Room) -> Bool {
+  require linked.clips.size == routine.clips.size
+  claim result == every index, clip in linked.clips {
+    clip.link == routine.clips[index].link or has_low_link(linked, index, room)
+  }
+
+  pace = linked.pace(room)
+  var start = 0
+  for index, clip in linked.clips {
+    is_new = clip.link != routine.clips[index].link
+    if is_new and not all_clear(room, pace, start, clip.link) { return false }
+    start += clip.size()
+  }
+
+  true
+}
+
 // Gives each clip that's at fault its gentlest link, until there's one that no link would mend.
+// A link's beats can lengthen a flight from an earlier link, so none is taken that would make one
+// of the new links hit.
 pub fn link_up(routine: Routine, room: Room) -> Routine {
   claim is_relinked(routine, result, room)
 
-  // It only stops at a fault for which no link is found.
+  // It only stops at a fault for which no link is found, or none that keeps the new ones low.
   claim if find_trouble(result) returns some(trouble)
       and links_into(result, trouble.clip, room) returns links {
-    links.is_empty()
+    every link in links {
+      not new_links_fit(routine, result.with_link(trouble.clip, link), room)
+    }
   }
 
   // The clips that she already got through are left alone.
@@ -249,7 +295,10 @@ pub fn link_up(routine: Routine, room: Room) -> Routine {
       if gets_through(routine, count) { linked.clips[..count] == routine.clips[..count] }
     }
 
-    link = links_into(linked, trouble.clip, room).first() else break
+    links = links_into(linked, trouble.clip, room)
+    link = links.first_where(
+      it => new_links_fit(routine, (copy linked).with_link(trouble.clip, it), room)
+    ) else break
     prove every count in 0..=linked.clips.size {
       if gets_through(linked, count) { count <= trouble.clip }
     } by {

@@ -5,7 +5,7 @@
 import big { Integer }
 import ./pace { Pace, tempo_on }
 import ./room { Room, Tempo, ball_radius_mm, flight_tenths, gravity_mm, stays_under_ceiling }
-import ./timing { Height }
+import ./timing { Height, max_height }
 
 // How many beats a throw is in the air for all or part of, starting with its own.
 pub fn beats_flown(height: Height) -> Int { flight_tenths(height).ceil_div(10) }
@@ -89,6 +89,24 @@ pub fn clears(room: Room, pace: Pace, beat: Size, height: Height) -> Bool {
 
   Flight { over, under } = flight_of(pace, beat, height)
   over.mul(over).mul_int(gravity_mm).compare(under.mul(under).mul_int(8 * room.space_mm())) < 0
+}
+
+// Whether all of these throws fit, when the first is on beat `start`.
+pub fn all_clear(room: Room, pace: Pace, start: Size, throws: [Height]) -> Bool {
+  claim result == every at, height in throws { clears_ceiling(room, pace, start + at, height) }
+
+  for at, height in throws {
+    if not clears(room, pace, start + at, height) { return false }
+  }
+
+  true
+}
+
+// The highest throw that fits on this beat.
+pub fn highest_clearing(room: Room, pace: Pace, beat: Size) -> Height {
+  var height: Height = 0
+  while height < max_height and clears(room, pace, beat, height + 1) { height += 1 }
+  height
 }
 
 // How far above the floor the top of the ball gets, rounded down.

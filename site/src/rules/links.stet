@@ -1,37 +1,40 @@
 // The linking throws that get from what's been juggled so far into what comes next.
 import ./ball_count { balls_in_play, keeps_every_ball }
-import ./room { Room, stays_under_ceiling }
+import ./pace { Pace }
+import ./room { Room }
 import ./search
 import ./timing { Accepted, Height, can_juggle, is_juggleable }
 
 // The shortest links that fit in the room, with the gentlest first. If no link is needed, there's
-// just one, which has no throws.
-pub fn find_links(before: Accepted, next: [Height], room: Room) -> List<List<Height>> {
-  claim every link in result { is_safe_link(before.balls, before.throws, link, next, room) }
+// just one, which has no throws. `ahead` has the tempos from the first of `next` on.
+pub fn find_links(before: Accepted, next: [Height], room: Room, ahead: Pace) -> List<List<Height>> {
+  claim every link in result { is_safe_link(before.balls, before.throws, link, next) }
 
-  start = search.air_after(before)
   search
-    .shortest_paths(start, room.highest_throw(), air => search.after_all(air, next) is not none)
-    .filter(link => check_link(before, link, next, room))
+    .shortest_paths(
+      search.air_after(before),
+      :leads_into(next),
+      room,
+      size => link_pace(size, ahead),
+    )
+    .filter(link => check_link(before, link, next))
 }
 
-// The whole can be juggled, there are exactly as many balls on every beat as there were to start
-// with, and none of the link's throws touches the ceiling.
-pub spec fn is_safe_link(
-  balls: Int,
-  before: [Height],
-  link: [Height],
-  next: [Height],
-  room: Room,
-) -> Bool {
+// The tempos from a link's first beat on. It has the tempo of what it leads into.
+pub fn link_pace(size: Int, ahead: Pace) -> Pace {
+  Pace { ..ahead, opening: List.filled(size, ahead.at(0)) + ahead.opening }
+}
+
+// The whole can be juggled, and there are exactly as many balls on every beat as there were to
+// start with.
+pub spec fn is_safe_link(balls: Int, before: [Height], link: [Height], next: [Height]) -> Bool {
   whole = before + link + next
   is_juggleable(balls, whole)
-    and (every beat in 0..=whole.size { balls_in_play(balls, whole, beat) == balls })
-    and every height in link { stays_under_ceiling(room, height) }
+    and every beat in 0..=whole.size { balls_in_play(balls, whole, beat) == balls }
 }
 
-fn check_link(before: Accepted, link: [Height], next: [Height], room: Room) -> Bool {
-  claim result == is_safe_link(before.balls, before.throws, link, next, room)
+fn check_link(before: Accepted, link: [Height], next: [Height]) -> Bool {
+  claim result == is_safe_link(before.balls, before.throws, link, next)
 
   whole = before.throws + link + next
   if not can_juggle(before.balls, whole) { return false }
@@ -41,5 +44,5 @@ fn check_link(before: Accepted, link: [Height], next: [Height], room: Room) -> B
     keeps_every_ball(before.balls, whole, beat)
   }
 
-  link.all(height => room.fits(height))
+  true
 }

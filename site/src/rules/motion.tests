@@ -1,5 +1,5 @@
 import ./flight { peak_mm }
-import ./links { wander }
+import ./links { steady, wander }
 import ./room { Tempo }
 import ./routine { Span }
 import ./show { looped, once_through }
@@ -18,11 +18,7 @@ fn distance(a: Point, b: Point) -> F64 { (a.x - b.x).hypot(a.y - b.y) }
 
 test "a ball peaks at the height that the ceiling warnings go by" (room: Room, height: Height) {
   if height < 3 { return }
-  performance = Performance {
-    show: once_through(accept(3, [height])),
-    pace: Pace { lap: [room.tempo] },
-    room,
-  }
+  performance = Performance { show: once_through(accept(3, [height])), pace: steady(room), room }
 
   top = performance.pose(flight_beats(height) / 2.0).balls[0].at.y + ball_radius
   expect (top * 10.0 - F64(room.peak_mm(height))).abs() <= 1.001
@@ -66,12 +62,13 @@ test "at a drop, the balls in the air end up on the floor and the one in her han
 test "nothing jumps from one moment to the next" (choices: [u8; 7], is_looped: Bool, when: u16) {
   accepted = accept(3, wander(accept(3, []), choices))
   room = Room { tempo: 270 }
-  show = if is_looped { looped(accepted, Span { start: 2, end: 7 }, room) } else { none }
-  performance = Performance {
-    show: show else once_through(accepted),
-    pace: Pace { lap: [270] },
-    room,
+  show = if is_looped {
+    looped(accepted, Span { start: 2, end: 7 }, room, steady(room))
+  } else {
+    none
   }
+
+  performance = Performance { show: show else once_through(accepted), pace: steady(room), room }
 
   // Throws and catches all fall on tenths of a beat.
   time = F64(Int(when) % 200) / 10.0 - 3.0
@@ -88,8 +85,9 @@ test "nothing jumps from one moment to the next" (choices: [u8; 7], is_looped: B
 test "a late lap looks like an early one" (choices: [u8; 7], pairs: u8, when: u8) {
   accepted = accept(3, wander(accept(3, []), choices))
   room = Room { tempo: 270 }
-  show = looped(accepted, Span { start: 2, end: 7 }, room) else panic("there's no way back")
-  performance = Performance { show, pace: Pace { lap: [270] }, room }
+  show = looped(accepted, Span { start: 2, end: 7 }, room, steady(room))
+    else panic("there's no way back")
+  performance = Performance { show, pace: steady(room), room }
   time = 20.03 + F64(when) / 8.0
   later = time + F64(2 * show.lap.size * (Int(pairs) + 200))
   (early, late) = (performance.pose(time), performance.pose(later))

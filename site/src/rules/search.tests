@@ -1,13 +1,14 @@
 // The search, beside a plain one that shares none of its code, for every number of balls and every
 // height of ceiling.
 import random
-import ./advice { height_needed, lower_links }
-import ./links { find_links }
+import ./advice { height_needed, links_into, lower_links }
+import ./flight { plain_fits, plain_tempos }
+import ./links { steady, steady_links }
 import ./pattern { is_pattern }
-import ./room { Room }
+import ./room { Tempo }
 import ./routine { Routine, Span }
 import ./show { looped }
-import ./timing { Balls, accept, max_height }
+import ./timing { Balls, accept }
 
 // How many beats from now each ball is due, in order.
 type Due = List<Int>
@@ -96,7 +97,7 @@ test "the links are the gentlest of the shortest, with any balls under any ceili
     for highest in 2..=max_height {
       before = any_throws(balls, highest, edit rng)
       next = any_throws(balls, highest, edit rng)[4..5 + rng.below(12)]
-      links = find_links(accept(balls, before), next, room_up_to(highest))
+      links = steady_links(accept(balls, before), next, room_up_to(highest))
       expect links.map(link => cost(link)) == plain_costs(
         due_after(balls, before),
         highest,
@@ -117,7 +118,8 @@ test "a loop's way back is the gentlest of the shortest, with any balls under an
       throws = any_throws(balls, highest, edit rng)
       start = rng.below(16)
       span = Span { start, end: start + 1 + rng.below(16 - start) }
-      show = looped(accept(balls, throws), span, room_up_to(highest))
+      room = room_up_to(highest)
+      show = looped(accept(balls, throws), span, room, steady(room))
       home = due_after(balls, throws[..start])
       expected = plain_costs(due_after(balls, throws[..span.end]), highest, due => due == home)
       expect show.map(it => cost(it.lap[span.size()..])) == expected.first()
@@ -172,5 +174,101 @@ test "a link that's too high is offered a lower one whenever any would do" (seed
     is_too_high = throws[start..link_end].any(height => height > highest)
     expect (lower_links(routine, room_up_to(highest)) is not none)
       == (is_too_high and not costs.is_empty())
+  }
+}
+
+// Like `plain_costs`, but it tries each length in turn, well past the longest that the search does.
+// `tempos_for` gives the tempos from the first throw of a run that's so long.
+fn plain_costs_through(
+  start: Due,
+  room: Room,
+  tempos_for: fn(Int) -> List<Tempo>,
+  is_goal: fn(Due) -> Bool,
+) -> List<Cost> {
+  for beats in 0..=34 {
+    tempos = tempos_for(beats)
+    var efforts = Map<Due, List<Int>>(), found = List<Int>()
+    efforts[start] = [0]
+    for beat in 0..beats {
+      var later = Map<Due, List<Int>>()
+      for height in 0..=max_height {
+        if not plain_fits(room, tempos[beat..], height) { continue }
+        for due, so_far in efforts {
+          next = plain_throw(due, height) else continue
+          later.get_or_insert(next, []).extend(lowest(so_far).map(it => it + height * height))
+        }
+      }
+
+      efforts = later
+    }
+
+    for due, so_far in efforts {
+      if is_goal(due) { found.extend(so_far) }
+    }
+
+    if not found.is_empty() { return lowest(found).map(effort => Cost { beats, effort }) }
+  }
+
+  []
+}
+
+// Throws that can be juggled, cut into short clips, most of which have their own tempo.
+pub fn any_routine(balls: Balls, edit rng: random.Rng) -> Routine {
+  throws = any_throws(balls, balls + 3, edit rng)
+  var routine = Routine { balls }
+  while routine.size() < throws.size {
+    start = routine.size()
+    routine.add(throws[start..min(start + 1 + rng.below(3), throws.size)], 1)
+    if rng.below(4) > 0 {
+      routine.clips[routine.clips.size - 1].tempo = 120 + rng.below(281)
+    }
+  }
+
+  routine
+}
+
+test "through any tempos, the links are the gentlest of the shortest that fit in the track" (
+  seed: u32,
+) {
+  set_time_limit(120s)
+  var rng = random.new(seed)
+  room = Room { tempo: 120 + rng.below(281), is_kneeling: rng.below(2) == 0 }
+  for balls in 2..=4 {
+    var routine = any_routine(balls, edit rng)
+    index = rng.below(routine.clips.size - 3)
+    routine.clips.remove_range(index, index + 1 + rng.below(2))
+    next = routine.clips[index].pattern
+    if is_pattern(balls, next) { continue }
+    start = routine.span(index).start
+    expect links_into(routine, index, room).map(link => cost(link)) == plain_costs_through(
+      due_after(balls, routine.throws()[..start]),
+      room,
+      beats => plain_tempos((copy routine).with_link(index, List.filled(beats, 0)), room)[start..],
+      due => plain_throws(due, next) is not none,
+    )
+  }
+}
+
+test "through any tempos, the way back is the gentlest of the shortest that fit lap after lap" (
+  seed: u32,
+) {
+  set_time_limit(120s)
+  var rng = random.new(seed)
+  room = Room { tempo: 120 + rng.below(281), is_kneeling: rng.below(2) == 0 }
+  for balls in 2..=4 {
+    routine = any_routine(balls, edit rng)
+    throws = routine.throws()
+    start = rng.below(16)
+    span = Span { start, end: start + 1 + rng.below(min(16 - start, 5)) }
+    part = plain_tempos(routine, room)[start..span.end]
+    home = due_after(balls, throws[..start])
+    expected = plain_costs_through(
+      due_after(balls, throws[..span.end]),
+      room,
+      beats => List.filled(16, List.filled(beats, part[0]) + part).flat_map(lap => lap),
+      due => due == home,
+    )
+    show = looped(accept(balls, throws), span, room, routine.pace(room))
+    expect show.map(it => cost(it.lap[span.size()..])) == expected.first()
   }
 }

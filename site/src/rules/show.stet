@@ -1,6 +1,8 @@
 // What the figure performs: some opening throws, and then perhaps a lap that's repeated forever.
+import ./flight { all_clear, clears_ceiling }
+import ./pace { Pace }
 import ./repetition { repeating_is_safe }
-import ./room { Room, stays_under_ceiling }
+import ./room { Room }
 import ./routine { Span }
 import ./search
 import ./timing { Accepted, Balls, Height, accept, can_juggle, is_juggleable, max_height }
@@ -81,24 +83,48 @@ pub fn once_through(accepted: Accepted) -> Show {
 
 // A show whose lap is these beats, and then the linking throws that lead back to the first of them.
 // It's none if the beats aren't all accepted, or if no way back fits in the room.
-pub fn looped(accepted: Accepted, span: Span, room: Room) -> Show? {
+pub fn looped(accepted: Accepted, span: Span, room: Room, pace: Pace) -> Show? {
   claim if result is some(show) {
     show.balls == accepted.balls
       and show.opening == accepted.throws[..span.start]
       and show.lap.starts_with(accepted.throws[span.start..span.end])
-      and every height in show.lap[span.end - span.start..] { stays_under_ceiling(room, height) }
+      and every at, height in show.lap[span.end - span.start..] {
+        clears_ceiling(
+          room,
+          loop_pace(pace, span, show.lap.size - span.size()),
+          span.end + at,
+          height,
+        )
+      }
   }
 
   if not (0 <= span.start < span.end <= accepted.throws.size) { return none }
   opening = accepted.throws[..span.start]
   part = accepted.throws[span.start..span.end]
   home = search.air_after(accept(accepted.balls, opening))
-  away = try search.after_all(home, part)
-  way_back = try search.shortest_paths(away, room.highest_throw(), air => air == home).first()
+  away = search.air_after(accept(accepted.balls, opening + part))
+  tempos = List.filled_by(span.size(), at => pace.at(span.start + at))
+  way_back = try search
+    .shortest_paths(away, :returns_to(home), room, size => Pace {
+      lap: List.filled(size, tempos[0]) + tempos,
+    })
+    .first()
 
   lap = part + way_back
-  is_safe = way_back.all(height => room.fits(height)) and can_loop(accepted.balls, opening, lap)
+  is_safe = all_clear(room, loop_pace(pace, span, way_back.size), span.end, way_back)
+    and can_loop(accepted.balls, opening, lap)
   if is_safe { Show { balls: accepted.balls, opening, lap } } else { none }
+}
+
+// The tempos of a loop whose way back has this many throws, which go at its first beat's tempo.
+pub fn loop_pace(pace: Pace, span: Span, way_back: Size) -> Pace {
+  require 0 <= span.start < span.end
+
+  tempos = List.filled_by(span.end, beat => pace.at(beat))
+  Pace {
+    opening: tempos[..span.start],
+    lap: tempos[span.start..] + List.filled(way_back, tempos[span.start]),
+  }
 }
 
 // A ball's latest throw. A ball that's yet to be thrown has a height of 0, and the beat of its

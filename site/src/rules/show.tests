@@ -1,11 +1,11 @@
-import ./links { effort, plain_runs, wander }
+import ./links { effort, plain_runs, steady, wander }
 import ./pattern { repeated }
 
 const bedroom = Room {}
 const performed = accept(3, [3, 3, 4, 5, 1, 5, 1, 2, 3])
 
 fn lap_of(start: Int, end: Int, room: Room = bedroom) -> List<Height>? {
-  (try looped(performed, Span { start, end }, room)).lap
+  (try looped(performed, Span { start, end }, room, steady(room))).lap
 }
 
 expect lap_of(3, 7) == [5, 1, 5, 1]
@@ -26,7 +26,8 @@ test "any part of a routine that fits the room can be looped" (choices: [u8; 12]
   accepted = accept(3, wander(accept(3, []), choices))
   start = Int(a) % 12
   span = Span { start, end: start + 1 + Int(b) % (12 - start) }
-  show = looped(accepted, span, Room { tempo: 270 }) else panic("there's no way back")
+  show = looped(accepted, span, Room { tempo: 270 }, Pace { lap: [270] })
+    else panic("there's no way back")
   expect can_juggle(3, List.filled_by(100, beat => nth_throw(show.opening, show.lap, beat)))
   expect Set.of(show.tosses(1000).map(toss => toss.landing())).size == 3
 }
@@ -51,7 +52,7 @@ test "no shorter or gentler run of throws would keep a loop going" (
     room,
     run => can_juggle(balls, opening + repeated(part + run, 16)),
   )
-  found = looped(accept(balls, throws), span, room)
+  found = looped(accept(balls, throws), span, room, steady(room))
     .map(show => show.lap[part.size..].map(height => height))
   expect found.map(way => effort(way)) == ways.map(way => effort(way)).min()
   if found is some(way) { expect ways.has(way) }

@@ -3,7 +3,7 @@ import ../rules/looping { Change, clip_spanning, loop_fate }
 import ../rules/motion { Performance }
 import ../rules/pace { beat_of }
 import ../rules/routine { Routine, Span }
-import ../rules/show { Show, looped, once_through }
+import ../rules/show { Show, loop_pace, looped, once_through }
 import ./editor
 import ./settings
 
@@ -36,7 +36,7 @@ pub live is_looping_a_clip =
 
 // It's none if the loop can't be juggled without a break, and then the clock jumps back instead.
 live seamless: Show? = if @loop_span is some(span) {
-  looped(editor.accepted, span, settings.current)
+  looped(editor.accepted, span, settings.current, editor.pace)
 } else {
   none
 }
@@ -48,9 +48,15 @@ pub live way_back = if @seamless is some(show) and @loop_span is some(span) {
   none
 }
 
+live pace = if @way_back is some(link) and @loop_span is some(span) {
+  loop_pace(editor.pace, span, link.size)
+} else {
+  editor.pace
+}
+
 pub live performance = Performance {
   show: @seamless else once_through(editor.accepted),
-  pace: editor.pace,
+  pace: @pace,
   room: settings.current,
   ends_in_drop: @seamless is none and editor.trouble is not none,
 }

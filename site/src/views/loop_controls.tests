@@ -53,6 +53,31 @@ test "a loop whose way back would hit the ceiling jumps back instead" {
   expect note(tab) == "Looping beats 4 to 6, with 4 to link back"
 }
 
+fn loop_beats(tab: BrowserTab, first: Int, last: Int) {
+  tab.press_in(css("#beat-{first - 1}"), "i")
+  tab.press_in(css("#beat-{last - 1}"), "o")
+}
+
+test "the way back has the tempo of the loop's first beat" {
+  tab = open_with("3x4 4_51x2@152 2_3x4")
+  loop_beats(tab, 6, 14)
+  expect note(tab) == "Looping beats 6 to 14, with 4 to link back"
+  slower = open_with("3x4 4_51x2@151 2_3x4")
+  loop_beats(slower, 6, 14)
+  expect note(slower)
+    == "Looping beats 6 to 14 with a jump, since no link back fits under the ceiling"
+}
+
+// A lap is two beats of 0.4 s, five of 0.15 s, and a way back of 0.4 s.
+test "every lap of a loop takes its beats and its way back at their own tempos" {
+  tab = open_with("3x2@150 4_51x2@400 2_3x9@120")
+  loop_beats(tab, 1, 7)
+  wait(2 * 1950ms + 1.9s)
+  expect position(tab) == "Linking back"
+  wait(100ms)
+  expect position(tab) == "Beat 1 of 17"
+}
+
 test "she keeps her place in a later lap when the way back stops fitting" {
   tab = open_with("4_51x1 2_3x4 4_51x4")
   tab.click("Beat 5: 3")

@@ -71,6 +71,11 @@ test "only the links that fit at the chosen tempo are suggested" {
   expect fixes(tab) == ["Link with 56", "Link with 74"]
 }
 
+test "a link is judged by the tempos that its throws would fly through" {
+  expect fixes(open_with("3x6 60x1@270 12_3x4@270")) == ["Link with 45", "Link with 63"]
+  expect fixes(open_with("3x6 60x1@270 12_3x4")) == ["Link with 45"]
+}
+
 test "throws that no link can mend say so" {
   tab = open_with("3x3 541x1")
   expect report(tab)[2] == "No link can mend this. Change a number, drag a landing, or undo."

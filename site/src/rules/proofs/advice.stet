@@ -8,7 +8,8 @@ proof fn linking_is_safe(linked: Routine, index: Size, next: [Height], room: Roo
   spec before = track_throws(linked.clips[..index])
 
   require leads_with(next, clip)
-  require is_safe_link(linked.balls, before, clip.link, next, room)
+  require is_safe_link(linked.balls, before, clip.link, next)
+  require has_low_link(linked, index, room)
 
   claim is_safely_linked(linked, index, room)
 
