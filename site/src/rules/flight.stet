@@ -137,6 +137,27 @@ pub fn ceiling_hits(room: Room, pace: Pace, throws: [Height]) -> List<Size> {
   hits
 }
 
+// The first of these throws that hits the ceiling at the other tempos, but not at the usual ones.
+pub fn first_new_hit(room: Room, usual: Pace, other: Pace, throws: [Height]) -> Size? {
+  claim if result is some(beat) {
+    beat < throws.size
+      and clears_ceiling(room, usual, beat, throws[beat])
+      and not clears_ceiling(room, other, beat, throws[beat])
+  }
+
+  claim every beat, height in throws {
+    if clears_ceiling(room, usual, beat, height) and not clears_ceiling(room, other, beat, height) {
+      result is some(first) and first <= beat
+    }
+  }
+
+  for beat, height in throws {
+    if not clears(room, other, beat, height) and clears(room, usual, beat, height) { return beat }
+  }
+
+  none
+}
+
 // The beat whose throw goes highest, and the earliest in a tie.
 pub fn highest_beat(pace: Pace, throws: [Height]) -> Size? {
   var highest: Size = 0, longest = flight_of(pace, 0, try throws.first())

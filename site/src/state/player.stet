@@ -1,4 +1,5 @@
 // The clock that the figure performs to, and the part that she's looping.
+import ../rules/flight { first_new_hit }
 import ../rules/looping { Change, clip_spanning, loop_fate }
 import ../rules/motion { Performance }
 import ../rules/pace { beat_of }
@@ -52,6 +53,13 @@ live pace = if @way_back is some(link) and @loop_span is some(span) {
   loop_pace(editor.pace, span, link.size)
 } else {
   editor.pace
+}
+
+// A flight that passes the loop's end comes down at other tempos than it does in the routine.
+pub live hit_in_loop: Size? = if @loop_span is some(span) {
+  first_new_hit(settings.current, editor.pace, @pace, editor.throws[..span.end])
+} else {
+  none
 }
 
 pub live performance = Performance {

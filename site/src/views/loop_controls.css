@@ -1,6 +1,7 @@
 .looping { display: flex; flex-wrap: wrap; align-items: center; gap: 0.4rem 0.7rem; margin-left: auto; }
 p { margin: 0; }
 .loop-note { color: var(--loop); font-weight: 600; }
+.loop-note.risky { color: var(--warning); }
 .loop-hint { color: var(--muted-foreground); }
 
 /* On a laptop the words take two lines beside the button, since a row of their own costs height. */

@@ -13,7 +13,12 @@ pub view LoopControls() {
 
   <div class="looping">
     if player.loop_span is some(span) {
-      <p class="loop-note">{describe(span)}</p>
+      <p class="loop-note" class.risky={player.hit_in_loop is not none}>
+        {describe(span)}
+        if player.hit_in_loop is some(beat) {
+          ", but beat {beat_number(beat)} hits the ceiling in this loop"
+        }
+      </p>
     } else if @hardest is not none {
       <p class="loop-hint">"Drag along the beat numbers to loop them, or"</p>
     }

@@ -68,6 +68,30 @@ test "the way back has the tempo of the loop's first beat" {
     == "Looping beats 6 to 14 with a jump, since no link back fits under the ceiling"
 }
 
+test "a throw that only hits in the loop is named, and the figure throws it that high" {
+  tab = open_with("3x4@120 531x2")
+  loop_beats(tab, 1, 10)
+  expect note(tab) == "Looping beats 1 to 10, but beat 8 hits the ceiling in this loop"
+  expect tab.is_visible("It fits under the ceiling")
+  expect positions(tab, 9)[8] == "Beat 10 of 10" and tab.count(css(".bonk")) == 1
+  loop_beats(tab, 5, 10)
+  expect note(tab) == "Looping beats 5 to 10"
+  expect positions(tab, 5)[4] == "Beat 10 of 10" and tab.count(css(".bonk")) == 0
+}
+
+test "a throw that hits in the routine too is left to the ceiling report" {
+  tab = open_with("3x4@120 531x2@200")
+  loop_beats(tab, 1, 10)
+  expect note(tab) == "Looping beats 1 to 10" and tab.is_visible("2 throws hit the ceiling")
+}
+
+// In the routine the 4 flies for 0.96 s, and in the loop for 1.13 s.
+test "a throw that's still in the air as the loop begins is named too" {
+  tab = open_with("3x1 4x1@130 2x1@152 3x4@400")
+  loop_beats(tab, 3, 3)
+  expect note(tab).ends_with(", but beat 2 hits the ceiling in this loop")
+}
+
 // A lap is two beats of 0.4 s, five of 0.15 s, and a way back of 0.4 s.
 test "every lap of a loop takes its beats and its way back at their own tempos" {
   tab = open_with("3x2@150 4_51x2@400 2_3x9@120")
