@@ -7,7 +7,8 @@ part proofs/looping
 pub type Change =
   // Clips were moved, duplicated, removed, relinked or repeated, and each has kept its id.
   | clips
-  // A number or a landing was changed. No beat has moved, but any clip may have another id.
+  // A number, a landing or a tempo was changed. No beat has moved, but any clip may have another
+  // id.
   | throws
   // A pattern was added, or it's another routine.
   | other

@@ -127,6 +127,20 @@ pub fn Routine.with_link(take self, index: Size, link: [Height]) -> Routine {
   linked
 }
 
+// The routine with this as the clip's own tempo. None puts it back on the room's.
+pub fn Routine.with_tempo(take self, index: Size, tempo: Tempo?) -> Routine {
+  require index < @clips.size
+  claim result.balls == @balls
+  claim result.clips == @clips.with_item_at(index, Clip { ..@clips[index], tempo })
+
+  // So no number changes, and nor does whether she can juggle them.
+  claim track_throws(result.clips) == track_throws(@clips)
+
+  var timed = self
+  timed.clips[index].tempo = tempo
+  timed
+}
+
 // The copy goes after the original. It has no link, since it follows something else.
 pub fn Routine.duplicate(edit self, index: Size) {
   @clips.insert(index + 1, Clip { ..@clips[index], id: @unused_id(), link: [] })

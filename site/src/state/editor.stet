@@ -10,6 +10,7 @@ import ../rules/looping { Change }
 import ../rules/notation { reads_alike }
 import ../rules/notebook { Notebook }
 import ../rules/replacing { displaces }
+import ../rules/room { Tempo }
 import ../rules/routine { Repeats, Routine, Throws, max_beats, usual_repeats }
 import ../rules/timing { Balls, Height, accept }
 import ./player
@@ -28,12 +29,19 @@ live saved = storage.slot("notebook", Notebook {}, on.outside_change: follow_oth
 var trails = Map<Balls, Trail>()
 var chosen_beat: Int? = none
 
+// The routine as it was when she began to drag a pattern's tempo. Each move is saved, but the whole
+// drag only becomes a step for Undo when it ends.
+var before_slide: Routine? = none
+
 pub live current = @saved.value.routine_for(@saved.value.balls)
 pub live throws = @current.throws()
 pub live pace = @current.pace(settings.current)
 pub live accepted = accept(@current.balls, @throws)
 pub live trouble = find_trouble(@current)
-pub live can_undo = @trails.get(@current.balls)?.history.can_undo() else false
+
+pub live can_undo =
+  @before_slide is not none or (@trails.get(@current.balls)?.history.can_undo() else false)
+
 pub live can_redo = @trails.get(@current.balls)?.history.can_redo() else false
 
 // The beat whose throw, and whose clip, the controls act on.
@@ -50,6 +58,7 @@ pub live selected_clip: Size? = if @selected is some(beat) { @current.clip_at(be
 fn follow_other_tab() {
   @trails.retain((balls, trail) => trail.latest.routine == @saved.value.routine_for(balls))
   @chosen_beat = none
+  @before_slide = none
   player.stop_looping()
 }
 
@@ -61,30 +70,33 @@ pub fn select_clip(index: Size) {
 
 // Makes this the routine, as one step for Undo. It returns false if the routine is too long.
 fn commit(edited: Routine, change: Change) -> ignorable Bool {
-  if edited.size() > max_beats {
-    toasts.show("A routine can have up to {max_beats} beats.", kind: :warning)
-    return false
-  }
-
+  if refuses_length(edited) { return false }
   record(edited, change)
+  true
+}
+
+fn refuses_length(edited: Routine) -> Bool {
+  if edited.size() <= max_beats { return false }
+  toasts.show("A routine can have up to {max_beats} beats.", kind: :warning)
   true
 }
 
 // Swapping two clips that read alike is no step for Undo, but a loop still has to go with its own.
 fn record(edited: Routine, change: Change) {
-  is_step = not reads_alike(edited, @current)
+  end_slide()
   is_swap = change == :clips and edited != @current
-  if not (is_step or is_swap) { return }
-
-  edit trail =
-    @trails.get_or_insert(@current.balls, Trail { latest: Version { routine: @current } })
-  if is_step {
-    trail.history.record(replace(edit trail.latest, Version { routine: edited, change }))
-  } else {
-    trail.latest.routine = edited
-  }
-
+  if reads_alike(edited, @current) and not is_swap { return }
+  extend_trail(@current, edited, change)
   open(edited, change)
+}
+
+fn extend_trail(before: Routine, after: Routine, change: Change) {
+  edit trail = @trails.get_or_insert(before.balls, Trail { latest: Version { routine: before } })
+  if reads_alike(after, before) {
+    trail.latest.routine = after
+  } else {
+    trail.history.record(replace(edit trail.latest, Version { routine: after, change }))
+  }
 }
 
 fn open(edited: Routine, change: Change) {
@@ -98,17 +110,20 @@ fn open(edited: Routine, change: Change) {
 }
 
 pub fn take_back() {
+  end_slide()
   edit trail = @trails.get(@current.balls) else return
   undone = trail.latest.change
   if trail.history.undo(edit trail.latest) { open(copy trail.latest.routine, undone) }
 }
 
 pub fn do_again() {
+  end_slide()
   edit trail = @trails.get(@current.balls) else return
   if trail.history.redo(edit trail.latest) { open(copy trail.latest.routine, trail.latest.change) }
 }
 
 pub fn switch_to(balls: Balls) {
+  end_slide()
   if balls != @current.balls { open(@saved.value.routine_for(balls), :other) }
 }
 
@@ -156,6 +171,19 @@ pub fn set_repeats(index: Size, repeats: Int) {
   var edited = copy @current
   edited.clips[index].repeats = Repeats.of(repeats) else return
   if commit(edited, :clips) { select_clip(index) }
+}
+
+pub fn set_tempo(index: Size, tempo: Tempo?) { commit(@current.with_tempo(index, tempo), :throws) }
+
+pub fn slide_tempo(index: Size, tempo: Tempo) {
+  if refuses_length(@current) { return }
+  if @before_slide is none { @before_slide = @current }
+  open(@current.with_tempo(index, tempo), :throws)
+}
+
+pub fn end_slide() {
+  before = @before_slide.take() else return
+  extend_trail(before, @current, :throws)
 }
 
 pub fn duplicate(index: Size) {

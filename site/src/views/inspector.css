@@ -17,6 +17,11 @@
 .stepper { display: flex; align-items: center; border-radius: 8px; background: var(--raised); }
 .stepper span { min-width: 2.2rem; font-variant-numeric: tabular-nums; text-align: center; }
 
+.tempo { gap: 0.4rem; padding-left: 0.6rem; }
+.tempo label { display: flex; align-items: center; gap: 0.4rem; color: var(--muted-foreground); }
+.tempo [type="range"] { width: 6rem; height: 1.7rem; min-height: 0; margin: 0; }
+.tempo > input { width: 2.8rem; height: 1.7rem; min-height: 0; padding: 0; text-align: center; }
+
 @media (max-width: 680px) {
   .clip-name, .beat-name { flex-basis: 100%; }
 }

@@ -1,11 +1,14 @@
 // The controls for the selected beat: for the clip that it's in, and for its own throw.
 import icons
+import widgets/toasts
 import ../rules/landings { next_landing }
 import ../rules/library { name_of }
 import ../rules/pattern { symbol }
+import ../rules/room { Tempo, max_tempo, min_tempo }
 import ../rules/timing { max_height }
 import ../state/editor
 import ../state/player
+import ../state/settings
 import ./controls { IconButton }
 import ./words { beat_number, hand_of }
 
@@ -47,6 +50,7 @@ view ClipControls(index: Size) {
         on.click={editor.set_repeats(index, clip.repeats + 1)}
       />
     </div>
+    <TempoControls key={clip.id} index={index} own={clip.tempo}/>
     <IconButton
       label="Loop this pattern"
       icon={icons.repeat}
@@ -55,6 +59,51 @@ view ClipControls(index: Size) {
     <IconButton label="Duplicate" icon={icons.copy_plus} on.click={editor.duplicate(index)}/>
     <IconButton label="Remove" icon={icons.trash} on.click={editor.remove(index)}/>
   </div>
+}
+
+view TempoControls(index: Size, own: Tempo?) {
+  live tempo: Tempo = own else settings.current.tempo
+
+  // There's no change event if a drag ends where it began, or if the slider goes during one.
+  <div class="stepper tempo">
+    <label>
+      "Tempo"
+      <input
+        type="range"
+        aria-label="Pattern's tempo"
+        min={min_tempo}
+        max={max_tempo}
+        value={@tempo}
+        on.input={editor.slide_tempo(index, value)}
+        on.change={editor.end_slide()}
+        on.pointerup={editor.end_slide()}
+        on.focus={editor.end_slide()}
+      />
+    </label>
+    <input
+      inputmode="numeric"
+      aria-label="Pattern's beats a minute"
+      placeholder="{@tempo}"
+      value={if own is none { "" } else { "{@tempo}" }}
+      on.change={enter_tempo(index, value)}
+    />
+    <IconButton
+      label="Use the room's tempo"
+      icon={icons.rotate_ccw}
+      disabled={own is none}
+      on.click={editor.set_tempo(index, none)}
+    />
+  </div>
+}
+
+fn enter_tempo(index: Size, text: Str) {
+  if text.is_blank() {
+    editor.set_tempo(index, none)
+  } else if text.trim().parse_digits(10) is some(number) and Tempo.of(number) is some(tempo) {
+    editor.set_tempo(index, tempo)
+  } else {
+    toasts.show("A tempo is a whole number from {min_tempo} to {max_tempo}.", kind: :warning)
+  }
 }
 
 view ThrowControls(beat: Size) {

@@ -1,5 +1,5 @@
-import test_tabs { css }
-import ../testing { clips, open_with, saved_text, throws }
+import test_tabs { BrowserTab, css, open_tab }
+import ../testing { clips, open_with, position, saved_text, throws }
 
 with test_tabs
 
@@ -95,4 +95,126 @@ test "a pattern with a tempo doesn't join one without, and its duplicate has it 
   tab.click("Beat 1: 3")
   tab.click("Duplicate")
   expect saved_text(tab) == "3x2@160 3x2@160 3x6" and tab.count(css(".own-tempo")) == 2
+}
+
+fn type_tempo(tab: BrowserTab, text: Str) {
+  tab.type("Pattern's beats a minute", text)
+  tab.press("enter")
+}
+
+test "a pattern's own tempo is saved and shared, and is one step for Undo" {
+  tab = open_with("3x6 441x2")
+  tab.click("Beat 1: 3")
+  expect tab.is_visible("12 beats in 3.1 s, and no two balls land together.")
+  if each(true, false) { tab.type("Pattern's tempo", "150") } else { type_tempo(tab, "150") }
+  expect tab.is_visible("12 beats in 4.0 s, and no two balls land together.")
+  tab.click("Share")
+  expect (tab.copied() else "").ends_with("?balls=3&routine=3x6@150+441x2")
+  tab.click("Undo")
+  expect saved_text(tab) == "3x6 441x2" and tab.is_disabled("Undo")
+  expect tab.value("Pattern's tempo") == "230" and tab.value("Pattern's beats a minute") == ""
+  tab.click("Redo")
+  expect saved_text(tab) == "3x6@150 441x2"
+
+  tab.type("Tempo", "150")
+  expect tab.is_visible("4 throws hit the ceiling")
+  expect tab.has_text(css(".report.ceiling p"), "The first is on beat 7.")
+  tab.type("Tempo", "300")
+  tab.reload()
+  expect tab.texts(css(".own-tempo")) == ["@150"]
+  expect tab.is_visible("12 beats in 3.6 s, and no two balls land together.")
+}
+
+test "a pattern is put back on the room's tempo" {
+  tab = open_with("3x2@150 441x2@230")
+  tab.click("Beat 3: 4")
+  if each(true, false) { tab.click("Use the room's tempo") } else { type_tempo(tab, "") }
+  expect saved_text(tab) == "3x2@150 441x2" and tab.is_disabled("Use the room's tempo")
+  tab.click("Undo")
+  expect saved_text(tab) == "3x2@150 441x2@230"
+}
+
+test "a typed tempo that's not a whole number in range changes nothing" {
+  tab = open_with("3x6@150")
+  tab.click("Beat 1: 3")
+  type_tempo(tab, each("119", "401", "160.5", "fast"))
+  expect tab.is_visible("A tempo is a whole number from 120 to 400.")
+  expect tab.value("Pattern's beats a minute") == "150"
+  expect saved_text(tab) == "3x6@150" and tab.is_disabled("Undo")
+}
+
+// Presses the slider at the first of these places, and drags it through the rest.
+fn hold_tempo(tab: BrowserTab, places: [F64]) {
+  tab.point_at("Pattern's tempo", places[0], 12.0)
+  tab.pointer_down()
+  for x in places[1..] { tab.point_at("Pattern's tempo", x, 12.0) }
+}
+
+test "each drag of a tempo is one step for Undo, however long, and she sees it as it goes" {
+  tab = open_with("3x6 441x2")
+  tab.click("Beat 1: 3")
+  hold_tempo(tab, [40.0, 60.0, 20.0, 1.0])
+  expect tab.texts(css(".own-tempo")) == ["@120"]
+  tab.pointer_up()
+  hold_tempo(tab, [30.0, 50.0, 95.0])
+  tab.pointer_up()
+  expect saved_text(tab) == "3x6@400 441x2"
+  tab.click("Undo")
+  expect saved_text(tab) == "3x6@120 441x2"
+
+  // A drag that ends where it began is no step, and doesn't cost her the Redo.
+  hold_tempo(tab, [1.0, 50.0, 1.0])
+  tab.pointer_up()
+  tab.click("Undo")
+  expect saved_text(tab) == "3x6 441x2" and tab.is_disabled("Undo")
+  for _ in 0..2 { tab.click("Redo") }
+  expect saved_text(tab) == "3x6@400 441x2"
+}
+
+test "a drag of a tempo that's cut short is still a step of its own" {
+  tab = open_with("3x6 441x2")
+  tab.click("Beat 1: 3")
+  hold_tempo(tab, [40.0, 1.0])
+  tab.press("escape")
+  tab.pointer_up()
+  tab.click("Beat 7: 4")
+  hold_tempo(tab, [40.0, 95.0])
+  tab.pointer_up()
+  expect saved_text(tab) == "3x6@120 441x2@400"
+  tab.click("Undo")
+  expect saved_text(tab) == "3x6@120 441x2"
+}
+
+test "Undo can't wipe out what another tab did during a drag of a tempo" {
+  tab = open_with("3x6")
+  other = open_tab("/")
+  tab.click("Beat 1: 3")
+  hold_tempo(tab, [40.0, 1.0])
+  other.click("Add 42")
+  tab.pointer_up()
+  expect saved_text(tab) == "3x6@120 42x4" and tab.is_disabled("Undo")
+}
+
+test "a change of tempo leaves any loop on its beats, and her on hers" {
+  tab = open_with("3x6 441x2")
+  (first, last) = each((7, 12), (5, 9))
+  tab.press_in(css("#beat-{first - 1}"), "i")
+  tab.press_in(css("#beat-{last - 1}"), "o")
+  tab.click("Next beat")
+  note = tab.texts(css(".loop-note"))
+  tab.type("Pattern's tempo", "300")
+  for button in ["Use the room's tempo", "Undo", "Undo", "Redo"] {
+    tab.click(button)
+    expect tab.texts(css(".loop-note")) == note and position(tab) == "Beat {first + 1} of 12"
+  }
+
+  expect note.size == 1 and saved_text(tab) == "3x6 441x2@300"
+}
+
+test "a tempo that's typed and left goes to the pattern that it was typed for" {
+  tab = open_with("3x2 441x1")
+  tab.click("Beat 1: 3")
+  tab.type("Pattern's beats a minute", "150")
+  tab.click("Beat 3: 4")
+  expect saved_text(tab) == "3x2@150 441x1" and tab.value("Pattern's beats a minute") == ""
 }

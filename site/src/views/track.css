@@ -60,17 +60,18 @@
 .name { overflow: hidden; color: #cfc6f5; text-overflow: ellipsis; }
 
 /* It hangs from the clip's edge, since a clip of one beat has no room for it inside. */
-.own-tempo {
-  position: absolute;
-  bottom: -6px;
-  left: 1px;
+.own-tempo { position: absolute; inset: auto 2px -7px 0; display: flex; }
+
+.own-tempo span {
+  position: sticky;
+  left: 0;
   padding-inline: 2px;
   border-radius: 4px;
   background: #cdbcff;
   color: var(--on-ball);
-  font-size: 0.75rem;
+  font-size: 11px;
   font-weight: 600;
-  line-height: 12px;
+  line-height: 14px;
 }
 
 .clip:hover .pattern { background: #483b8c; }

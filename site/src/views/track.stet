@@ -47,6 +47,6 @@ view ClipCard(clip: Clip) {
         }
       </span>
     </span>
-    if clip.tempo is some(own) { <span class="own-tempo">"@{own}"</span> }
+    if clip.tempo is some(own) { <span class="own-tempo"><span>"@{own}"</span></span> }
   </div>
 }
