@@ -4,7 +4,9 @@
 // large for an Int, so its time is a fraction of big integers, and no verdict depends on rounding.
 import big { Integer }
 import ./pace { Pace, tempo_on }
-import ./room { Room, Tempo, ball_radius_mm, flight_tenths, gravity_mm, stays_under_ceiling }
+import ./room {
+  Room, Tempo, ball_radius_mm, flight_tenths, gravity_mm, max_tempo, stays_under_ceiling,
+}
 import ./timing { Height, max_height }
 
 // How many beats a throw is in the air for all or part of, starting with its own.
@@ -100,6 +102,11 @@ pub fn all_clear(room: Room, pace: Pace, start: Size, throws: [Height]) -> Bool 
   }
 
   true
+}
+
+// No tempos are fast enough for this throw, whether she stands or kneels.
+pub fn is_out_of_reach(room: Room, height: Height) -> Bool {
+  not (Room { ..room, is_kneeling: true, tempo: max_tempo }).fits(height)
 }
 
 // The highest throw that fits on this beat.

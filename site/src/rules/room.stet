@@ -74,55 +74,3 @@ pub fn Room.highest_throw(self) -> Height {
   while height < max_height and @fits(height + 1) { height += 1 }
   height
 }
-
-// The slowest tempo at which this throw fits, if any does.
-pub fn Room.slowest_tempo(self, height: Height) -> Tempo? {
-  claim if result is some(tempo) { stays_under_ceiling(Room { ..self, tempo }, height) }
-  claim every tempo in min_tempo..=max_tempo {
-    if stays_under_ceiling(Room { ..self, tempo }, height) {
-      result is some(slowest) and slowest <= tempo
-    }
-  }
-
-  for tempo in min_tempo..=max_tempo {
-    if (Room { ..self, tempo }).fits(height) { return tempo }
-  }
-
-  none
-}
-
-// The room as it would be with each change that lets this throw fit: the least rise in tempo, or
-// kneeling, or both if neither is enough.
-pub fn Room.ways_to_fit(self, height: Height) -> List<Room> {
-  claim every way in result {
-    way.ceiling_cm == @ceiling_cm
-      and way.stature_cm == @stature_cm
-      and stays_under_ceiling(way, height)
-  }
-
-  // Each is at her own tempo, or else the slowest that will do.
-  claim every way in result {
-    way.tempo == @tempo or every tempo in min_tempo..way.tempo {
-      not stays_under_ceiling(Room { ..way, tempo }, height)
-    }
-  }
-
-  // She's only told that there's no way when there's none, standing or kneeling.
-  claim if result.is_empty() {
-    every tempo in min_tempo..=max_tempo {
-      every is_kneeling: Bool {
-        not stays_under_ceiling(Room { ..self, tempo, is_kneeling }, height)
-      }
-    }
-  }
-
-  kneeling = Room { ..self, is_kneeling: true }
-  var ways = List<Room>()
-  if @slowest_tempo(height) is some(tempo) { ways.push(Room { ..self, tempo }) }
-  if kneeling.fits(height) { ways.push(kneeling) }
-  if ways.is_empty() and kneeling.slowest_tempo(height) is some(tempo) {
-    ways.push(Room { ..kneeling, tempo })
-  }
-
-  ways
-}

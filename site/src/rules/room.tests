@@ -12,10 +12,5 @@ test "a ball that only just touches the ceiling is a hit" {
   expect not (Room { ..brisk, ceiling_cm: 206, stature_cm: 161 }).fits(5)
 }
 
-// A 6 has 1.395 m to rise in, which takes 1.0666 s. That's 4.7 beats at 264.4 a minute.
-expect brisk.slowest_tempo(6) == 265
-expect brisk.slowest_tempo(9) is none
-expect brisk.slowest_tempo(0) == min_tempo
-
 expect (Room { ceiling_cm: 200, stature_cm: 195, tempo: 120 }).highest_throw() == 2
 expect (Room { ceiling_cm: 600, is_kneeling: true, tempo: 400 }).highest_throw() == max_height

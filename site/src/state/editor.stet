@@ -9,6 +9,7 @@ import ../rules/landings { next_landing }
 import ../rules/looping { Change }
 import ../rules/notation { reads_alike }
 import ../rules/notebook { Notebook }
+import ../rules/offers { Offer }
 import ../rules/replacing { displaces }
 import ../rules/room { Tempo }
 import ../rules/routine { Repeats, Routine, Throws, max_beats, usual_repeats }
@@ -228,3 +229,8 @@ pub fn set_link(index: Size, link: [Height]) {
 }
 
 pub fn link_everything() { commit(link_up(@current, settings.current), :clips) }
+
+pub fn take_offer(offer: Offer) {
+  if offer.routine != @current and not commit(offer.routine, :throws) { return }
+  if offer.room != settings.current { settings.set(offer.room) }
+}

@@ -25,7 +25,8 @@ fn make_room_for_a_6(tab: BrowserTab) {
 
 test "the timing report's links are for her room" {
   tab = open_where_a_6_just_hits("4x4 71x2")
-  expect tab.texts(css(".timing button")) == ["Raise the tempo to 248", "Kneel down"]
+  expect tab.texts(css(".timing button"))
+    == ["Speed up Shower to 248", "Raise the tempo to 248", "Kneel down"]
   make_room_for_a_6(tab)
   expect tab.texts(css(".timing button")) == ["Link with 56"]
 }

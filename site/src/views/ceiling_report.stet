@@ -1,18 +1,20 @@
 // Whether the routine fits in the room, and if it doesn't, what would make it.
 import icons { Icon }
 import ../rules/advice { lower_links }
-import ../rules/flight { ceiling_hits, highest_beat, peak_mm }
+import ../rules/flight { ceiling_hits, highest_beat, is_out_of_reach, peak_mm }
+import ../rules/offers { offers_for_hits }
 import ../rules/pattern { symbol }
-import ../rules/room { Room }
 import ../rules/timing { Height }
 import ../state/editor
 import ../state/settings
+import ./offer_buttons { OfferButtons }
 import ./timing_report { LinkButtons }
 import ./words { beat_number, meters }
 
 pub view CeilingReport() {
   live hits = ceiling_hits(settings.current, editor.pace, editor.throws)
   live highest = highest_beat(editor.pace, editor.throws)
+  live offers = offers_for_hits(editor.current, settings.current)
 
   beat = @highest else return
   tallest = editor.throws[beat]
@@ -27,7 +29,8 @@ pub view CeilingReport() {
         "A throw of {symbol(tallest)} reaches {meters(peak / 10)}."
       </p>
       <div class="fixes">
-        <MakeRoom height={tallest}/>
+        <OfferButtons offers={@offers}/>
+        if @offers.is_empty() { <BeyondHelp described={tallest}/> }
         if lower_links(editor.current, settings.current) is some((index, links)) {
           <LinkButtons index={index} links={links}/>
         }
@@ -49,17 +52,13 @@ fn spare(mm: Int) -> Text {
   if mm < 10 { "less than 1 cm" } else { "{mm / 10} cm" }
 }
 
-// The changes that would each let this throw fit.
-pub view MakeRoom(height: Height) {
-  live ways = settings.current.ways_to_fit(height)
+// The throw that's beyond help isn't the one that goes highest, if that's in a slower pattern.
+view BeyondHelp(described: Height) {
+  largest = editor.throws.max() else return
 
-  for place, way in @ways key place {
-    <button class="small" on.click={settings.set(way)}>{describe(settings.current, way)}</button>
+  if is_out_of_reach(settings.current, described) {
+    <p>"No tempo is fast enough for that in this room."</p>
+  } else if is_out_of_reach(settings.current, largest) {
+    <p>"No tempo is fast enough for a throw of {symbol(largest)} in this room."</p>
   }
-  if @ways.is_empty() { <p>"No tempo is fast enough for that in this room."</p> }
-}
-
-fn describe(room: Room, way: Room) -> Text {
-  if way.is_kneeling == room.is_kneeling { return "Raise the tempo to {way.tempo}" }
-  if way.tempo == room.tempo { "Kneel down" } else { "Kneel, and raise the tempo to {way.tempo}" }
 }

@@ -1,5 +1,5 @@
 import test_tabs { BrowserTab, css, open_tab }
-import ../testing { open_with, throws }
+import ../testing { open_with, saved_text, throws }
 
 with test_tabs
 
@@ -18,18 +18,19 @@ test "a routine that fits is told how much room it has to spare" {
 }
 
 // At 200 a minute it flies for 1.11 s and rises 1.511 m. It has 1.395 m, which is enough at 208.1.
-test "throws that hit are counted and marked, and there are two ways to make them fit" {
+test "throws that hit are counted and marked, and there are three ways to make them fit" {
   tab = open_with("3x2 531x2")
   tab.type("Tempo", "200")
   expect report(tab) == [
     "2 throws hit the ceiling",
     "The first is on beat 3. A throw of 5 reaches 2.51 m.",
+    "Speed up Tower to 209",
     "Raise the tempo to 209",
     "Kneel down",
   ]
   expect tab.texts(css(".throw.too-high b")) == ["5", "5"] and tab.count(css(".arc.too-high")) == 2
 
-  tab.click(each("Raise the tempo to 209", "Kneel down"))
+  tab.click(each("Speed up Tower to 209", "Raise the tempo to 209", "Kneel down"))
   expect report(tab)[0] == "It fits under the ceiling" and tab.count(css(".too-high")) == 0
 }
 
@@ -40,9 +41,10 @@ test "a throw that only fits if she both kneels and speeds up is offered both" {
   expect report(tab) == [
     "1 throw hits the ceiling",
     "The first is on beat 1. A throw of 9 reaches 5.95 m.",
+    "Kneel, and speed up One-off to 391",
     "Kneel, and raise the tempo to 391",
   ]
-  tab.click("Kneel, and raise the tempo to 391")
+  tab.click(each("Kneel, and speed up One-off to 391", "Kneel, and raise the tempo to 391"))
   expect report(tab)[0] == "It fits under the ceiling"
 }
 
@@ -64,7 +66,8 @@ test "a link that's too high can be replaced by a lower one" {
 test "no link is offered for a high throw that a later clip needs" {
   tab = open_with("3x2 6_31x1 51x2")
   expect tab.is_visible("The timing works")
-  expect report(tab)[2..] == ["Raise the tempo to 265"]
+  expect report(tab)[2..]
+    == ["Speed up One-off to 289", "Speed up 2 patterns to 265", "Raise the tempo to 265"]
 }
 
 test "the stage shows a ball striking the ceiling" {
@@ -89,8 +92,14 @@ test "a throw just before a slower pattern goes higher" {
   tab = open_with("3x4@120 531x2")
   expect report(tab) == ["It fits under the ceiling", "The highest throw, 5, has 25 cm to spare."]
   tab.drag(css(".clip b", text: "531"), css(".track li:first-child .clip b"))
-  expect report(tab)[..2]
-    == ["1 throw hits the ceiling", "The first is on beat 4. A throw of 5 reaches 2.57 m."]
+  expect report(tab) == [
+    "1 throw hits the ceiling",
+    "The first is on beat 4. A throw of 5 reaches 2.57 m.",
+    "Speed up Tower to 252",
+    "Speed up Cascade to 148",
+    "Raise the tempo to 252",
+    "Kneel down",
+  ]
   expect tab.count(css(".throw.too-high")) == 1 and tab.count(css("#beat-3.too-high")) == 1
   expect tab.count(css(".arc.too-high")) == 1
 }
@@ -101,4 +110,48 @@ test "the highest throw needn't be the largest number, and the library goes by t
   expect report(tab) == ["It fits under the ceiling", "The highest throw, 3, has 51 cm to spare."]
   expect tab.texts(css(".limit")) == ["Throws up to 5 fit"]
   expect tab.texts(css(".trick:has(.warning) b")) == ["612", "60", "711"]
+}
+
+test "a pattern is sped up alone, or less along with the one that its hit flies into" {
+  tab = open_with("3x6 4_612x2 2_3x4")
+  expect report(tab)[0] == "2 throws hit the ceiling"
+  expect report(tab)[2..]
+    == ["Speed up See-saw to 289", "Speed up 2 patterns to 265", "Raise the tempo to 265"]
+  tab.click("Speed up See-saw to 289")
+  expect saved_text(tab) == "3x6 4_612x2@289 2_3x4"
+  expect report(tab)[1] == "The highest throw, 6, has less than 1 cm to spare."
+  tab.click("Beat 8: 6")
+  tab.type("Pattern's tempo", "288")
+  expect tab.count(css(".throw.too-high")) == 1 and tab.count(css("#beat-10.too-high")) == 1
+
+  for _ in 0..2 { tab.click("Undo") }
+  tab.click("Speed up 2 patterns to 265")
+  expect saved_text(tab) == "3x6 4_612x2@265 2_3x4@265" and tab.value("Tempo") == "230"
+  tab.click("Undo")
+  expect saved_text(tab) == "3x6 4_612x2 2_3x4" and tab.is_disabled("Undo")
+}
+
+test "an offer that wouldn't be enough is left out" {
+  expect report(open_with("3x6 4_51x3 2_3x4@120")) == [
+    "1 throw hits the ceiling",
+    "The first is on beat 12. A throw of 5 reaches 3.31 m.",
+    "Speed up Cascade to 188",
+  ]
+}
+
+test "raising the tempo leaves own tempos alone, and an offer leaves a loop on its beats" {
+  tab = open_with("531x2 3x4@120")
+  tab.click("Loop the hardest part")
+  tab.click("Raise the tempo to 252")
+  expect saved_text(tab) == "531x2 3x4@120" and report(tab)[0] == "It fits under the ceiling"
+  tab.type("Tempo", "230")
+  tab.click("Speed up Cascade to 148")
+  expect saved_text(tab) == "531x2 3x4@148" and tab.is_visible("Looping beats 1 to 6")
+}
+
+test "she isn't told that the highest throw is beyond help if it's another that is" {
+  expect report(open_with("ax1@400 0x9@400 5x1@120"))[1..] == [
+    "The first is on beat 1. A throw of 5 reaches 5.20 m.",
+    "No tempo is fast enough for a throw of a in this room.",
+  ]
 }

@@ -1,11 +1,13 @@
 // Whether the routine's timing works, and if it doesn't, what's wrong and how to mend it.
 import icons { Icon }
 import ../rules/advice { Trouble, height_needed, link_up, links_into }
+import ../rules/flight { is_out_of_reach }
+import ../rules/offers { offers_for_gap }
 import ../rules/pattern { spell, symbol }
 import ../rules/timing { Height }
 import ../state/editor
 import ../state/settings
-import ./ceiling_report { MakeRoom }
+import ./offer_buttons { OfferButtons }
 import ./words { beat_number, hand_of, seconds }
 
 pub view TimingReport() {
@@ -67,7 +69,13 @@ view Remedy(index: Size) {
     <p>
       "No link fits under the ceiling at this tempo. It would take a throw of {symbol(height)}."
     </p>
-    <div class="fixes"><MakeRoom height={height}/></div>
+    <div class="fixes">
+      if is_out_of_reach(settings.current, height) {
+        <p>"No tempo is fast enough for that in this room."</p>
+      } else {
+        <OfferButtons offers={offers_for_gap(editor.current, index, settings.current)}/>
+      }
+    </div>
   } else {
     <p>"No link can mend this. Change a number, drag a landing, or undo."</p>
   }

@@ -64,7 +64,7 @@ test "only the links that fit at the chosen tempo are suggested" {
   tab = open_with("4x4 71x2", balls: 4)
   expect report(tab)[2]
     == "No link fits under the ceiling at this tempo. It would take a throw of 6."
-  expect fixes(tab) == ["Raise the tempo to 265"]
+  expect fixes(tab) == ["Speed up Shower to 265", "Raise the tempo to 265"]
   tab.click("Raise the tempo to 265")
   expect fixes(tab) == ["Link with 56"]
   tab.type("Tempo", "330")
@@ -74,6 +74,18 @@ test "only the links that fit at the chosen tempo are suggested" {
 test "a link is judged by the tempos that its throws would fly through" {
   expect fixes(open_with("3x6 60x1@270 12_3x4@270")) == ["Link with 45", "Link with 63"]
   expect fixes(open_with("3x6 60x1@270 12_3x4")) == ["Link with 45"]
+}
+
+test "a gap with no link that fits is offered the least that brings one" {
+  tab = open_with("3x6 60x2@200")
+  expect fixes(tab) == ["Speed up Three in one hand to 209", "Kneel down"]
+  tab.click(each("Speed up Three in one hand to 209", "Kneel down"))
+  expect fixes(tab) == ["Link with 45"]
+}
+
+test "a gap that no tempo would bring a link says so" {
+  tab = open_with("7x7 d1x2", balls: 7)
+  expect report(tab)[3] == "No tempo is fast enough for that in this room." and fixes(tab) == []
 }
 
 test "throws that no link can mend say so" {

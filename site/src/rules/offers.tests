@@ -1,0 +1,149 @@
+import random
+import ./advice { height_needed, links_into }
+import ./flight { is_out_of_reach, plain_fits, plain_tempos }
+import ./notation { write_routine, written }
+import ./search { any_routine }
+
+const bedroom = Room {}
+
+fn summary(offer: Offer) -> Text {
+  "{write_routine(offer.routine)}, {offer.room.tempo}{if offer.room.is_kneeling { ", kneeling" } else { "" }}"
+}
+
+fn for_hits(text: Str) -> List<Text> { offers_for_hits(written(text), bedroom).map(summary) }
+fn for_gap(text: Str) -> List<Text> { offers_for_gap(written(text), 1, bedroom).map(summary) }
+
+// A 6 has 1.395 m to rise in, which takes 1.0666 s. That's 4.7 beats at 264.4 a minute.
+expect for_hits("6x1") == ["6x1@265, 230", "6x1, 265"]
+expect for_hits("9x1") == ["9x1@391, 230, kneeling", "9x1, 391, kneeling"]
+expect for_hits("") == [] and for_hits("3x4") == [] and for_hits("ax1") == []
+
+// The beat at 400 takes 0.15 s, which leaves 0.9166 s for 3.7 beats. That's 242.2 a minute.
+test "a pattern that's already as fast is left, and so is one that no hit flies through" {
+  expect for_hits("6x1 0x1@400 0x3@120 3x1@120") == ["6x1@243 0x1@400 0x3@243 3x1@120, 230"]
+}
+
+test "the first hit is mended even if a later one can't be" {
+  expect for_hits("6x1 0x5@265 ax1") == ["6x1@263 0x5@265 ax1, 230"]
+}
+
+// She has to kneel for the 9, and then the first hit is the 6.
+test "with kneeling, the offers are for the first hit that she'd have then" {
+  expect for_hits("9x1@400 0x7@400 6x1@200") == ["9x1@400 0x7@400 6x1@239, 230, kneeling"]
+}
+
+// The 5 of 45 flies for three beats of its own pattern, and 0.7 of the next.
+test "a gap's link may need a later pattern to speed up too" {
+  expect for_gap("3x6 60x1@200 12_3x1@120 3x4@120")
+    == ["3x6 60x1@252 12_3x1@120 3x4@120, 230", "3x6 60x1@209 12_3x1@209 3x4@120, 230"]
+}
+
+fn plain_hits(offer: Offer) -> List<Int> {
+  (throws, tempos) = (offer.routine.throws(), plain_tempos(offer.routine, offer.room))
+  List
+    .filled_by(throws.size, beat => beat)
+    .filter(beat => not plain_fits(offer.room, tempos[beat..], throws[beat]))
+}
+
+// With no clips given, it's the room's tempo that changes.
+fn plain_speedup(now: Offer, clips: [Int], tempo: Tempo) -> Offer {
+  var faster = now
+  if clips.is_empty() { faster.room.tempo = tempo }
+  for index, edit clip in faster.routine.clips {
+    if clips.has(index) and (clip.tempo else now.room.tempo) < tempo { clip.tempo = tempo }
+  }
+
+  faster
+}
+
+// Tries every tempo in turn. It has the one offer, or none.
+fn plain_least(now: Offer, clips: [Int], will_do: fn(Offer) -> Bool) -> List<Offer> {
+  for tempo in 120..=400 {
+    faster = plain_speedup(now, clips, tempo)
+    if will_do(faster) { return [faster] }
+  }
+
+  []
+}
+
+// The ticket's three ways to speed up, in its own words.
+fn plain_speedups(now: Offer) -> List<Offer> {
+  throws = now.routine.throws()
+  clip_of = List
+    .filled_by(now.routine.clips.size, index => index)
+    .flat_map(index => List.filled(now.routine.clips[index].size(), index))
+  hits = plain_hits(now)
+  first = clip_of[hits[0]]
+  flown = hits
+    .filter(beat => clip_of[beat] == first)
+    .flat_map(beat => clip_of[beat..min(beat + throws[beat] - 1, throws.size)].map(it => it))
+  alone = plain_least(now, [first], it => plain_hits(it).all(beat => clip_of[beat] != first))
+  together = plain_least(now, flown, it => plain_hits(it).all(beat => clip_of[beat] != first))
+  alone
+    + (if together == alone { [] } else { together })
+    + plain_least(now, [], it => plain_hits(it).is_empty())
+}
+
+fn any_room(edit rng: random.Rng) -> Room {
+  Room {
+    ceiling_cm: 200 + rng.below(100),
+    is_kneeling: rng.below(4) == 0,
+    tempo: 120 + rng.below(281),
+  }
+}
+
+test "the offers for a hit are those that trying every tempo finds" (seed: u32) {
+  set_time_limit(120s)
+  var rng = random.new(seed)
+  now = Offer { routine: any_routine(2 + rng.below(5), edit rng), room: any_room(edit rng) }
+  found = offers_for_hits(now.routine, now.room)
+  if plain_hits(now).is_empty() {
+    expect found == []
+    return
+  }
+
+  kneeling = Offer { ..now, room: Room { ..now.room, is_kneeling: true } }
+  var expected = plain_speedups(now)
+  if plain_hits(kneeling).is_empty() { expected.push(kneeling) }
+  expect found == if expected.is_empty() { plain_speedups(kneeling) } else { expected }
+
+  // She always has an offer, or else is told why not.
+  expect not found.is_empty() or now.routine.throws().any(it => is_out_of_reach(now.room, it))
+}
+
+fn has_link(offer: Offer, index: Size) -> Bool {
+  not links_into(offer.routine, index, offer.room).is_empty()
+}
+
+fn plain_gap_speedups(now: Offer, index: Size) -> List<Offer> {
+  onward = List.filled_by(now.routine.clips.size - index, at => index + at)
+  var found = plain_least(now, [index], it => has_link(it, index))
+  for tempo in 120..=400 {
+    if not has_link(plain_speedup(now, onward, tempo), index) { continue }
+    fewest = List
+      .filled_by(onward.size, at => plain_speedup(now, onward[..=at], tempo))
+      .filter(it => has_link(it, index))[0]
+    if not found.has(fewest) { found.push(fewest) }
+    break
+  }
+
+  found + plain_least(now, [], it => has_link(it, index))
+}
+
+test "the offers for a gap are those that trying every tempo finds" (seed: u32) {
+  set_time_limit(120s)
+  var rng = random.new(seed)
+  var routine = any_routine(3 + rng.below(4), edit rng)
+  index = rng.below(routine.clips.size - 3)
+  routine.clips.remove_range(index, index + 2)
+  now = Offer { routine, room: any_room(edit rng) }
+  needed = height_needed(routine, index) else return
+  if has_link(now, index) { return }
+
+  kneeling = Offer { ..now, room: Room { ..now.room, is_kneeling: true } }
+  var expected = plain_gap_speedups(now, index)
+  if has_link(kneeling, index) { expected.push(kneeling) }
+  found = offers_for_gap(routine, index, now.room)
+  expect found == if expected.is_empty() { plain_gap_speedups(kneeling, index) } else { expected }
+  expect found.is_empty() == is_out_of_reach(now.room, needed)
+}
