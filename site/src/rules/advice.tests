@@ -36,6 +36,21 @@ test "linking up mends every gap, as far as the first that can't be" {
   expect write_routine(link_up(written("51x2 43x1 51x2"), bedroom)) == "4_51x2 43x1 51x2"
 }
 
+// The 6 of 456 fits while it comes down in the last clip, but not in a link into the slower
+// cascade.
+test "linking up stops where a link would make one of the new links hit" {
+  linked = link_up(written("06x1@280 3x1 15x1@330"), bedroom)
+  expect write_routine(linked) == "456_06x1@280 3x1 15x1@330"
+  expect link_fits(linked, 0, bedroom) and not links_into(linked, 1, bedroom).is_empty()
+  expect write_routine(link_up(written("06x1@300 3x1 3x4@330"), bedroom))
+    == "456_06x1@300 012_3x1 3x4@330"
+}
+
+test "whether a link is too high goes by the tempos in the track" {
+  expect lowered("3x6 63_60x1@270 12_3x4") == (1, [[4, 5]])
+  expect lowered("3x6 63_60x1@270 12_3x4@270") is none
+}
+
 fn lowered(text: Str, balls: Balls = 3, room: Room = bedroom) -> (Size, List<List<Height>>)? {
   lower_links(written(text, balls: balls), room)
 }
