@@ -51,7 +51,7 @@ html, body { background: var(--page); color-scheme: dark; }
 
 .panel, .desk { padding: 0.8rem; border-radius: var(--panel-radius); background: var(--panel); }
 .panel h2 { margin: 0; font-size: 1rem; }
-.desk { grid-area: desk; display: grid; grid-template-columns: minmax(0, 1fr); gap: 0.5rem; }
+.desk { grid-area: desk; display: grid; grid-template-columns: minmax(0, 1fr); gap: 0.5rem; container-type: inline-size; }
 
 .side { grid-area: side; display: grid; grid-template-rows: minmax(0, 1fr) auto; gap: 0.6rem; min-height: 0; }
 
@@ -73,17 +73,19 @@ html, body { background: var(--page); color-scheme: dark; }
 .report.risky > :is(svg, h2) { color: var(--warning); }
 .report.bad > :is(svg, h2) { color: var(--destructive); }
 .fixes { display: flex; flex-wrap: wrap; gap: 0.35rem; margin-top: 0.2rem; }
+.fixes button { max-width: 100%; height: auto; white-space: normal; }
 
 /* A laptop has no room for the reports above the desk, so they go on down beside it.
    timeline.stet has the same query, to know how wide the timeline is. */
 @media (min-width: 1200px) and (max-height: 799px) {
   .app {
     grid-template-areas: "header header header" "shelf stage side" "desk desk side";
-    grid-template-rows: auto minmax(11.5rem, 1fr) auto;
+    grid-template-rows: auto minmax(10.5rem, 1fr) auto;
     padding-block: 0.4rem 0.5rem;
   }
 
   .desk { gap: 0.35rem; padding-block: 0.45rem 0.3rem; }
+  .report > .fixes { grid-column: 1 / -1; }
 }
 
 @media (max-width: 1000px) {

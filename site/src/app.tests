@@ -117,6 +117,37 @@ test "a small laptop shows both reports and a picked number's controls, with no 
   }
 }
 
+test "a small laptop and a phone both have room for four offers and a pattern's tempo" {
+  tab = open_with("531x2 3x4@120")
+  tab.resize(1366, 640)
+  tab.click("Beat 7: 3")
+  screen = BoundingBox { x: 0.0, y: 0.0, width: 1366.0, height: 640.0 }
+  expect tab.count(css(".fixes button")) == 4 and tab.value("Pattern's tempo") == "120"
+  expect is_within(tab, css(".report, .fixes button"), tab.bounding_box(css(".reports")))
+  expect is_within(tab, css("h1, .reports, .inspector :is(b, button, input)"), screen)
+  tab.resize(360, 740)
+  expect not tab.overflows_horizontally(css("html"))
+}
+
+test "the longest offer fits a phone" {
+  tab = open_with("9_4440x1")
+  tab.resize(360, 740)
+  expect tab.is_visible("Kneel, and speed up Fountain with a gap to 391")
+  expect is_within(tab, css(".fixes button"), tab.bounding_box(css(".reports")))
+}
+
+test "picking a number doesn't move the timeline, and the longest note on a loop fits" {
+  tab = open_with("3x2@120 4_51x2 2_3x1 4440x1")
+  tab.resize(each(1200, 1366), 640)
+  top = tab.bounding_box(css("#timeline")).y
+  tab.click("Beat 11: 4")
+  expect tab.bounding_box(css("#timeline")).y == top
+  tab.press_in(css("#beat-6"), "o")
+  expect tab.has_text(css(".loop-note"), "with 2 to link back, but beat 6 hits")
+  desk = tab.bounding_box(css(".desk"))
+  expect desk.y + desk.height <= 640.0
+}
+
 // Between them these have each kind of report and of button in one, and each kind of note on a
 // loop.
 test "a laptop's window cuts nothing off, whatever the reports and the loop have to say" {
@@ -131,6 +162,9 @@ test "a laptop's window cuts nothing off, whatever the reports and the loop have
     ("3x4 711x2 f1x1", 150, 4),
     ("4_51x1 2_3x2", 150, 4),
     ("3x3 43x1 9x1", 230, 3),
+    ("63_60x1 3x1@290 0_522x1 60x1 42x1 51x1@230", 200, 2),
+    ("3x4 4440x1@120 0x1 9x1", 150, 4),
+    ("3x2 4_51x1@120 2_3x30", 400, 2),
   )
 
   tab = open_with(routine)
@@ -142,7 +176,8 @@ test "a laptop's window cuts nothing off, whatever the reports and the loop have
       tab.resize(width, height)
       screen = BoundingBox { x: 0.0, y: 0.0, width: F64(width), height: F64(height) }
       expect is_within(tab, css("h1, .panel, .stage, .desk, .controls"), screen)
-      expect is_within(tab, css(".report"), tab.bounding_box(css(".reports")))
+      expect is_within(tab, css(".controls > *"), tab.bounding_box(css(".desk")))
+      expect is_within(tab, css(".report, .fixes button"), tab.bounding_box(css(".reports")))
       expect tab.bounding_box(css(".stage")).height >= 180.0
     }
   }

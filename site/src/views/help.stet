@@ -19,6 +19,7 @@ pub view Help() {
       <div class="parts">
         <Numbers/>
         <Editing/>
+        <Tempos/>
         <section>
           <h3>"Keys"</h3>
           <shortcuts.Sheet commands={keys.page_commands}/>
@@ -58,6 +59,14 @@ view Editing() {
         "Drag the dot where a ball lands onto another, and the two swap. That never spoils the timing."
       </li>
       <li>"Click a beat number to go there, or drag along them to loop."</li>
+    </ul>
+  </section>
+}
+
+view Tempos() {
+  <section class="tempos">
+    <h3>"Tempos"</h3>
+    <ul>
       <li>
         "A faster "
         <b>"tempo"</b>
@@ -65,6 +74,12 @@ view Editing() {
         <b>"Speed"</b>
         " only changes how fast you watch."
       </li>
+      <li>
+        "Pick a pattern to give it its own tempo, or to put it back on the room's. "
+        "The track marks it, as in @150, and its link goes at that tempo too."
+      </li>
+      <li>"A throw just before a slower pattern stays up longer, so it goes higher."</li>
+      <li>"A loop links back at the tempo of its first beat."</li>
     </ul>
   </section>
 }

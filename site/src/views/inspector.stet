@@ -50,7 +50,6 @@ view ClipControls(index: Size) {
         on.click={editor.set_repeats(index, clip.repeats + 1)}
       />
     </div>
-    <TempoControls key={clip.id} index={index} own={clip.tempo}/>
     <IconButton
       label="Loop this pattern"
       icon={icons.repeat}
@@ -58,6 +57,7 @@ view ClipControls(index: Size) {
     />
     <IconButton label="Duplicate" icon={icons.copy_plus} on.click={editor.duplicate(index)}/>
     <IconButton label="Remove" icon={icons.trash} on.click={editor.remove(index)}/>
+    <TempoControls key={clip.id} index={index} own={clip.tempo}/>
   </div>
 }
 

@@ -91,7 +91,7 @@ test "a field keeps its own keys" {
 test "the help opens by its button or its key" {
   tab = open_with("3x2")
   tab.click("Help")
-  expect tab.is_visible("Throw higher")
+  expect tab.is_visible("Throw higher") and tab.has_text(css(".help"), "give it its own tempo")
   tab.click("Close")
   expect not tab.is_visible("Throw higher")
   tab.press("?")
