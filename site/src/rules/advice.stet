@@ -2,10 +2,9 @@
 import ./ball_count { balls_in_play }
 import ./flight { all_clear, clears_ceiling }
 import ./links { find_links, is_safe_link }
-import ./pace { Pace }
 import ./pattern { is_pattern, repeated }
 import ./room { Room }
-import ./routine { Clip, Routine, clip_throws, splits_at, track_throws }
+import ./routine { Clip, Routine, clip_throws, splits_at, track_pace, track_throws }
 import ./search
 import ./timing { Accepted, Balls, Fault, Height, accept, fault_at, is_juggleable, max_height }
 
@@ -72,9 +71,11 @@ pub spec fn is_safely_linked(routine: Routine, index: Int, room: Room) -> Bool {
 
 // None of this clip's link's throws touches the ceiling, at the tempos that they fly through.
 spec fn has_low_link(routine: Routine, index: Int, room: Room) -> Bool {
+  opaque
+
   start = track_throws(routine.clips[..index]).size
   every at, height in routine.clips[index].link {
-    clears_ceiling(room, routine.pace(room), start + at, height)
+    clears_ceiling(room, track_pace(routine.clips, room), start + at, height)
   }
 }
 
@@ -84,15 +85,6 @@ fn link_fits(routine: Routine, index: Size, room: Room) -> Bool {
 
   link = routine.clips[index].link
   link.is_empty() or all_clear(room, routine.pace(room), routine.span(index).start, link)
-}
-
-// The tempos from the start of this clip's pattern on.
-pub fn pace_ahead(routine: Routine, index: Size, room: Room) -> Pace {
-  pace = routine.pace(room)
-  Pace {
-    ..pace,
-    opening: pace.opening[routine.span(index).start + routine.clips[index].link.size..],
-  }
 }
 
 // The links that could replace this clip's own. There are none if an earlier clip is at fault.
@@ -127,7 +119,7 @@ fn links_leading_to(
   }
 
   before = accept_before(routine, index) else return []
-  links = find_links(before, next, room, pace_ahead(routine, index, room))
+  links = find_links(before, next, room, routine.pace(room).from(routine.pattern_start(index)))
     .filter(link => link_fits((copy routine).with_link(index, link), index, room))
   prove every link in links {
     is_safely_linked(routine.with_link(index, link), index, room)
@@ -261,6 +253,12 @@ fn new_links_fit(routine: Routine, linked: Routine, room: Room) -> Bool {
   pace = linked.pace(room)
   var start = 0
   for index, clip in linked.clips {
+    invariant start == track_throws(linked.clips[..index]).size
+    invariant every earlier in 0..index {
+      linked.clips[earlier].link == routine.clips[earlier].link
+        or has_low_link(linked, earlier, room)
+    }
+
     is_new = clip.link != routine.clips[index].link
     if is_new and not all_clear(room, pace, start, clip.link) { return false }
     start += clip.size()
@@ -305,6 +303,13 @@ pub fn link_up(routine: Routine, room: Room) -> Routine {
       if count > trouble.clip { gets_through_fewer(linked, trouble.clip + 1, count) }
     }
 
+    proof relinking_goes_on(
+      routine,
+      linked,
+      linked.with_link(trouble.clip, link),
+      trouble.clip,
+      room,
+    )
     linked = linked.with_link(trouble.clip, link)
   }
 

@@ -2,7 +2,10 @@
 // throw of 3 × 8 leaves the other seven as they were.
 import ./landings { can_move, is_moved }
 import ./pattern { repeated }
-import ./routine { Clip, Repeats, Routine, Throws, clip_throws, splits_at, track_throws }
+import ./room { Tempo }
+import ./routine {
+  Clip, Repeats, Routine, Throws, clip_tempos, clip_throws, splits_at, track_tempos, track_throws,
+}
 import ./timing { Height, is_juggleable }
 
 part proofs/editing
@@ -11,6 +14,7 @@ pub fn with_throw(routine: Routine, beat: Size, height: Height) -> Routine {
   require beat < routine.throws().size
   claim result.balls == routine.balls
   claim track_throws(result.clips) == routine.throws().with_item_at(beat, height)
+  claim track_tempos(result.clips) == track_tempos(routine.clips)
 
   var throws = routine.throws()
   throws[beat] = height
@@ -25,6 +29,7 @@ pub fn with_landing(routine: Routine, beat: Size, landing: Int) -> Routine? {
       and is_moved(routine.throws(), track_throws(edited.clips), beat, landing)
   }
 
+  claim if result is some(edited) { track_tempos(edited.clips) == track_tempos(routine.clips) }
   claim if is_juggleable(routine.balls, routine.throws()) {
     (result is not none) == can_move(routine.balls, routine.throws(), beat, landing)
   }
@@ -40,21 +45,29 @@ fn with_throws(routine: Routine, throws: [Height]) -> Routine {
   require throws.size == routine.throws().size
   claim result.balls == routine.balls and track_throws(result.clips) == throws
 
+  // However the clips are split and joined, each beat keeps its own tempo, or its lack of one.
+  claim track_tempos(result.clips) == track_tempos(routine.clips)
+
   var edited = Routine { balls: routine.balls }
   var start = 0, was_changed = false
   for index, clip in routine.clips {
     invariant start == track_throws(routine.clips[..index]).size and start <= throws.size
     invariant edited.balls == routine.balls and track_throws(edited.clips) == throws[..start]
+    invariant track_tempos(edited.clips) == track_tempos(routine.clips[..index])
 
     now = throws[start..start + clip.size()]
     is_changed = now != clip.throws()
     pieces = split(clip, now)
     for at, piece in pieces {
       invariant track_throws(edited.clips) == throws[..start] + track_throws(pieces[..at])
+      invariant track_tempos(edited.clips)
+        == track_tempos(routine.clips[..index]) + track_tempos(pieces[..at])
 
       append(edit edited, piece, may_join: is_changed or was_changed)
     }
 
+    proof one_tempo(pieces, clip.tempo)
+    prove track_tempos(pieces) == clip_tempos(clip)
     start += clip.size()
     was_changed = is_changed
   }
@@ -66,6 +79,7 @@ fn with_throws(routine: Routine, throws: [Height]) -> Routine {
 fn split(clip: Clip, throws: [Height]) -> List<Clip> {
   proved require throws.size == clip_throws(clip).size
   claim track_throws(result) == throws
+  claim every piece in result { piece.tempo == clip.tempo }
 
   link = throws[..clip.link.size]
   repeats = throws[link.size..].chunks(clip.pattern.size).list()
@@ -124,6 +138,7 @@ fn clip_of(throws: Throws) -> Clip {
 fn append(edit routine: Routine, clip: Clip, may_join: Bool = false) {
   claim routine.balls == old routine.balls
   claim track_throws(routine.clips) == track_throws(old routine.clips) + clip_throws(clip)
+  claim track_tempos(routine.clips) == track_tempos(old routine.clips) + clip_tempos(clip)
 
   if may_join and clip.link.is_empty() and edit routine.clips.last() is some(last) {
     if last.pattern == clip.pattern

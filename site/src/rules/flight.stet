@@ -3,17 +3,19 @@
 // A tenth of a beat lasts 6 / tempo seconds. A flight can take in 14 tempos, whose product is too
 // large for an Int, so its time is a fraction of big integers, and no verdict depends on rounding.
 import big { Integer }
-import ./pace { Pace, tempo_on }
+import ./pace { Beats, Pace, tempo_on }
 import ./room {
   Room, Tempo, ball_radius_mm, flight_tenths, gravity_mm, max_tempo, stays_under_ceiling,
 }
 import ./timing { Height, max_height }
 
+part proofs/flight
+
 // How many beats a throw is in the air for all or part of, starting with its own.
 pub fn beats_flown(height: Height) -> Int { flight_tenths(height).ceil_div(10) }
 
 // The first `count` beats of a flight of this many tenths take `numerator / denominator` seconds.
-spec fn numerator(pace: Pace, beat: Int, tenths: Int, count: Int) -> Int {
+spec fn numerator(pace: Beats, beat: Int, tenths: Int, count: Int) -> Int {
   decreases max(count, 0)
 
   if count <= 0 { return 0 }
@@ -21,7 +23,7 @@ spec fn numerator(pace: Pace, beat: Int, tenths: Int, count: Int) -> Int {
     + denominator(pace, beat, count - 1) * (6 * min(tenths - 10 * (count - 1), 10))
 }
 
-spec fn denominator(pace: Pace, beat: Int, count: Int) -> Int {
+spec fn denominator(pace: Beats, beat: Int, count: Int) -> Int {
   claim result > 0
   decreases max(count, 0)
 
@@ -34,31 +36,82 @@ spec fn denominator(pace: Pace, beat: Int, count: Int) -> Int {
 
 spec data Seconds { over: Int, under: Int }
 
-spec fn air_time(pace: Pace, beat: Int, height: Height) -> Seconds {
+spec fn is_at_most(a: Seconds, b: Seconds) -> Bool { a.over * b.under <= b.over * a.under }
+
+// In t seconds of flight a ball rises by g t² / 8.
+spec fn rises_less(time: Seconds, mm: Int) -> Bool {
+  9810 * (time.over * time.over) < 8 * mm * (time.under * time.under)
+}
+
+spec fn air_time(pace: Beats, beat: Int, height: Height) -> Seconds {
   tenths = if height == 1 { 5 } else if height <= 2 { 0 } else { 10 * height - 13 }
   count = (tenths + 9) / 10
   Seconds { over: numerator(pace, beat, tenths, count), under: denominator(pace, beat, count) }
 }
 
 // The ball's rise is less than the space that it has. The room's own tempo doesn't come into it.
-pub spec fn clears_ceiling(room: Room, pace: Pace, beat: Int, height: Height) -> Bool {
-  time = air_time(pace, beat, height)
+pub spec fn clears_ceiling(room: Room, pace: Beats, beat: Int, height: Height) -> Bool {
+  opaque
+
   space = 10 * room.ceiling_cm - (if room.is_kneeling { 4 } else { 6 }) * room.stature_cm - 45
-  9810 * (time.over * time.over) < 8 * space * (time.under * time.under)
+  rises_less(air_time(pace, beat, height), space)
+}
+
+// A flight at just one tempo fits exactly when it would in a room that had that tempo.
+pub proof fn steady_flight(room: Room, pace: Beats, beat: Int, height: Height, tempo: Tempo) {
+  require every flown in 0..beats_flown(height) { tempo_on(pace, beat + flown) == tempo }
+  claim clears_ceiling(room, pace, beat, height)
+    == stays_under_ceiling(Room { ..room, tempo }, height)
+
+  steady_time(pace, beat, flight_tenths(height), beats_flown(height), tempo)
+  (time, steady) =
+    (air_time(pace, beat, height), Seconds { over: 6 * flight_tenths(height), under: tempo })
+  prove time.over * tempo == steady.over * time.under
+  if rises_less(time, room.space_mm()) { shorter_fits(steady, time, room.space_mm()) }
+  if rises_less(steady, room.space_mm()) { shorter_fits(time, steady, room.space_mm()) }
+  prove rises_less(time, room.space_mm()) == rises_less(steady, room.space_mm())
+}
+
+// Once the laps have begun, a throw fits in any of them exactly when it does in the first.
+pub proof fn every_lap_alike(room: Room, pace: Beats, beat: Int, height: Height, laps: Int) {
+  require beat >= pace.opening.size and laps >= 0
+  claim clears_ceiling(room, pace, beat + laps * pace.lap.size, height)
+    == clears_ceiling(room, pace, beat, height)
+
+  same_time(pace, beat, beat + laps * pace.lap.size, flight_tenths(height), beats_flown(height))
+}
+
+// Neither speeding up nor kneeling ever makes a throw hit.
+pub proof fn faster_is_lower(
+  room: Room,
+  slow: Beats,
+  roomier: Room,
+  fast: Beats,
+  beat: Int,
+  height: Height,
+) {
+  require room.space_mm() <= roomier.space_mm() and clears_ceiling(room, slow, beat, height)
+  require every at in beat..beat + max_height { tempo_on(slow, at) <= tempo_on(fast, at) }
+  claim clears_ceiling(roomier, fast, beat, height)
+
+  faster_time(slow, fast, beat, flight_tenths(height), beats_flown(height))
+  time = air_time(fast, beat, height)
+  shorter_fits(time, air_time(slow, beat, height), room.space_mm())
+  mul_monotonic(8 * room.space_mm(), 8 * roomier.space_mm(), time.under * time.under)
 }
 
 // In seconds.
 type Flight { over: Integer, under: Integer }
 
 fn flight_of(pace: Pace, beat: Size, height: Height) -> Flight {
-  claim result.over.value() == air_time(pace, beat, height).over
-  claim result.under.value() == air_time(pace, beat, height).under
+  claim result.over.value() == air_time(pace.beats(), beat, height).over
+  claim result.under.value() == air_time(pace.beats(), beat, height).under
 
   tenths = flight_tenths(height)
   var over = Integer.from_int(0), under = Integer.from_int(1)
   for flown in 0..beats_flown(height) {
-    invariant over.value() == numerator(pace, beat, tenths, flown)
-    invariant under.value() == denominator(pace, beat, flown)
+    invariant over.value() == numerator(pace.beats(), beat, tenths, flown)
+    invariant under.value() == denominator(pace.beats(), beat, flown)
 
     tempo = pace.at(beat + flown)
     over = over.mul_int(tempo).add(under.mul_int(6 * min(tenths - 10 * flown, 10)))
@@ -71,7 +124,7 @@ fn flight_of(pace: Pace, beat: Size, height: Height) -> Flight {
 // The tempo of the whole flight, if it has just one, as most do.
 fn steady_tempo(pace: Pace, beat: Size, height: Height) -> Tempo? {
   claim if result is some(tempo) {
-    every flown in 0..beats_flown(height) { tempo_on(pace, beat + flown) == tempo }
+    every flown in 0..beats_flown(height) { tempo_on(pace.beats(), beat + flown) == tempo }
   }
 
   tempo = pace.at(beat)
@@ -83,9 +136,10 @@ fn steady_tempo(pace: Pace, beat: Size, height: Height) -> Tempo? {
 }
 
 pub fn clears(room: Room, pace: Pace, beat: Size, height: Height) -> Bool {
-  claim result == clears_ceiling(room, pace, beat, height)
+  claim result == clears_ceiling(room, pace.beats(), beat, height)
 
   if steady_tempo(pace, beat, height) is some(tempo) {
+    proof steady_flight(room, pace.beats(), beat, height, tempo)
     return (Room { ..room, tempo }).fits(height)
   }
 
@@ -95,7 +149,8 @@ pub fn clears(room: Room, pace: Pace, beat: Size, height: Height) -> Bool {
 
 // Whether all of these throws fit, when the first is on beat `start`.
 pub fn all_clear(room: Room, pace: Pace, start: Size, throws: [Height]) -> Bool {
-  claim result == every at, height in throws { clears_ceiling(room, pace, start + at, height) }
+  claim result
+    == every at, height in throws { clears_ceiling(room, pace.beats(), start + at, height) }
 
   for at, height in throws {
     if not clears(room, pace, start + at, height) { return false }
@@ -107,6 +162,25 @@ pub fn all_clear(room: Room, pace: Pace, start: Size, throws: [Height]) -> Bool 
 // No tempos are fast enough for this throw, whether she stands or kneels.
 pub fn is_out_of_reach(room: Room, height: Height) -> Bool {
   not (Room { ..room, is_kneeling: true, tempo: max_tempo }).fits(height)
+}
+
+// That's true of every beat in every routine.
+pub proof fn reaches_nowhere(
+  room: Room,
+  is_kneeling: Bool,
+  pace: Beats,
+  beat: Int,
+  height: Height,
+) {
+  require is_out_of_reach(room, height)
+  claim not clears_ceiling(Room { ..room, is_kneeling }, pace, beat, height)
+
+  (kneeling, fastest) =
+    (Room { ..room, is_kneeling: true }, Beats { opening: [], lap: [max_tempo] })
+  steady_flight(kneeling, fastest, beat, height, max_tempo)
+  if clears_ceiling(Room { ..room, is_kneeling }, pace, beat, height) {
+    faster_is_lower(Room { ..room, is_kneeling }, pace, kneeling, fastest, beat, height)
+  }
 }
 
 // The highest throw that fits on this beat.
@@ -131,7 +205,7 @@ pub fn flight_seconds(pace: Pace, beat: Int, height: Height) -> F64 {
 pub fn ceiling_hits(room: Room, pace: Pace, throws: [Height]) -> List<Size> {
   claim every beat in result { beat < throws.size }
   claim every beat, height in throws {
-    result.has(beat) != clears_ceiling(room, pace, beat, height)
+    result.has(beat) != clears_ceiling(room, pace.beats(), beat, height)
   }
 
   claim every at in 1..result.size { result[at - 1] < result[at] }
@@ -148,12 +222,13 @@ pub fn ceiling_hits(room: Room, pace: Pace, throws: [Height]) -> List<Size> {
 pub fn first_new_hit(room: Room, usual: Pace, other: Pace, throws: [Height]) -> Size? {
   claim if result is some(beat) {
     beat < throws.size
-      and clears_ceiling(room, usual, beat, throws[beat])
-      and not clears_ceiling(room, other, beat, throws[beat])
+      and clears_ceiling(room, usual.beats(), beat, throws[beat])
+      and not clears_ceiling(room, other.beats(), beat, throws[beat])
   }
 
   claim every beat, height in throws {
-    if clears_ceiling(room, usual, beat, height) and not clears_ceiling(room, other, beat, height) {
+    if clears_ceiling(room, usual.beats(), beat, height)
+        and not clears_ceiling(room, other.beats(), beat, height) {
       result is some(first) and first <= beat
     }
   }
@@ -167,10 +242,43 @@ pub fn first_new_hit(room: Room, usual: Pace, other: Pace, throws: [Height]) -> 
 
 // The beat whose throw goes highest, and the earliest in a tie.
 pub fn highest_beat(pace: Pace, throws: [Height]) -> Size? {
+  claim (result is none) == throws.is_empty()
+  claim if result is some(highest) {
+    highest < throws.size and every beat, height in throws {
+      (time, longest) =
+        (air_time(pace.beats(), beat, height), air_time(pace.beats(), highest, throws[highest]))
+      is_at_most(time, longest) and (beat >= highest or not is_at_most(longest, time))
+    }
+  }
+
   var highest: Size = 0, longest = flight_of(pace, 0, try throws.first())
   for beat, height in throws {
+    invariant highest <= beat and highest < throws.size
+    invariant longest.over.value() == air_time(pace.beats(), highest, throws[highest]).over
+    invariant longest.under.value() == air_time(pace.beats(), highest, throws[highest]).under
+    invariant every earlier in 0..beat {
+      (time, top) = (
+        air_time(pace.beats(), earlier, throws[earlier]),
+        air_time(pace.beats(), highest, throws[highest]),
+      )
+      is_at_most(time, top) and (earlier >= highest or not is_at_most(top, time))
+    }
+
     flight = flight_of(pace, beat, height)
     if flight.over.mul(longest.under).compare(longest.over.mul(flight.under)) > 0 {
+      prove every earlier in 0..beat {
+        not is_at_most(
+          air_time(pace.beats(), beat, height),
+          air_time(pace.beats(), earlier, throws[earlier]),
+        )
+      } by {
+        (time, before) =
+          (air_time(pace.beats(), beat, height), air_time(pace.beats(), earlier, throws[earlier]))
+        if is_at_most(time, before) {
+          order_carries(time, before, air_time(pace.beats(), highest, throws[highest]))
+        }
+      }
+
       highest = beat
       longest = flight
     }

@@ -1,10 +1,13 @@
 // The changes of tempo or stance that would bring throws under the ceiling, or bring a gap a link.
-import ./advice { lowest_links, pace_ahead }
-import ./flight { all_clear, beats_flown, ceiling_hits }
+import ./advice { lowest_links }
+import ./flight { all_clear, beats_flown, ceiling_hits, clears_ceiling, faster_is_lower }
 import ./links { link_pace }
+import ./pace { Beats, tempo_on }
 import ./room { Room, Tempo, max_tempo, min_tempo }
-import ./routine { Routine, Span }
+import ./routine { Clip, Routine, clip_tempos, clip_throws, track_pace, track_tempos, track_throws }
 import ./timing { Height }
+
+part proofs/offers
 
 // How things would be if she took it.
 pub data Offer { routine: Routine, room: Room }
@@ -12,44 +15,161 @@ pub data Offer { routine: Routine, room: Room }
 // What's sped up: the clips from `first` up to, but not including, `end`, or the room's tempo.
 type Scope = clips(first: Size, end: Size) | room
 
-// What an offer has to bring about: that these beats' throws fit, or that one of these links does.
-type Need = fit(Span) | link(index: Size, choices: List<List<Height>>)
+// What an offer has to bring about: that the throws from `start` on fit, or that one of the links
+// does, if it's put in just before that beat.
+type Need = fit(start: Size, throws: List<Height>) | link(start: Size, choices: List<List<Height>>)
 
-// A clip that's already as fast is left as it is.
+spec fn is_met(need: Need, room: Room, pace: Beats) -> Bool {
+  match need {
+    :fit(start, throws) => are_low(throws, start, room, pace)
+    :link(start, choices) => start <= pace.opening.size
+      and any link in choices { are_low(link, 0, room, with_link(pace, start, link.size)) }
+  }
+}
+
+spec fn are_low(throws: [Height], start: Int, room: Room, pace: Beats) -> Bool {
+  every at, height in throws { clears_ceiling(room, pace, start + at, height) }
+}
+
+// The tempos from the first beat of a link that's put in before `start`.
+spec fn with_link(pace: Beats, start: Int, size: Int) -> Beats {
+  require 0 <= start <= pace.opening.size
+
+  Beats {
+    ..pace,
+    opening: range_list(0, size).map(_ => tempo_on(pace, start)) + pace.opening[start..],
+  }
+}
+
+fn Offer.meets(self, need: Need) -> Bool {
+  claim result == is_met(need, @room, track_pace(@routine.clips, @room))
+
+  pace = @routine.pace(@room)
+  match need {
+    :fit(start, throws) => all_clear(@room, pace, start, throws)
+    :link(start, choices) => {
+      ahead = pace.from(start)
+      for at, link in choices {
+        invariant every earlier in choices[..at] {
+          not are_low(earlier, 0, @room, with_link(pace.beats(), start, earlier.size))
+        }
+
+        onward = link_pace(link.size, ahead)
+        prove onward.beats() == with_link(pace.beats(), start, link.size)
+        if all_clear(@room, onward, 0, link) { return true }
+      }
+
+      false
+    }
+  }
+}
+
+// Only tempos have changed, or her stance. No clip is slower, and she hasn't stood up.
+pub spec fn only_eases(now: Offer, offer: Offer) -> Bool {
+  offer.room == Room { ..now.room, tempo: offer.room.tempo, is_kneeling: offer.room.is_kneeling }
+    and offer.room.tempo >= now.room.tempo
+    and (offer.room.is_kneeling or not now.room.is_kneeling)
+    and offer.routine.balls == now.routine.balls
+    and is_no_slower(now.routine.clips, now.room, offer.routine.clips, offer.room)
+}
+
+// So she has the same throws, and none that fitted hits.
+pub proof fn easing_is_harmless(now: Offer, offer: Offer) {
+  spec pace = track_pace(now.routine.clips, now.room)
+  spec faster = track_pace(offer.routine.clips, offer.room)
+
+  require only_eases(now, offer)
+
+  claim track_throws(offer.routine.clips) == track_throws(now.routine.clips)
+  claim every beat, height in track_throws(now.routine.clips) {
+    if clears_ceiling(now.room, pace, beat, height) {
+      clears_ceiling(offer.room, faster, beat, height)
+    }
+  } by {
+    faster_is_lower(now.room, pace, offer.room, faster, beat, height)
+  }
+
+  beats_no_slower(now.routine.clips, now.room, offer.routine.clips, offer.room)
+}
+
+spec fn is_no_slower(clips: [Clip], room: Room, others: [Clip], other_room: Room) -> Bool {
+  others.size == clips.size and every index, clip in clips {
+    other = others[index]
+    other == Clip { ..clip, tempo: other.tempo }
+      and (other.tempo else other_room.tempo) >= (clip.tempo else room.tempo)
+  }
+}
+
+// Whatever is already as fast is left as it is.
 fn Offer.sped_up(self, scope: Scope, tempo: Tempo) -> Offer {
-  :clips(first, end) = scope else return Offer { ..self, room: Room { ..@room, tempo } }
+  claim result.room == faster_room(self, scope, tempo) and result.routine.balls == @routine.balls
+  claim result.routine.clips == faster_clips(self, scope, tempo)
+
+  :clips(first, end) = scope
+    else return Offer { ..self, room: Room { ..@room, tempo: max(tempo, @room.tempo) } }
   var routine = @routine
-  for index in first..end {
-    if routine.clips[index].tempo_in(@room) < tempo { routine.clips[index].tempo = tempo }
+  for index, edit clip in routine.clips {
+    if first <= index < end and clip.tempo_in(@room) < tempo { clip.tempo = tempo }
   }
 
   Offer { ..self, routine }
 }
 
-fn Offer.meets(self, need: Need) -> Bool {
-  match need {
-    :fit(span) =>
-      all_clear(@room, @routine.pace(@room), span.start, @routine.throws()[span.start..span.end])
-    :link(index, choices) => {
-      ahead = pace_ahead(@routine, index, @room)
-      choices.any(link => all_clear(@room, link_pace(link.size, ahead), 0, link))
+spec fn faster_room(now: Offer, scope: Scope, tempo: Tempo) -> Room {
+  if scope is :room { Room { ..now.room, tempo: max(tempo, now.room.tempo) } } else { now.room }
+}
+
+spec fn faster_clips(now: Offer, scope: Scope, tempo: Tempo) -> [Clip] {
+  range_list(0, now.routine.clips.size).map(index => {
+    clip = now.routine.clips[index]
+    is_in_scope = scope is :clips(first, end) and first <= index < end
+    if is_in_scope and (clip.tempo else now.room.tempo) < tempo {
+      Clip { ..clip, tempo }
+    } else {
+      clip
     }
-  }
+  })
+}
+
+spec fn will_do(now: Offer, scope: Scope, tempo: Tempo, need: Need) -> Bool {
+  room = faster_room(now, scope, tempo)
+  is_met(need, room, track_pace(faster_clips(now, scope, tempo), room))
 }
 
 // Speeding up never makes a throw go higher, so the least tempo can be found by halving.
 fn least_tempo(now: Offer, scope: Scope, need: Need) -> Tempo? {
-  if not now.sped_up(scope, max_tempo).meets(need) { return none }
+  claim if result is some(least) { will_do(now, scope, least, need) }
+  claim every tempo in min_tempo..=max_tempo {
+    if will_do(now, scope, tempo, need) { result is some(least) and least <= tempo }
+  }
+
+  if not now.sped_up(scope, max_tempo).meets(need) {
+    proof none_slower_will_do(now, scope, max_tempo, need)
+    return none
+  }
+
   var low: Tempo = min_tempo, high: Tempo = max_tempo
   while low < high {
+    invariant low <= high and will_do(now, scope, high, need)
+    invariant every tempo in min_tempo..low { not will_do(now, scope, tempo, need) }
+
     middle = (low + high) / 2
-    if now.sped_up(scope, middle).meets(need) { high = middle } else { low = middle + 1 }
+    if now.sped_up(scope, middle).meets(need) {
+      high = middle
+    } else {
+      proof none_slower_will_do(now, scope, middle, need)
+      low = middle + 1
+    }
   }
 
   high
 }
 
 fn least_speedup(now: Offer, scope: Scope, need: Need) -> Offer? {
+  claim if result is some(offer) {
+    only_eases(now, offer) and is_met(need, offer.room, track_pace(offer.routine.clips, offer.room))
+  }
+
   now.sped_up(scope, try least_tempo(now, scope, need))
 }
 
@@ -64,6 +184,8 @@ fn offers(now: Offer, need: Need, speedups: fn(Offer) -> [Offer?; 3]) -> List<Of
 }
 
 fn distinct(candidates: [Offer?]) -> List<Offer> {
+  claim every offer in result { candidates.has(offer) }
+
   var found = List<Offer>()
   for candidate in candidates {
     if candidate is some(offer) and not found.has(offer) { found.push(offer) }
@@ -75,10 +197,13 @@ fn distinct(candidates: [Offer?]) -> List<Offer> {
 // A change to the room has to make every throw fit, but one to the clips only has to mend the clip
 // with the first hit.
 pub fn offers_for_hits(routine: Routine, room: Room) -> List<Offer> {
-  everything = Need.fit(Span { start: 0, end: routine.size() })
+  claim every offer in result { only_eases(Offer { routine, room }, offer) }
+
+  throws = routine.throws()
+  everything = Need.fit(0, throws)
   offers(Offer { routine, room }, everything, now => {
     (index, last) = clips_of_first_hits(routine, now.room)
-    need = Need.fit(routine.span(index))
+    need = Need.fit(routine.span(index).start, routine.clips[index].throws())
     [
       least_speedup(now, :clips(index, index + 1), need),
       least_speedup(now, :clips(index, last + 1), need),
@@ -105,7 +230,9 @@ fn clips_of_first_hits(routine: Routine, room: Room) -> (Size, Size) {
 
 // Each is the least that lets some link into this clip fit.
 pub fn offers_for_gap(routine: Routine, index: Size, room: Room) -> List<Offer> {
-  need = Need.link(index, lowest_links(routine, index))
+  claim every offer in result { only_eases(Offer { routine, room }, offer) }
+
+  need = Need.link(routine.pattern_start(index), lowest_links(routine, index))
   offers(Offer { routine, room }, need, now => [
     least_speedup(now, :clips(index, index + 1), need),
     speedup_onward(now, index, need),
@@ -115,6 +242,10 @@ pub fn offers_for_gap(routine: Routine, index: Size, room: Room) -> List<Offer> 
 
 // There's no link yet to say which later clips it flies through, so this takes as few as will do.
 fn speedup_onward(now: Offer, index: Size, need: Need) -> Offer? {
+  claim if result is some(offer) {
+    only_eases(now, offer) and is_met(need, offer.room, track_pace(offer.routine.clips, offer.room))
+  }
+
   count = now.routine.clips.size
   tempo = try least_tempo(now, :clips(index, count), need)
   var end = index + 1

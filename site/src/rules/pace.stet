@@ -6,8 +6,13 @@ pub type Tempos = List<Tempo> where it.size >= 1
 // The tempos of the opening beats, and then those that are repeated forever.
 pub data Pace { opening: List<Tempo> = [], lap: Tempos }
 
+// A pace as claims see it, with no limit on its length.
+pub spec data Beats { opening: [Tempo], lap: [Tempo] } where lap.size >= 1
+
+pub spec fn Pace.beats(self) -> Beats { Beats { opening: @opening, lap: @lap } }
+
 // She gets ready at the first beat's tempo.
-pub spec fn tempo_on(pace: Pace, beat: Int) -> Tempo {
+pub spec fn tempo_on(pace: Beats, beat: Int) -> Tempo {
   if max(beat, 0) < pace.opening.size {
     pace.opening[max(beat, 0)]
   } else {
@@ -16,12 +21,15 @@ pub spec fn tempo_on(pace: Pace, beat: Int) -> Tempo {
 }
 
 pub fn Pace.at(self, beat: Int) -> Tempo {
-  claim result == tempo_on(self, beat)
+  claim result == tempo_on(@beats(), beat)
 
   from_start = max(beat, 0)
   if from_start < @opening.size { return @opening[from_start] }
   @lap[(from_start - @opening.size) % @lap.size]
 }
+
+// The tempos from one of the opening beats on.
+pub fn Pace.from(self, beat: Size) -> Pace { Pace { ..self, opening: @opening[beat..] } }
 
 pub fn beat_of(time: F64) -> Int { time.floor().to_int() else panic("the time isn't a number") }
 

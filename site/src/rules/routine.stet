@@ -1,7 +1,7 @@
 // A routine is a track of clips. Each is a pattern that's repeated, with the link that leads into
 // it.
 import json { Json }
-import ./pace { Pace }
+import ./pace { Beats, Pace }
 import ./pattern { repeated }
 import ./room { Room, Tempo }
 import ./timing { Balls, Height }
@@ -41,6 +41,23 @@ pub spec fn clip_throws(clip: Clip) -> [Height] {
 
 pub spec fn track_throws(clips: [Clip]) -> [Height] { clips.flat_map(clip => clip_throws(clip)) }
 
+// A clip's own tempo, if it has one, for each of its beats. Its link's are among them.
+pub spec fn clip_tempos(clip: Clip) -> [Tempo?] {
+  claim result.size == clip_throws(clip).size and every own in result { own == clip.tempo }
+
+  clip_throws(clip).map(_ => clip.tempo)
+}
+
+pub spec fn track_tempos(clips: [Clip]) -> [Tempo?] { clips.flat_map(clip => clip_tempos(clip)) }
+
+// Each beat has its clip's tempo or else the room's, and the last goes on after the end.
+pub spec fn track_pace(clips: [Clip], room: Room) -> Beats {
+  Beats {
+    opening: track_tempos(clips).map(own => own else room.tempo),
+    lap: [clips.last()?.tempo else room.tempo],
+  }
+}
+
 pub fn Clip.throws(self) -> List<Height> {
   claim result == clip_throws(self)
 
@@ -71,12 +88,17 @@ pub fn Routine.size(self) -> Int {
   @clips.sum(clip => clip.size())
 }
 
-// Each beat has its clip's tempo, and the last goes on after the end.
 pub fn Routine.pace(self, room: Room) -> Pace {
-  Pace {
-    opening: @clips.flat_map(clip => List.filled(clip.size(), clip.tempo_in(room))),
-    lap: [@clips.last()?.tempo else room.tempo],
+  claim result.beats() == track_pace(@clips, room)
+
+  var opening = List<Tempo>()
+  for index, clip in @clips {
+    invariant opening == track_tempos(@clips[..index]).map(own => own else room.tempo)
+
+    opening.grow_by(clip.size(), clip.tempo_in(room))
   }
+
+  Pace { opening, lap: [@clips.last()?.tempo else room.tempo] }
 }
 
 // The beats of the clip that has this index, with its link.
@@ -89,6 +111,11 @@ pub fn Routine.span(self, index: Size) -> Span {
   proof splits_at(@clips, index)
   start = @clips[..index].sum(clip => clip.size())
   Span { start, end: start + @clips[index].size() }
+}
+
+// The first beat of this clip's pattern, which comes after its link.
+pub fn Routine.pattern_start(self, index: Size) -> Size {
+  @span(index).start + @clips[index].link.size
 }
 
 // The index of the clip that this beat is in.

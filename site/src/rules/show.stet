@@ -1,6 +1,6 @@
 // What the figure performs: some opening throws, and then perhaps a lap that's repeated forever.
 import ./flight { all_clear, clears_ceiling }
-import ./pace { Pace }
+import ./pace { Beats, Pace, tempo_on }
 import ./repetition { repeating_is_safe }
 import ./room { Room }
 import ./routine { Span }
@@ -89,12 +89,8 @@ pub fn looped(accepted: Accepted, span: Span, room: Room, pace: Pace) -> Show? {
       and show.opening == accepted.throws[..span.start]
       and show.lap.starts_with(accepted.throws[span.start..span.end])
       and every at, height in show.lap[span.end - span.start..] {
-        clears_ceiling(
-          room,
-          loop_pace(pace, span, show.lap.size - span.size()),
-          span.end + at,
-          height,
-        )
+        way_back = show.lap.size - (span.end - span.start)
+        clears_ceiling(room, loop_beats(pace, span, way_back), span.end + at, height)
       }
   }
 
@@ -117,8 +113,20 @@ pub fn looped(accepted: Accepted, span: Span, room: Room, pace: Pace) -> Show? {
 }
 
 // The tempos of a loop whose way back has this many throws, which go at its first beat's tempo.
+spec fn loop_beats(pace: Pace, span: Span, way_back: Int) -> Beats {
+  require 0 <= span.start < span.end
+
+  tempos = range_list(0, span.end).map(beat => tempo_on(pace.beats(), beat))
+  Beats {
+    opening: tempos[..span.start],
+    lap: tempos[span.start..]
+      + range_list(0, way_back).map(_ => tempo_on(pace.beats(), span.start)),
+  }
+}
+
 pub fn loop_pace(pace: Pace, span: Span, way_back: Size) -> Pace {
   require 0 <= span.start < span.end
+  claim result.beats() == loop_beats(pace, span, way_back)
 
   tempos = List.filled_by(span.end, beat => pace.at(beat))
   Pace {

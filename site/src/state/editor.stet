@@ -65,9 +65,7 @@ fn follow_other_tab() {
 
 pub fn select(beat: Int?) { @chosen_beat = beat }
 
-pub fn select_clip(index: Size) {
-  @chosen_beat = @current.span(index).start + @current.clips[index].link.size
-}
+pub fn select_clip(index: Size) { @chosen_beat = @current.pattern_start(index) }
 
 // Makes this the routine, as one step for Undo. It returns false if the routine is too long.
 fn commit(edited: Routine, change: Change) -> ignorable Bool {

@@ -24,3 +24,37 @@ proof fn gets_through_fewer(routine: Routine, fewer: Int, count: Int) {
 
   if fewer < count { splits_at(routine.clips[..count], fewer) }
 }
+
+// Every new link is in a clip that she gets through, and so comes before the one that's at fault.
+proof fn relinking_goes_on(
+  routine: Routine,
+  linked: Routine,
+  next: Routine,
+  index: Size,
+  room: Room,
+) {
+  require is_relinked(routine, linked, room) and index < linked.clips.size
+  require not gets_through(linked, index + 1) and next.balls == linked.balls
+  require next.clips.size == linked.clips.size
+  require next.clips == linked.clips.with_item_at(index, Clip {
+    ..linked.clips[index],
+    link: next.clips[index].link,
+  })
+
+  require is_safely_linked(next, index, room)
+  require every at, clip in next.clips {
+    clip.link == routine.clips[at].link or has_low_link(next, at, room)
+  }
+
+  claim is_relinked(routine, next, room)
+
+  prove every at, clip in next.clips {
+    clip.link == routine.clips[at].link or is_safely_linked(next, at, room)
+  } by {
+    if at != index and clip.link != routine.clips[at].link {
+      prove is_safely_linked(linked, at, room)
+      if at > index { gets_through_fewer(linked, index + 1, at + 1) }
+      prove next.clips[..at + 1] == linked.clips[..at + 1]
+    }
+  }
+}

@@ -19,3 +19,12 @@ proof fn spells_repeats(clip: Clip, repeats: [[Height]]) {
   spells_repeats(fewer, repeats[..repeats.size - 1])
   repeats_join(fewer, Clip { ..clip, link: [], repeats: 1 }, clip)
 }
+
+proof fn one_tempo(clips: [Clip], tempo: Tempo?) {
+  require every clip in clips { clip.tempo == tempo }
+  claim track_tempos(clips).size == track_throws(clips).size
+  claim every own in track_tempos(clips) { own == tempo }
+  decreases clips.size
+
+  if clips.size > 0 { one_tempo(clips[..clips.size - 1], tempo) }
+}

@@ -1,0 +1,83 @@
+part of flight
+
+// At one tempo, the beats' times add up to the flight's tenths at that tempo.
+proof fn steady_time(pace: Beats, beat: Int, tenths: Int, count: Int, tempo: Tempo) {
+  require 0 <= count and 0 <= tenths and 10 * (count - 1) < tenths
+  require every flown in 0..count { tempo_on(pace, beat + flown) == tempo }
+  claim numerator(pace, beat, tenths, count) * tempo
+    == 6 * min(tenths, 10 * count) * denominator(pace, beat, count)
+  decreases count
+
+  if count == 0 { return }
+  steady_time(pace, beat, tenths, count - 1, tempo)
+  prove tempo_on(pace, beat + count - 1) == tempo
+  multiply_both_sides(
+    numerator(pace, beat, tenths, count - 1) * tempo,
+    60 * (count - 1) * denominator(pace, beat, count - 1),
+    tempo,
+  )
+}
+
+// Beat by beat, faster tempos give a flight that's no longer.
+proof fn faster_time(slow: Beats, fast: Beats, beat: Int, tenths: Int, count: Int) {
+  require 0 <= count and 10 * (count - 1) < tenths
+  require every flown in 0..count { tempo_on(slow, beat + flown) <= tempo_on(fast, beat + flown) }
+  claim numerator(fast, beat, tenths, count) >= 0
+  claim numerator(fast, beat, tenths, count) * denominator(slow, beat, count)
+    <= numerator(slow, beat, tenths, count) * denominator(fast, beat, count)
+  decreases count
+
+  if count == 0 { return }
+  last = count - 1
+  faster_time(slow, fast, beat, tenths, last)
+  sum_keeps_order(
+    Seconds { over: numerator(fast, beat, tenths, last), under: denominator(fast, beat, last) },
+    Seconds { over: numerator(slow, beat, tenths, last), under: denominator(slow, beat, last) },
+    6 * min(tenths - 10 * last, 10),
+    tempo_on(fast, beat + last),
+    tempo_on(slow, beat + last),
+  )
+}
+
+// If a is at most b, then a + part / fast is at most b + part / slow.
+proof fn sum_keeps_order(a: Seconds, b: Seconds, part: Int, fast: Int, slow: Int) {
+  require a.under > 0 and b.under > 0 and is_at_most(a, b) and part >= 0 and 0 < slow <= fast
+  claim (a.over * fast + a.under * part) * (b.under * slow)
+    <= (b.over * slow + b.under * part) * (a.under * fast)
+
+  mul_monotonic(a.over * b.under, b.over * a.under, fast * slow)
+  mul_nonnegative(a.under * b.under, part)
+  mul_monotonic(slow, fast, a.under * b.under * part)
+}
+
+proof fn order_carries(a: Seconds, b: Seconds, c: Seconds) {
+  require a.under > 0 and b.under > 0 and c.under > 0 and is_at_most(a, b) and is_at_most(b, c)
+  claim is_at_most(a, c)
+
+  mul_monotonic(a.over * b.under, b.over * a.under, c.under)
+  mul_monotonic(b.over * c.under, c.over * b.under, a.under)
+  scaling_keeps_order(a.over * c.under, c.over * a.under, b.under)
+}
+
+// A flight that's no longer than one which fits has room too.
+proof fn shorter_fits(a: Seconds, b: Seconds, space: Int) {
+  require a.over >= 0 and a.under > 0 and b.under > 0 and is_at_most(a, b) and rises_less(b, space)
+  claim rises_less(a, space)
+
+  (left, right) = (a.over * b.under, b.over * a.under)
+  product_grows(left, left, right, right)
+  scaling_keeps_order(9810 * (b.over * b.over), 8 * space * (b.under * b.under), a.under * a.under)
+  scaling_keeps_order(9810 * (a.over * a.over), 8 * space * (a.under * a.under), b.under * b.under)
+}
+
+proof fn same_time(pace: Beats, beat: Int, other: Int, tenths: Int, count: Int) {
+  require every flown in 0..count {
+    tempo_on(pace, beat + flown) == tempo_on(pace, other + flown)
+  }
+
+  claim numerator(pace, beat, tenths, count) == numerator(pace, other, tenths, count)
+  claim denominator(pace, beat, count) == denominator(pace, other, count)
+  decreases max(count, 0)
+
+  if count > 0 { same_time(pace, beat, other, tenths, count - 1) }
+}

@@ -1,0 +1,79 @@
+part of offers
+
+// These are the paces of two routines that are just as long.
+spec fn keeps_up(slow: Beats, fast: Beats) -> Bool {
+  slow.opening.size == fast.opening.size
+    and slow.lap.size == 1
+    and fast.lap.size == 1
+    and slow.lap[0] <= fast.lap[0]
+    and every beat, tempo in slow.opening { tempo <= fast.opening[beat] }
+}
+
+// Clips that are no slower have the same throws, and no beat of theirs is slower.
+proof fn beats_no_slower(clips: [Clip], room: Room, others: [Clip], other_room: Room) {
+  require is_no_slower(clips, room, others, other_room) and room.tempo <= other_room.tempo
+  claim track_throws(others) == track_throws(clips)
+  claim keeps_up(track_pace(clips, room), track_pace(others, other_room))
+  decreases clips.size
+
+  if clips.is_empty() { return }
+  last = clips.size - 1
+  beats_no_slower(clips[..last], room, others[..last], other_room)
+  prove clip_throws(others[last]) == clip_throws(clips[last])
+  prove track_tempos(clips) == track_tempos(clips[..last]) + clip_tempos(clips[last])
+  prove track_tempos(others) == track_tempos(others[..last]) + clip_tempos(others[last])
+}
+
+proof fn still_low(
+  throws: [Height],
+  start: Int,
+  room: Room,
+  slow: Beats,
+  roomier: Room,
+  fast: Beats,
+) {
+  require keeps_up(slow, fast) and room.space_mm() <= roomier.space_mm()
+  require are_low(throws, start, room, slow)
+  claim every at, height in throws { clears_ceiling(roomier, fast, start + at, height) } by {
+    faster_is_lower(room, slow, roomier, fast, start + at, height)
+  }
+}
+
+proof fn still_met(need: Need, room: Room, slow: Beats, roomier: Room, fast: Beats) {
+  require keeps_up(slow, fast)
+    and room.space_mm() <= roomier.space_mm()
+    and is_met(need, room, slow)
+  claim is_met(need, roomier, fast)
+
+  match need {
+    :fit(start, throws) => still_low(throws, start, room, slow, roomier, fast)
+    :link(start, choices) => {
+      prove every link in choices {
+        if are_low(link, 0, room, with_link(slow, start, link.size)) {
+          are_low(link, 0, roomier, with_link(fast, start, link.size))
+        }
+      } by {
+        still_low(
+          link,
+          0,
+          room,
+          with_link(slow, start, link.size),
+          roomier,
+          with_link(fast, start, link.size),
+        )
+      }
+    }
+  }
+}
+
+proof fn none_slower_will_do(now: Offer, scope: Scope, tempo: Tempo, need: Need) {
+  require not will_do(now, scope, tempo, need)
+  claim every slower in min_tempo..=tempo { not will_do(now, scope, slower, need) } by {
+    if will_do(now, scope, slower, need) {
+      (clips, room) = (faster_clips(now, scope, slower), faster_room(now, scope, slower))
+      (others, other_room) = (faster_clips(now, scope, tempo), faster_room(now, scope, tempo))
+      beats_no_slower(clips, room, others, other_room)
+      still_met(need, room, track_pace(clips, room), other_room, track_pace(others, other_room))
+    }
+  }
+}
