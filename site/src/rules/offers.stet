@@ -194,31 +194,85 @@ fn distinct(candidates: [Offer?]) -> List<Offer> {
   found
 }
 
+spec fn fits_on(offer: Offer, beat: Int) -> Bool {
+  throws = track_throws(offer.routine.clips)
+  0 <= beat < throws.size
+    and clears_ceiling(offer.room, track_pace(offer.routine.clips, offer.room), beat, throws[beat])
+}
+
+spec fn is_first_hit(now: Offer, beat: Int) -> Bool {
+  0 <= beat < track_throws(now.routine.clips).size
+    and not fits_on(now, beat)
+    and every earlier in 0..beat { fits_on(now, earlier) }
+}
+
+spec fn mends_first_hit(now: Offer, offer: Offer) -> Bool {
+  only_eases(now, offer) and every beat in 0..track_throws(now.routine.clips).size {
+    if is_first_hit(now, beat) { fits_on(offer, beat) }
+  }
+}
+
+pub fn offers_for_hits(routine: Routine, room: Room) -> List<Offer> {
+  claim every offer in result { mends_first_hit(Offer { routine, room }, offer) }
+
+  spec standing = Offer { routine, room }
+  spec kneeling = Offer { routine, room: Room { ..room, is_kneeling: true } }
+  found = offers(Offer { routine, room }, :fit(0, routine.throws()), now => speedups_for_hits(now))
+  prove every offer in found {
+    mends_first_hit(standing, offer) or mends_first_hit(kneeling, offer)
+  }
+
+  prove every offer in found { mends_first_hit(standing, offer) } by {
+    if mends_first_hit(kneeling, offer) { mending_carries(standing, kneeling, offer) }
+  }
+
+  found
+}
+
 // A change to the room has to make every throw fit, but one to the clips only has to mend the clip
 // with the first hit.
-pub fn offers_for_hits(routine: Routine, room: Room) -> List<Offer> {
-  claim every offer in result { only_eases(Offer { routine, room }, offer) }
+fn speedups_for_hits(now: Offer) -> [Offer?; 3] {
+  claim every candidate in result {
+    if candidate is some(offer) { mends_first_hit(now, offer) }
+  }
 
-  throws = routine.throws()
-  everything = Need.fit(0, throws)
-  offers(Offer { routine, room }, everything, now => {
-    (index, last) = clips_of_first_hits(routine, now.room)
-    need = Need.fit(routine.span(index).start, routine.clips[index].throws())
-    [
-      least_speedup(now, :clips(index, index + 1), need),
-      least_speedup(now, :clips(index, last + 1), need),
-      least_speedup(now, :room, everything),
-    ]
-  })
+  (index, last) = clips_of_first_hits(now.routine, now.room)
+  need = Need.fit(now.routine.span(index).start, now.routine.clips[index].throws())
+  everything = Need.fit(0, now.routine.throws())
+  speedups = [
+    least_speedup(now, :clips(index, index + 1), need),
+    least_speedup(now, :clips(index, last + 1), need),
+    least_speedup(now, :room, everything),
+  ]
+  prove every candidate in speedups {
+    if candidate is some(offer) { mends_first_hit(now, offer) }
+  } by {
+    if candidate is some(offer) { easing_is_harmless(now, offer) }
+  }
+
+  speedups
 }
 
 // The clip with the first hit, and the last one that any of its hits flies through.
 fn clips_of_first_hits(routine: Routine, room: Room) -> (Size, Size) {
+  claim result.0 < routine.clips.size
+  claim every beat in 0..track_throws(routine.clips).size {
+    if is_first_hit(Offer { routine, room }, beat) {
+      track_throws(routine.clips[..result.0]).size
+        <= beat
+        < track_throws(routine.clips[..result.0 + 1]).size
+    }
+  }
+
   throws = routine.throws()
   hits = ceiling_hits(room, routine.pace(room), throws)
-  index = routine.clip_at(hits[0]) else panic("a throw is in no clip")
+  first = hits[0]
+  prove not fits_on(Offer { routine, room }, first)
+  prove every beat in hits { first <= beat }
+  prove every beat in 0..first { fits_on(Offer { routine, room }, beat) }
+  index = routine.clip_at(first) else panic("a throw is in no clip")
   span = routine.span(index)
-  var last_beat = hits[0]
+  var last_beat = first
   for beat in hits {
     if span.has(beat) {
       last_beat = max(last_beat, beat + beats_flown(throws[beat]) - 1)

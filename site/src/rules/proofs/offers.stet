@@ -77,3 +77,19 @@ proof fn none_slower_will_do(now: Offer, scope: Scope, tempo: Tempo, need: Need)
     }
   }
 }
+
+// Kneeling either mends the first hit or leaves it the first.
+proof fn mending_carries(now: Offer, kneeling: Offer, offer: Offer) {
+  require only_eases(now, kneeling) and mends_first_hit(kneeling, offer)
+  claim mends_first_hit(now, offer)
+
+  easing_is_harmless(now, kneeling)
+  easing_is_harmless(kneeling, offer)
+  prove every beat in 0..track_throws(now.routine.clips).size {
+    if fits_on(now, beat) { fits_on(kneeling, beat) }
+  }
+
+  prove every beat in 0..track_throws(now.routine.clips).size {
+    if fits_on(kneeling, beat) { fits_on(offer, beat) }
+  }
+}
