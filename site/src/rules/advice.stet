@@ -125,9 +125,6 @@ fn links_leading_to(
     is_safely_linked(routine.with_link(index, link), index, room)
   } by {
     linked = routine.with_link(index, link)
-    prove linked.clips[..index] == routine.clips[..index]
-    prove leads_with(next, linked.clips[index])
-    prove track_throws(linked.clips[..index]) == before.throws
     linking_is_safe(linked, index, next, room)
   }
 
@@ -288,6 +285,7 @@ pub fn link_up(routine: Routine, room: Room) -> Routine {
 
   var linked = routine
   while find_trouble(linked) is some(trouble) {
+    // Each link goes in after all the clips that she gets through, so those stay as they are.
     invariant is_relinked(routine, linked, room)
     invariant every count in 0..=routine.clips.size {
       if gets_through(routine, count) { linked.clips[..count] == routine.clips[..count] }

@@ -67,7 +67,6 @@ fn with_throws(routine: Routine, throws: [Height]) -> Routine {
     }
 
     proof one_tempo(pieces, clip.tempo)
-    prove track_tempos(pieces) == clip_tempos(clip)
     start += clip.size()
     was_changed = is_changed
   }
@@ -83,7 +82,6 @@ fn split(clip: Clip, throws: [Height]) -> List<Clip> {
 
   link = throws[..clip.link.size]
   repeats = throws[link.size..].chunks(clip.pattern.size).list()
-  prove repeats.size == clip.repeats
   prove repeats.flat_map(repeat => repeat) == throws[link.size..]
   first = repeats.find_where(repeat => repeat != clip.pattern) else {
     proof spells_repeats(Clip { ..clip, link }, repeats)
@@ -104,7 +102,6 @@ fn split(clip: Clip, throws: [Height]) -> List<Clip> {
     tempo: clip.tempo,
   })
 
-  proof flat_map_join(repeats[..first], repeats[first..=last], repeat => repeat)
   prove track_throws(pieces) == repeats[..last + 1].flat_map(repeat => repeat)
   rest = repeats.size - last - 1
   if rest > 0 {

@@ -66,10 +66,8 @@ pub proof fn steady_flight(room: Room, pace: Beats, beat: Int, height: Height, t
   steady_time(pace, beat, flight_tenths(height), beats_flown(height), tempo)
   (time, steady) =
     (air_time(pace, beat, height), Seconds { over: 6 * flight_tenths(height), under: tempo })
-  prove time.over * tempo == steady.over * time.under
   if rises_less(time, room.space_mm()) { shorter_fits(steady, time, room.space_mm()) }
   if rises_less(steady, room.space_mm()) { shorter_fits(time, steady, room.space_mm()) }
-  prove rises_less(time, room.space_mm()) == rises_less(steady, room.space_mm())
 }
 
 // Once the laps have begun, a throw fits in any of them exactly when it does in the first.
@@ -97,7 +95,6 @@ pub proof fn faster_is_lower(
   faster_time(slow, fast, beat, flight_tenths(height), beats_flown(height))
   time = air_time(fast, beat, height)
   shorter_fits(time, air_time(slow, beat, height), room.space_mm())
-  mul_monotonic(8 * room.space_mm(), 8 * roomier.space_mm(), time.under * time.under)
 }
 
 // In seconds.
@@ -266,19 +263,6 @@ pub fn highest_beat(pace: Pace, throws: [Height]) -> Size? {
 
     flight = flight_of(pace, beat, height)
     if flight.over.mul(longest.under).compare(longest.over.mul(flight.under)) > 0 {
-      prove every earlier in 0..beat {
-        not is_at_most(
-          air_time(pace.beats(), beat, height),
-          air_time(pace.beats(), earlier, throws[earlier]),
-        )
-      } by {
-        (time, before) =
-          (air_time(pace.beats(), beat, height), air_time(pace.beats(), earlier, throws[earlier]))
-        if is_at_most(time, before) {
-          order_carries(time, before, air_time(pace.beats(), highest, throws[highest]))
-        }
-      }
-
       highest = beat
       longest = flight
     }

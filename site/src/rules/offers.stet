@@ -49,11 +49,7 @@ fn Offer.meets(self, need: Need) -> Bool {
     :fit(start, throws) => all_clear(@room, pace, start, throws)
     :link(start, choices) => {
       ahead = pace.from(start)
-      for at, link in choices {
-        invariant every earlier in choices[..at] {
-          not are_low(earlier, 0, @room, with_link(pace.beats(), start, earlier.size))
-        }
-
+      for link in choices {
         onward = link_pace(link.size, ahead)
         prove onward.beats() == with_link(pace.beats(), start, link.size)
         if all_clear(@room, onward, 0, link) { return true }
@@ -150,6 +146,7 @@ fn least_tempo(now: Offer, scope: Scope, need: Need) -> Tempo? {
 
   var low: Tempo = min_tempo, high: Tempo = max_tempo
   while low < high {
+    // The answer is always from `low` to `high`.
     invariant low <= high and will_do(now, scope, high, need)
     invariant every tempo in min_tempo..low { not will_do(now, scope, tempo, need) }
 
@@ -218,9 +215,6 @@ pub fn offers_for_hits(routine: Routine, room: Room) -> List<Offer> {
   spec standing = Offer { routine, room }
   spec kneeling = Offer { routine, room: Room { ..room, is_kneeling: true } }
   found = offers(Offer { routine, room }, :fit(0, routine.throws()), now => speedups_for_hits(now))
-  prove every offer in found {
-    mends_first_hit(standing, offer) or mends_first_hit(kneeling, offer)
-  }
 
   prove every offer in found { mends_first_hit(standing, offer) } by {
     if mends_first_hit(kneeling, offer) { mending_carries(standing, kneeling, offer) }
@@ -269,7 +263,6 @@ fn clips_of_first_hits(routine: Routine, room: Room) -> (Size, Size) {
   first = hits[0]
   prove not fits_on(Offer { routine, room }, first)
   prove every beat in hits { first <= beat }
-  prove every beat in 0..first { fits_on(Offer { routine, room }, beat) }
   index = routine.clip_at(first) else panic("a throw is in no clip")
   span = routine.span(index)
   var last_beat = first

@@ -15,7 +15,6 @@ proof fn linking_is_safe(linked: Routine, index: Size, next: [Height], room: Roo
 
   throws = track_throws(linked.clips[..index + 1])
   prove throws == (before + clip.link + next)[..throws.size]
-  prove is_juggleable(linked.balls, throws)
 }
 
 proof fn gets_through_fewer(routine: Routine, fewer: Int, count: Int) {
@@ -52,9 +51,7 @@ proof fn relinking_goes_on(
     clip.link == routine.clips[at].link or is_safely_linked(next, at, room)
   } by {
     if at != index and clip.link != routine.clips[at].link {
-      prove is_safely_linked(linked, at, room)
       if at > index { gets_through_fewer(linked, index + 1, at + 1) }
-      prove next.clips[..at + 1] == linked.clips[..at + 1]
     }
   }
 }

@@ -44,19 +44,6 @@ proof fn sum_keeps_order(a: Seconds, b: Seconds, part: Int, fast: Int, slow: Int
   require a.under > 0 and b.under > 0 and is_at_most(a, b) and part >= 0 and 0 < slow <= fast
   claim (a.over * fast + a.under * part) * (b.under * slow)
     <= (b.over * slow + b.under * part) * (a.under * fast)
-
-  mul_monotonic(a.over * b.under, b.over * a.under, fast * slow)
-  mul_nonnegative(a.under * b.under, part)
-  mul_monotonic(slow, fast, a.under * b.under * part)
-}
-
-proof fn order_carries(a: Seconds, b: Seconds, c: Seconds) {
-  require a.under > 0 and b.under > 0 and c.under > 0 and is_at_most(a, b) and is_at_most(b, c)
-  claim is_at_most(a, c)
-
-  mul_monotonic(a.over * b.under, b.over * a.under, c.under)
-  mul_monotonic(b.over * c.under, c.over * b.under, a.under)
-  scaling_keeps_order(a.over * c.under, c.over * a.under, b.under)
 }
 
 // A flight that's no longer than one which fits has room too.
@@ -67,7 +54,6 @@ proof fn shorter_fits(a: Seconds, b: Seconds, space: Int) {
   (left, right) = (a.over * b.under, b.over * a.under)
   product_grows(left, left, right, right)
   scaling_keeps_order(9810 * (b.over * b.over), 8 * space * (b.under * b.under), a.under * a.under)
-  scaling_keeps_order(9810 * (a.over * a.over), 8 * space * (a.under * a.under), b.under * b.under)
 }
 
 proof fn same_time(pace: Beats, beat: Int, other: Int, tenths: Int, count: Int) {

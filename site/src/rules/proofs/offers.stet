@@ -19,9 +19,6 @@ proof fn beats_no_slower(clips: [Clip], room: Room, others: [Clip], other_room: 
   if clips.is_empty() { return }
   last = clips.size - 1
   beats_no_slower(clips[..last], room, others[..last], other_room)
-  prove clip_throws(others[last]) == clip_throws(clips[last])
-  prove track_tempos(clips) == track_tempos(clips[..last]) + clip_tempos(clips[last])
-  prove track_tempos(others) == track_tempos(others[..last]) + clip_tempos(others[last])
 }
 
 proof fn still_low(
