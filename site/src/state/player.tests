@@ -55,7 +55,7 @@ fn try_an_edit(
   first_beat = css("#beat-{track.beats(at).0 - 1}")
   unused = 1000 * (1 + rng.below(1_000_000))
   tab.click(first_beat)
-  match rng.below(10) {
+  match rng.below(11) {
     0 | 1 | 2 => {
       to = if at == 0 { min(1, track.sizes.size - 1) } else { at - 1 }
       tab.press_in(css(".track li:nth-child({at + 1}) button"), "space")
@@ -82,6 +82,10 @@ fn try_an_edit(
       if rng.below(2) == 0 { tab.click("Add 42") } else { open_entry(tab, entry("3x2 531x1 42x1")) }
       tags = List.filled_by(99, index => unused + index)
       return :ends
+    }
+    10 => {
+      tab.type("Pattern's tempo", "{250 + rng.below(150)}")
+      return :stays
     }
     else => tab.click("More repeats")
   }

@@ -34,7 +34,7 @@ test "opening a routine never loses one that she has worked on, whatever else is
     match rng.below(9) {
       0 | 1 => {
         balls: Balls = 3 + rng.below(2)
-        shared = Written { balls, text: "{balls}x{1 + rng.below(3)}" }
+        shared = Written { balls, text: "{balls}x{["1", "2", "2@150", "2@151"][rng.below(4)]}" }
         note_opening(edit kept, saved_routine(tab, balls), shared)
         open_shared(tab, shared.text, balls: balls)
         expect notebook(tab).balls == balls and saved_routine(tab, balls) == shared

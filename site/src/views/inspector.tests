@@ -218,3 +218,13 @@ test "a tempo that's typed and left goes to the pattern that it was typed for" {
   tab.click("Beat 3: 4")
   expect saved_text(tab) == "3x2@150 441x1" and tab.value("Pattern's beats a minute") == ""
 }
+
+test "a tempo is changed and undone by keys" {
+  tab = open_with("3x6")
+  tab.click("Beat 1: 3")
+  tab.press_in("Pattern's tempo", "right")
+  tab.press("right")
+  expect saved_text(tab) == "3x6@232"
+  tab.press("ctrl+z")
+  expect saved_text(tab) == "3x6@231"
+}
