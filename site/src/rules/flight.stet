@@ -11,6 +11,9 @@ import ./timing { Height, max_height }
 
 part proofs/flight
 
+// Real throws vary, so a pattern is only slowed down until its throws have this much to spare.
+pub const spare_cm = 10
+
 // How many beats a throw is in the air for all or part of, starting with its own.
 pub fn beats_flown(height: Height) -> Int { flight_tenths(height).ceil_div(10) }
 
@@ -43,6 +46,10 @@ spec fn rises_less(time: Seconds, mm: Int) -> Bool {
   9810 * (time.over * time.over) < 8 * mm * (time.under * time.under)
 }
 
+spec fn rises_at_most(time: Seconds, mm: Int) -> Bool {
+  9810 * (time.over * time.over) <= 8 * mm * (time.under * time.under)
+}
+
 spec fn air_time(pace: Beats, beat: Int, height: Height) -> Seconds {
   tenths = if height == 1 { 5 } else if height <= 2 { 0 } else { 10 * height - 13 }
   count = (tenths + 9) / 10
@@ -55,6 +62,14 @@ pub spec fn clears_ceiling(room: Room, pace: Beats, beat: Int, height: Height) -
 
   space = 10 * room.ceiling_cm - (if room.is_kneeling { 4 } else { 6 }) * room.stature_cm - 45
   rises_less(air_time(pace, beat, height), space)
+}
+
+// The top of the ball stays at least 10 cm below the ceiling.
+pub spec fn spares_10_cm(room: Room, pace: Beats, beat: Int, height: Height) -> Bool {
+  opaque
+
+  space = 10 * room.ceiling_cm - (if room.is_kneeling { 4 } else { 6 }) * room.stature_cm - 45
+  rises_at_most(air_time(pace, beat, height), space - 100)
 }
 
 // A flight at just one tempo fits exactly when it would in a room that had that tempo.
@@ -154,6 +169,19 @@ pub fn all_clear(room: Room, pace: Pace, start: Size, throws: [Height]) -> Bool 
   }
 
   true
+}
+
+pub fn has_spare(room: Room, pace: Pace, beat: Size, height: Height) -> Bool {
+  claim result == spares_10_cm(room, pace.beats(), beat, height)
+
+  rise = room.space_mm() - 10 * spare_cm
+  if steady_tempo(pace, beat, height) is some(tempo) {
+    time = 6 * flight_tenths(height)
+    return gravity_mm * (time * time) <= 8 * rise * (tempo * tempo)
+  }
+
+  Flight { over, under } = flight_of(pace, beat, height)
+  over.mul(over).mul_int(gravity_mm).compare(under.mul(under).mul_int(8 * rise)) <= 0
 }
 
 // No tempos are fast enough for this throw, whether she stands or kneels.

@@ -36,6 +36,13 @@ test "a ball that only just touches the ceiling is a hit, through several tempos
   expect clears(Room { ceiling_cm: 584, stature_cm: 148 }, pace, 0, 6)
 }
 
+// A 6 at 141 is in the air for exactly 2 s too. The lower room has 2 mm less.
+test "exactly 10 cm is enough to spare, at one tempo or through several" {
+  pace = each(Pace { lap: [141] }, Pace { opening: [120, 120, 120], lap: [204] })
+  expect has_spare(Room { ceiling_cm: 595, stature_cm: 150 }, pace, 0, 6)
+  expect not has_spare(Room { ceiling_cm: 596, stature_cm: 152 }, pace, 0, 6)
+}
+
 test "the highest throw is the one that's longest in the air, and the earliest in a tie" {
   expect highest_in("") is none
   expect highest_in("6x1@400 3x4@400 4x1@120") == 5
@@ -63,6 +70,10 @@ pub fn plain_fits(room: Room, tempos: [Tempo], height: Height) -> Bool {
   plain_peak_mm(room, tempos, height) < F64(10 * room.ceiling_cm) - 1e-9
 }
 
+pub fn plain_has_spare(room: Room, tempos: [Tempo], height: Height) -> Bool {
+  F64(10 * room.ceiling_cm) - plain_peak_mm(room, tempos, height) >= 100.0 - 1e-9
+}
+
 // The tempo of each of a routine's beats.
 pub fn plain_tempos(routine: Routine, room: Room) -> List<Tempo> {
   routine.clips.flat_map(clip => clip.throws().map(_ => clip.tempo else room.tempo))
@@ -77,4 +88,5 @@ test "heights agree with plain physics, whatever the tempos" (
   expected = plain_peak_mm(room, tempos, height)
   expect -0.001 < expected - F64(peak_mm(room, pace, 1, height)) < 1.001
   expect clears(room, pace, 1, height) == (peak_mm(room, pace, 1, height) < 10 * room.ceiling_cm)
+  expect has_spare(room, pace, 1, height) == plain_has_spare(room, tempos, height)
 }
