@@ -1,11 +1,14 @@
-// The changes of tempo or stance that would bring throws under the ceiling, or bring a gap a link.
+// The changes of tempo or stance that would bring throws under the ceiling, or bring a gap a link,
+// and the slowest that a pattern can go.
 import ./advice { lowest_links }
-import ./flight { all_clear, beats_flown, ceiling_hits, clears_ceiling, faster_is_lower }
+import ./flight {
+  all_clear, beats_flown, ceiling_hits, clears_ceiling, faster_is_lower, has_spare, spares_10_cm,
+}
 import ./links { link_pace }
 import ./pace { Beats, tempo_on }
 import ./room { Room, Tempo, max_tempo, min_tempo }
 import ./routine { Clip, Routine, clip_tempos, clip_throws, track_pace, track_tempos, track_throws }
-import ./timing { Height }
+import ./timing { Height, can_juggle, is_juggleable }
 
 part proofs/offers
 
@@ -15,20 +18,31 @@ pub data Offer { routine: Routine, room: Room }
 // What's sped up: the clips from `first` up to, but not including, `end`, or the room's tempo.
 type Scope = clips(first: Size, end: Size) | room
 
-// What an offer has to bring about: that the throws from `start` on fit, or that one of the links
-// does, if it's put in just before that beat.
-type Need = fit(start: Size, throws: List<Height>) | link(start: Size, choices: List<List<Height>>)
+// What an offer has to bring about.
+type Need =
+  // The throws from `start` on fit.
+  | fit(start: Size, throws: List<Height>)
+  // One of the links fits, if it's put in just before `start`.
+  | link(start: Size, choices: List<List<Height>>)
+  // The throws from `start` on have 10 cm to spare, and all of the routine's fit.
+  | spare(start: Size, throws: List<Height>, all: List<Height>)
 
 spec fn is_met(need: Need, room: Room, pace: Beats) -> Bool {
   match need {
     :fit(start, throws) => are_low(throws, start, room, pace)
     :link(start, choices) => start <= pace.opening.size
       and any link in choices { are_low(link, 0, room, with_link(pace, start, link.size)) }
+    :spare(start, throws, all) =>
+      have_spare(throws, start, room, pace) and are_low(all, 0, room, pace)
   }
 }
 
 spec fn are_low(throws: [Height], start: Int, room: Room, pace: Beats) -> Bool {
   every at, height in throws { clears_ceiling(room, pace, start + at, height) }
+}
+
+spec fn have_spare(throws: [Height], start: Int, room: Room, pace: Beats) -> Bool {
+  every at, height in throws { spares_10_cm(room, pace, start + at, height) }
 }
 
 // The tempos from the first beat of a link that's put in before `start`.
@@ -56,6 +70,13 @@ fn Offer.meets(self, need: Need) -> Bool {
       }
 
       false
+    }
+    :spare(start, throws, all) => {
+      for at, height in throws {
+        if not has_spare(@room, pace, start + at, height) { return false }
+      }
+
+      all_clear(@room, pace, 0, all)
     }
   }
 }
@@ -298,4 +319,64 @@ fn speedup_onward(now: Offer, index: Size, need: Need) -> Offer? {
   var end = index + 1
   while not now.sped_up(:clips(index, end), tempo).meets(need) { end += 1 }
   now.sped_up(:clips(index, end), tempo)
+}
+
+// Each of this clip's throws, link included, has at least 10 cm to spare.
+spec fn clip_has_spare(clips: [Clip], index: Size, room: Room) -> Bool {
+  require index < clips.size
+
+  start = track_throws(clips[..index]).size
+  have_spare(clip_throws(clips[index]), start, room, track_pace(clips, room))
+}
+
+spec fn nothing_hits(clips: [Clip], room: Room) -> Bool {
+  are_low(track_throws(clips), 0, room, track_pace(clips, room))
+}
+
+spec fn retimed(clips: [Clip], index: Size, tempo: Tempo) -> [Clip] {
+  require index < clips.size
+
+  clips.with_item_at(index, Clip { ..clips[index], tempo })
+}
+
+// The slowest that this clip can go with 10 cm to spare. That also lengthens the flights that come
+// into it from earlier clips, so it stops short of making one of those hit.
+pub fn offer_to_slow(routine: Routine, index: Size, room: Room) -> Offer? {
+  require index < routine.clips.size
+
+  // It only ever lowers this one clip's tempo.
+  claim if result is some(offer) {
+    offer.room == room
+      and offer.routine.balls == routine.balls
+      and offer.routine.clips.get(index)?.tempo is some(tempo)
+      and tempo < routine.clips[index].tempo_in(room)
+      and offer.routine.clips == retimed(routine.clips, index, tempo)
+  }
+
+  claim if result is some(offer) {
+    clip_has_spare(offer.routine.clips, index, room) and nothing_hits(offer.routine.clips, room)
+  }
+
+  // There's only one while the timing works and no throw hits.
+  claim if result is not none {
+    is_juggleable(routine.balls, track_throws(routine.clips)) and nothing_hits(routine.clips, room)
+  }
+
+  // Then it's the least of the slower tempos that will do, and is only left out if none does.
+  claim if is_juggleable(routine.balls, track_throws(routine.clips)) {
+    every tempo in min_tempo..routine.clips[index].tempo_in(room) {
+      slower = retimed(routine.clips, index, tempo)
+      if clip_has_spare(slower, index, room) and nothing_hits(slower, room) {
+        result is some(offer) and offer.routine.clips[index].tempo_in(room) <= tempo
+      }
+    }
+  }
+
+  throws = routine.throws()
+  if not can_juggle(routine.balls, throws) { return none }
+  need = Need.spare(routine.span(index).start, routine.clips[index].throws(), throws)
+  slowest = Offer { routine: (copy routine).with_tempo(index, min_tempo), room }
+  tempo = try least_tempo(slowest, :clips(index, index + 1), need)
+  if tempo >= routine.clips[index].tempo_in(room) { return none }
+  Offer { routine: (copy routine).with_tempo(index, tempo), room }
 }

@@ -1,6 +1,6 @@
 import random
 import ./advice { height_needed, links_into }
-import ./flight { is_out_of_reach, plain_fits, plain_tempos }
+import ./flight { is_out_of_reach, plain_fits, plain_has_spare, plain_tempos }
 import ./notation { write_routine, written }
 import ./search { any_routine }
 
@@ -36,6 +36,29 @@ test "with kneeling, the offers are for the first hit that she'd have then" {
 test "a gap's link may need a later pattern to speed up too" {
   expect for_gap("3x6 60x1@200 12_3x1@120 3x4@120")
     == ["3x6 60x1@252 12_3x1@120 3x4@120, 230", "3x6 60x1@209 12_3x1@209 3x4@120, 230"]
+}
+
+fn slowed(text: Str, index: Size, room: Room = bedroom) -> Text? {
+  offer_to_slow(written(text), index, room).map(summary)
+}
+
+// With 10 cm to spare a 4 has 1.295 m to rise in, which takes 1.0277 s. That's 2.7 beats at 157.6.
+expect slowed("3x6 441x2", 1) == "3x6 441x2@158, 230"
+expect slowed("3x6 441x2", 0) == "3x6@120 441x2, 230"
+expect slowed("3x6 441_3x4", 1) == "3x6 441_3x4@158, 230"
+expect slowed("3x6 441x2@158", 1) is none and slowed("3x6@120", 0) is none
+expect slowed("3x6 441x2", 1, room: Room { tempo: 158 }) is none
+expect slowed("3x6 51x3", 0) is none and slowed("3x6 4_612x2 2_3x4", 0) is none
+
+// The second 5 has three beats at 230, and 0.284 s left for 0.7 of one. That's 147.9 a minute.
+test "slowing a pattern stops short of making an earlier throw hit" {
+  expect slowed("531x2 3x4", 1) == "531x2 3x4@148, 230"
+  expect slowed("531x2 3x4@148", 1) is none
+  expect slowed("5x1 3x1 1x1 3x4", 3) == "5x1 3x1 1x1 3x4@148, 230"
+}
+
+test "another pattern's throws needn't have 10 cm to spare" {
+  expect slowed("531x2@209 3x2 3x2", 2) == "531x2@209 3x2 3x2@120, 230"
 }
 
 fn plain_hits(offer: Offer) -> List<Int> {
@@ -146,4 +169,34 @@ test "the offers for a gap are those that trying every tempo finds" (seed: u32) 
   found = offers_for_gap(routine, index, now.room)
   expect found == if expected.is_empty() { plain_gap_speedups(kneeling, index) } else { expected }
   expect found.is_empty() == is_out_of_reach(now.room, needed)
+}
+
+// It tries every slower tempo in turn.
+fn plain_slowest(now: Offer, index: Size) -> Offer? {
+  if not plain_hits(now).is_empty() { return none }
+  start = now.routine.clips[..index].sum(clip => clip.size())
+  clip = now.routine.clips[index]
+  for tempo in 120..(clip.tempo else now.room.tempo) {
+    var slower = now
+    slower.routine.clips[index].tempo = tempo
+    (throws, tempos) = (clip.throws(), plain_tempos(slower.routine, now.room))
+    are_spare =
+      List.filled_by(throws.size, at => plain_has_spare(now.room, tempos[start + at..], throws[at]))
+    if not are_spare.has(false) and plain_hits(slower).is_empty() { return slower }
+  }
+
+  none
+}
+
+test "the offer to slow down is the one that trying every tempo finds" (seed: u32) {
+  set_time_limit(120s)
+  var rng = random.new(seed)
+  routine = any_routine(2 + rng.below(3), edit rng)
+
+  // The ceiling goes up by as little as it takes, so that most routines fit with little to spare.
+  var now = Offer { routine, room: any_room(edit rng) }
+  while not plain_hits(now).is_empty() and now.room.ceiling_cm <= 580 { now.room.ceiling_cm += 20 }
+  for index in 0..routine.clips.size {
+    expect offer_to_slow(routine, index, now.room) == plain_slowest(now, index)
+  }
 }

@@ -44,6 +44,7 @@ proof fn still_met(need: Need, room: Room, slow: Beats, roomier: Room, fast: Bea
 
   match need {
     :fit(start, throws) => still_low(throws, start, room, slow, roomier, fast)
+    :spare(start, throws, all) => still_low(all, 0, room, slow, roomier, fast)
     :link(start, choices) => {
       prove every link in choices {
         if are_low(link, 0, room, with_link(slow, start, link.size)) {
