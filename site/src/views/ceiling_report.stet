@@ -1,8 +1,9 @@
-// Whether the routine fits in the room, and if it doesn't, what would make it.
+// Whether the routine fits in the room, and if it doesn't, what would make it. If it does, a picked
+// pattern may have room to go slower.
 import icons { Icon }
 import ../rules/advice { lower_links }
 import ../rules/flight { ceiling_hits, highest_beat, is_out_of_reach, peak_mm }
-import ../rules/offers { offers_for_hits }
+import ../rules/offers { offer_to_slow, offers_for_hits }
 import ../rules/pattern { symbol }
 import ../rules/timing { Height }
 import ../state/editor
@@ -15,6 +16,11 @@ pub view CeilingReport() {
   live hits = ceiling_hits(settings.current, editor.pace, editor.throws)
   live highest = highest_beat(editor.pace, editor.throws)
   live offers = offers_for_hits(editor.current, settings.current)
+  live slower = if editor.selected_clip is some(index) {
+    offer_to_slow(editor.current, index, settings.current)
+  } else {
+    none
+  }
 
   beat = @highest else return
   tallest = editor.throws[beat]
@@ -44,6 +50,9 @@ pub view CeilingReport() {
         "The highest throw, {symbol(tallest)}, has "
         "{spare(10 * settings.current.ceiling_cm - peak)} to spare."
       </p>
+      if @slower is some(offer) {
+        <div class="fixes"><OfferButtons offers={[offer]}/></div>
+      }
     </div>
   }
 }

@@ -155,3 +155,115 @@ test "she isn't told that the highest throw is beyond help if it's another that 
     "No tempo is fast enough for a throw of a in this room.",
   ]
 }
+
+fn offers(tab: BrowserTab) -> List<Text> { tab.texts(css(".report.ceiling button")) }
+
+// Beats count from 1 here, as they do for her.
+fn pick(tab: BrowserTab, beat: Int) { tab.click(css("#beat-{beat - 1}")) }
+
+fn offers_on(routine: Str, beat: Int) -> List<Text> {
+  tab = open_with(routine)
+  pick(tab, beat)
+  found = offers(tab)
+  tab.close()
+  found
+}
+
+test "a picked pattern is offered its slowest tempo, which is one step for Undo" {
+  tab = open_with("3x6 441x2")
+  expect offers(tab) == []
+  pick(tab, 7)
+  expect offers(tab) == ["Slow Half box to 158"]
+  tab.click("Slow Half box to 158")
+  expect saved_text(tab) == "3x6 441x2@158"
+  expect tab.is_visible("12 beats in 3.8 s, and no two balls land together.")
+  expect report(tab) == ["It fits under the ceiling", "The highest throw, 4, has 10 cm to spare."]
+  expect tab.texts(css(".clip.selected b")) == ["441"] and tab.value("Pattern's tempo") == "158"
+
+  tab.click("Undo")
+  expect saved_text(tab) == "3x6 441x2" and tab.is_disabled("Undo")
+  expect offers(tab) == ["Slow Half box to 158"]
+  pick(tab, 1)
+  expect offers(tab) == ["Slow Cascade to 120"]
+  tab.press("escape")
+  expect offers(tab) == []
+}
+
+test "the offer to slow down keeps up with the room" {
+  tab = open_with("3x6 531x2")
+  pick(tab, 7)
+  expect offers(tab) == ["Slow Tower to 217"]
+  tab.click("Kneeling")
+  expect offers(tab) == ["Slow Tower to 194"]
+  tab.click("Kneeling")
+  tab.type("Ceiling", "300")
+  expect offers(tab) == ["Slow Tower to 179"]
+  tab.type("Ceiling", "240")
+  tab.type("Your height", "150")
+  expect offers(tab) == ["Slow Tower to 212"]
+  tab.type("Your height", "160")
+  tab.type("Tempo", "210")
+  expect report(tab) == ["It fits under the ceiling", "The highest throw, 5, has 2 cm to spare."]
+}
+
+// The 4 may take 1.02765 s. Its last 0.7 of a beat is at 230, so its first two are at 142.005.
+test "the offer to slow down keeps up with her edits" {
+  tab = open_with("3x6")
+  pick(tab, 1)
+  tab.click("Swap with a later landing")
+  expect saved_text(tab) == "42x1 3x4" and offers(tab) == ["Slow Two and hold to 143"]
+  tab.click("Higher throw")
+  expect offers(tab) == []
+  tab.click("Clear the track")
+  expect offers(tab) == []
+}
+
+test "the offer to slow down goes by every tempo that the pattern's throws fly through" {
+  expect offers_on("531x1 3x4", 1) == ["Slow Tower to 214"]
+  expect offers_on("531x1 3x4@300", 1) == ["Slow Tower to 203"]
+}
+
+test "a link's throws need 10 cm too, and picking one picks its pattern" {
+  expect offers_on("3x6 441_3x4", each(7, 10)) == ["Slow Cascade to 158"]
+}
+
+test "slowing down is only offered if it's slower than the pattern goes now" {
+  expect offers_on("3x6 441x2@159", 7) == ["Slow Half box to 158"]
+  expect offers_on(each("3x6 441x2@158", "3x6 441x2@155"), 7) == []
+}
+
+test "picking changes neither report while the timing doesn't work or a throw hits" {
+  tab = open_with(each("3x6 51x3", "3x6 4_612x2 2_3x4"))
+  reports = tab.texts(css(".reports"))
+  for beat in 1..=throws(tab).size {
+    pick(tab, beat)
+    expect tab.texts(css(".reports")) == reports and not reports[0].contains("Slow")
+  }
+}
+
+test "slowing a pattern leaves her loop and the room as they were, and outlasts a reload" {
+  tab = open_with("3x6 441x2")
+  pick(tab, 7)
+  tab.click("Loop this pattern")
+  tab.click("Slow Half box to 158")
+  expect tab.is_visible("Looping beats 7 to 12") and tab.value("Tempo") == "230"
+  tab.reload()
+  expect tab.texts(css(".own-tempo")) == ["@158"] and saved_text(tab) == "3x6 441x2@158"
+  expect tab.value("Tempo") == "230"
+}
+
+test "slowing a pattern doesn't make the one before it hit" {
+  tab = open_with("531x2 3x4")
+  pick(tab, 7)
+  tab.click("Slow Cascade to 148")
+  expect report(tab)
+    == ["It fits under the ceiling", "The highest throw, 5, has less than 1 cm to spare."]
+}
+
+test "if a slowed pattern only hits in a loop, the loop's note says so" {
+  tab = open_with("531x1 3x4@300")
+  pick(tab, 1)
+  tab.click("Loop this pattern")
+  tab.click("Slow Tower to 203")
+  expect tab.has_text(css(".loop-note"), "beat 1 hits")
+}

@@ -16,13 +16,19 @@ fn describe(offer: Offer) -> Text {
     return "{if kneels { "Kneel, and raise" } else { "Raise" }} the tempo to {offer.room.tempo}"
   }
 
-  faster = offer.routine.clips.filter(clip => not editor.current.clips.has(clip))
-  first = faster.first() else return "Kneel down"
-  what = if faster.size > 1 {
-    "{faster.size} patterns"
+  now = editor.current.clips
+  changed = offer.routine.clips.filter(clip => not now.has(clip))
+  first = changed.first() else return "Kneel down"
+  what = if changed.size > 1 {
+    "{changed.size} patterns"
   } else {
     name_of(offer.routine.balls, first.pattern)
   }
 
-  "{if kneels { "Kneel, and speed" } else { "Speed" }} up {what} to {first.tempo_in(offer.room)}"
+  tempo = first.tempo_in(offer.room)
+  if now.any(clip => clip.id == first.id and tempo < clip.tempo_in(offer.room)) {
+    return "Slow {what} to {tempo}"
+  }
+
+  "{if kneels { "Kneel, and speed" } else { "Speed" }} up {what} to {tempo}"
 }
