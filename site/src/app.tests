@@ -136,6 +136,22 @@ test "the longest offer fits a phone" {
   expect is_within(tab, css(".fixes button"), tab.bounding_box(css(".reports")))
 }
 
+test "the longest offer to slow down fits a laptop and a phone, and doesn't move the timeline" {
+  tab = open_with("531x2@209 3x2 4440x2")
+  (width, height) = each((1200, 640), (1366, 640), (1440, 800), (800, 1000), (360, 740))
+  tab.resize(width, height)
+  above = tab.bounding_box(css("#timeline")).y - tab.bounding_box(css("h1")).y
+  tab.click("Beat 9: 4")
+  expect tab.is_visible("Slow Fountain with a gap to 158")
+  expect is_within(tab, css(".report, .fixes button"), tab.bounding_box(css(".reports")))
+  expect tab.bounding_box(css("#timeline")).y - tab.bounding_box(css("h1")).y == above
+  expect not tab.overflows_horizontally(css("html"))
+  if width >= 1200 {
+    screen = BoundingBox { x: 0.0, y: 0.0, width: F64(width), height: F64(height) }
+    expect is_within(tab, css("h1, .reports, .inspector :is(b, button, input)"), screen)
+  }
+}
+
 test "picking a number doesn't move the timeline, and the longest note on a loop fits" {
   tab = open_with("3x2@120 4_51x2 2_3x1 4440x1")
   tab.resize(each(1200, 1366), 640)

@@ -2,6 +2,7 @@
 import icons
 import widgets/dialog { Dialog }
 import widgets/shortcuts
+import ../rules/flight { spare_cm }
 import ./controls { IconButton }
 import ./keys
 
@@ -77,6 +78,10 @@ view Tempos() {
       <li>
         "Pick a pattern to give it its own tempo, or to put it back on the room's. "
         "The track marks it, as in @150, and its link goes at that tempo too."
+      </li>
+      <li>
+        "To learn a pattern, pick it. If the timing works and nothing hits, the ceiling report offers "
+        "to slow it down as far as it can go with {spare_cm} cm to spare."
       </li>
       <li>"A throw just before a slower pattern stays up longer, so it goes higher."</li>
       <li>"A loop links back at the tempo of its first beat."</li>
