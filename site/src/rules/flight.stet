@@ -112,6 +112,24 @@ pub proof fn faster_is_lower(
   shorter_fits(time, air_time(slow, beat, height), room.space_mm())
 }
 
+// Nor does either leave a throw less to spare.
+pub proof fn faster_spares_more(
+  room: Room,
+  slow: Beats,
+  roomier: Room,
+  fast: Beats,
+  beat: Int,
+  height: Height,
+) {
+  require room.space_mm() <= roomier.space_mm() and spares_10_cm(room, slow, beat, height)
+  require every at in beat..beat + max_height { tempo_on(slow, at) <= tempo_on(fast, at) }
+  claim spares_10_cm(roomier, fast, beat, height)
+
+  faster_time(slow, fast, beat, flight_tenths(height), beats_flown(height))
+  time = air_time(fast, beat, height)
+  shorter_rises_no_more(time, air_time(slow, beat, height), room.space_mm() - 100)
+}
+
 // In seconds.
 type Flight { over: Integer, under: Integer }
 
@@ -176,6 +194,7 @@ pub fn has_spare(room: Room, pace: Pace, beat: Size, height: Height) -> Bool {
 
   rise = room.space_mm() - 10 * spare_cm
   if steady_tempo(pace, beat, height) is some(tempo) {
+    proof steady_spare(room, pace.beats(), beat, height, tempo)
     time = 6 * flight_tenths(height)
     return gravity_mm * (time * time) <= 8 * rise * (tempo * tempo)
   }

@@ -2,7 +2,8 @@
 // and the slowest that a pattern can go.
 import ./advice { lowest_links }
 import ./flight {
-  all_clear, beats_flown, ceiling_hits, clears_ceiling, faster_is_lower, has_spare, spares_10_cm,
+  all_clear, beats_flown, ceiling_hits, clears_ceiling, faster_is_lower, faster_spares_more,
+  has_spare, spares_10_cm,
 }
 import ./links { link_pace }
 import ./pace { Beats, tempo_on }
@@ -376,7 +377,16 @@ pub fn offer_to_slow(routine: Routine, index: Size, room: Room) -> Offer? {
   if not can_juggle(routine.balls, throws) { return none }
   need = Need.spare(routine.span(index).start, routine.clips[index].throws(), throws)
   slowest = Offer { routine: (copy routine).with_tempo(index, min_tempo), room }
+  prove every tempo in min_tempo..=max_tempo {
+    slower = retimed(routine.clips, index, tempo)
+    will_do(slowest, :clips(index, index + 1), tempo, need)
+      == (clip_has_spare(slower, index, room) and nothing_hits(slower, room))
+  } by {
+    from_slowest(routine.clips, index, slowest, need, tempo)
+  }
+
   tempo = try least_tempo(slowest, :clips(index, index + 1), need)
   if tempo >= routine.clips[index].tempo_in(room) { return none }
+  proof fitted_before(routine.clips, index, tempo, room)
   Offer { routine: (copy routine).with_tempo(index, tempo), room }
 }

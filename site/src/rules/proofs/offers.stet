@@ -44,7 +44,12 @@ proof fn still_met(need: Need, room: Room, slow: Beats, roomier: Room, fast: Bea
 
   match need {
     :fit(start, throws) => still_low(throws, start, room, slow, roomier, fast)
-    :spare(start, throws, all) => still_low(all, 0, room, slow, roomier, fast)
+    :spare(start, throws, all) => {
+      still_low(all, 0, room, slow, roomier, fast)
+      prove every at, height in throws { spares_10_cm(roomier, fast, start + at, height) } by {
+        faster_spares_more(room, slow, roomier, fast, start + at, height)
+      }
+    }
     :link(start, choices) => {
       prove every link in choices {
         if are_low(link, 0, room, with_link(slow, start, link.size)) {
@@ -90,4 +95,34 @@ proof fn mending_carries(now: Offer, kneeling: Offer, offer: Offer) {
   prove every beat in 0..track_throws(now.routine.clips).size {
     if fits_on(kneeling, beat) { fits_on(offer, beat) }
   }
+}
+
+// Speeding a clip up from the least tempo gives it just the tempo that's asked for.
+proof fn from_slowest(clips: [Clip], index: Size, slowest: Offer, need: Need, tempo: Tempo) {
+  require index < clips.size and slowest.routine.clips == retimed(clips, index, min_tempo)
+  require need is :spare(start, throws, all)
+    and start == track_throws(clips[..index]).size
+    and throws == clip_throws(clips[index])
+    and all == track_throws(clips)
+
+  spec slower = retimed(clips, index, tempo)
+
+  claim will_do(slowest, :clips(index, index + 1), tempo, need)
+    == (clip_has_spare(slower, index, slowest.room) and nothing_hits(slower, slowest.room))
+
+  prove faster_clips(slowest, :clips(index, index + 1), tempo) == slower
+  prove slower[..index] == clips[..index]
+  prove clip_throws(slower[index]) == clip_throws(clips[index])
+  prove track_throws(slower) == track_throws(clips)
+}
+
+// What fits once a clip has been slowed down fitted before.
+proof fn fitted_before(clips: [Clip], index: Size, tempo: Tempo, room: Room) {
+  require index < clips.size and tempo <= clips[index].tempo_in(room)
+  require nothing_hits(retimed(clips, index, tempo), room)
+  claim nothing_hits(clips, room)
+
+  slower = retimed(clips, index, tempo)
+  beats_no_slower(slower, room, clips, room)
+  still_low(track_throws(clips), 0, room, track_pace(slower, room), room, track_pace(clips, room))
 }
