@@ -231,13 +231,29 @@ spec fn mends_first_hit(now: Offer, offer: Offer) -> Bool {
   }
 }
 
+spec fn nothing_hits(clips: [Clip], room: Room) -> Bool {
+  are_low(track_throws(clips), 0, room, track_pace(clips, room))
+}
+
+// It raises the room's tempo, with or without kneeling, or else leaves every clip as it is. She's
+// shown those as "Raise the tempo", "Kneel, and raise the tempo" and "Kneel down".
+spec fn is_for_the_room(now: Offer, offer: Offer) -> Bool {
+  offer.room.tempo != now.room.tempo or offer.routine.clips == now.routine.clips
+}
+
 pub fn offers_for_hits(routine: Routine, room: Room) -> List<Offer> {
   claim every offer in result { mends_first_hit(Offer { routine, room }, offer) }
+  claim every offer in result {
+    if is_for_the_room(Offer { routine, room }, offer) {
+      nothing_hits(offer.routine.clips, offer.room)
+    }
+  }
 
   spec standing = Offer { routine, room }
   spec kneeling = Offer { routine, room: Room { ..room, is_kneeling: true } }
   found = offers(Offer { routine, room }, :fit(0, routine.throws()), now => speedups_for_hits(now))
 
+  proof easing_is_harmless(standing, kneeling)
   prove every offer in found { mends_first_hit(standing, offer) } by {
     if mends_first_hit(kneeling, offer) { mending_carries(standing, kneeling, offer) }
   }
@@ -250,6 +266,12 @@ pub fn offers_for_hits(routine: Routine, room: Room) -> List<Offer> {
 fn speedups_for_hits(now: Offer) -> [Offer?; 3] {
   claim every candidate in result {
     if candidate is some(offer) { mends_first_hit(now, offer) }
+  }
+
+  claim every candidate in result {
+    if candidate is some(offer) and is_for_the_room(now, offer) {
+      nothing_hits(offer.routine.clips, offer.room)
+    }
   }
 
   (index, last) = clips_of_first_hits(now.routine, now.room)
@@ -266,12 +288,18 @@ fn speedups_for_hits(now: Offer) -> [Offer?; 3] {
     if candidate is some(offer) { easing_is_harmless(now, offer) }
   }
 
+  proof if speedups[2] is some(offer) { easing_is_harmless(now, offer) }
+
   speedups
 }
 
 // The clip with the first hit, and the last one that any of its hits flies through.
 fn clips_of_first_hits(routine: Routine, room: Room) -> (Size, Size) {
   claim result.0 < routine.clips.size
+  claim any beat in 0..track_throws(routine.clips).size {
+    is_first_hit(Offer { routine, room }, beat)
+  }
+
   claim every beat in 0..track_throws(routine.clips).size {
     if is_first_hit(Offer { routine, room }, beat) {
       track_throws(routine.clips[..result.0]).size
@@ -285,6 +313,7 @@ fn clips_of_first_hits(routine: Routine, room: Room) -> (Size, Size) {
   first = hits[0]
   prove not fits_on(Offer { routine, room }, first)
   prove every beat in hits { first <= beat }
+  prove is_first_hit(Offer { routine, room }, first)
   index = routine.clip_at(first) else panic("a throw is in no clip")
   span = routine.span(index)
   var last_beat = first
@@ -328,10 +357,6 @@ spec fn clip_has_spare(clips: [Clip], index: Size, room: Room) -> Bool {
 
   start = track_throws(clips[..index]).size
   have_spare(clip_throws(clips[index]), start, room, track_pace(clips, room))
-}
-
-spec fn nothing_hits(clips: [Clip], room: Room) -> Bool {
-  are_low(track_throws(clips), 0, room, track_pace(clips, room))
 }
 
 spec fn retimed(clips: [Clip], index: Size, tempo: Tempo) -> [Clip] {
