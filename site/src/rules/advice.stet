@@ -1,7 +1,7 @@
 // What's wrong with a routine, and the links that would put it right.
 import ./ball_count { balls_in_play }
 import ./flight { all_clear, clears_ceiling }
-import ./links { find_links, is_safe_link }
+import ./links { check_link, find_links, is_safe_link }
 import ./pattern { is_pattern, repeated }
 import ./room { Room }
 import ./routine { Clip, Routine, clip_throws, splits_at, track_pace, track_throws }
@@ -61,16 +61,17 @@ fn sound_clips(routine: Routine) -> Size {
 // She gets to the end of this clip with exactly as many balls on every beat as she began with, and
 // none of its link's throws touches the ceiling.
 pub spec fn is_safely_linked(routine: Routine, index: Int, room: Room) -> Bool {
-  throws = track_throws(routine.clips[..index + 1])
-  is_juggleable(routine.balls, throws)
-    and (every beat in 0..=throws.size {
-      balls_in_play(routine.balls, throws, beat) == routine.balls
-    })
+  keeps_balls(routine.balls, track_throws(routine.clips[..index + 1]))
     and has_low_link(routine, index, room)
 }
 
+pub spec fn keeps_balls(balls: Balls, throws: [Height]) -> Bool {
+  is_juggleable(balls, throws)
+    and every beat in 0..=throws.size { balls_in_play(balls, throws, beat) == balls }
+}
+
 // None of this clip's link's throws touches the ceiling, at the tempos that they fly through.
-spec fn has_low_link(routine: Routine, index: Int, room: Room) -> Bool {
+pub spec fn has_low_link(routine: Routine, index: Int, room: Room) -> Bool {
   opaque
 
   start = track_throws(routine.clips[..index]).size
@@ -125,7 +126,7 @@ fn links_leading_to(
     is_safely_linked(routine.with_link(index, link), index, room)
   } by {
     linked = routine.with_link(index, link)
-    linking_is_safe(linked, index, next, room)
+    linking_keeps_balls(linked, index, next)
   }
 
   links
@@ -220,8 +221,22 @@ fn harmless(routine: Routine, index: Size, links: [List<Height>]) -> List<List<H
 
 // For each length, the link into this clip that's as low as any, with no ceiling in the way.
 pub fn lowest_links(routine: Routine, index: Size) -> List<List<Height>> {
-  start = search.air_after(accept_before(routine, index) else return [])
-  search.lowest_paths(start, :leads_into(lasting_throws(routine.balls, routine.clips[index])))
+  require index < routine.clips.size
+  claim every link in result {
+    keeps_balls(routine.balls, track_throws(routine.with_link(index, link).clips[..index + 1]))
+  }
+
+  before = accept_before(routine, index) else return []
+  next = lasting_throws(routine.balls, routine.clips[index])
+  links = search.lowest_paths(search.air_after(before), :leads_into(next))
+    .filter(link => check_link(before, link, next))
+  prove every link in links {
+    keeps_balls(routine.balls, track_throws(routine.with_link(index, link).clips[..index + 1]))
+  } by {
+    linking_keeps_balls(routine.with_link(index, link), index, next)
+  }
+
+  links
 }
 
 // The least that a link into this clip could have as its highest throw. It's none if no link would

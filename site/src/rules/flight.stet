@@ -91,7 +91,32 @@ pub proof fn every_lap_alike(room: Room, pace: Beats, beat: Int, height: Height,
   claim clears_ceiling(room, pace, beat + laps * pace.lap.size, height)
     == clears_ceiling(room, pace, beat, height)
 
-  same_time(pace, beat, beat + laps * pace.lap.size, flight_tenths(height), beats_flown(height))
+  same_time(
+    pace,
+    beat,
+    pace,
+    beat + laps * pace.lap.size,
+    flight_tenths(height),
+    beats_flown(height),
+  )
+}
+
+// All that matters about a throw's beat is the tempos from there on.
+pub proof fn same_flight(
+  room: Room,
+  pace: Beats,
+  beat: Int,
+  other: Beats,
+  at: Int,
+  height: Height,
+) {
+  require every flown in 0..max_height {
+    tempo_on(pace, beat + flown) == tempo_on(other, at + flown)
+  }
+
+  claim clears_ceiling(room, pace, beat, height) == clears_ceiling(room, other, at, height)
+
+  same_time(pace, beat, other, at, flight_tenths(height), beats_flown(height))
 }
 
 // Neither speeding up nor kneeling ever makes a throw hit.

@@ -33,7 +33,7 @@ pub spec fn is_safe_link(balls: Int, before: [Height], link: [Height], next: [He
     and every beat in 0..=whole.size { balls_in_play(balls, whole, beat) == balls }
 }
 
-fn check_link(before: Accepted, link: [Height], next: [Height]) -> Bool {
+pub fn check_link(before: Accepted, link: [Height], next: [Height]) -> Bool {
   claim result == is_safe_link(before.balls, before.throws, link, next)
 
   whole = before.throws + link + next

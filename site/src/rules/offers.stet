@@ -1,9 +1,9 @@
 // The changes of tempo or stance that would bring throws under the ceiling, or bring a gap a link,
 // and the slowest that a pattern can go.
-import ./advice { lowest_links }
+import ./advice { has_low_link, is_safely_linked, keeps_balls, lowest_links }
 import ./flight {
   all_clear, beats_flown, ceiling_hits, clears_ceiling, faster_is_lower, faster_spares_more,
-  has_spare, spares_10_cm,
+  has_spare, same_flight, spares_10_cm,
 }
 import ./links { link_pace }
 import ./pace { Beats, tempo_on }
@@ -326,16 +326,31 @@ fn clips_of_first_hits(routine: Routine, room: Room) -> (Size, Size) {
   (index, routine.clip_at(last_beat) else routine.clips.size - 1)
 }
 
+// There's a link that gets her through this clip, and stays under the ceiling once it's in the
+// track.
+spec fn has_safe_link(offer: Offer, index: Size) -> Bool {
+  index < offer.routine.clips.size and any link: List<Height> {
+    is_safely_linked(offer.routine.with_link(index, link), index, offer.room)
+  }
+}
+
 // Each is the least that lets some link into this clip fit.
 pub fn offers_for_gap(routine: Routine, index: Size, room: Room) -> List<Offer> {
   claim every offer in result { only_eases(Offer { routine, room }, offer) }
+  claim every offer in result { has_safe_link(offer, index) }
 
   need = Need.link(routine.pattern_start(index), lowest_links(routine, index))
-  offers(Offer { routine, room }, need, now => [
+  found = offers(Offer { routine, room }, need, now => [
     least_speedup(now, :clips(index, index + 1), need),
     speedup_onward(now, index, need),
     least_speedup(now, :room, need),
   ])
+
+  prove every offer in found { has_safe_link(offer, index) } by {
+    gap_is_mended(Offer { routine, room }, offer, index, need)
+  }
+
+  found
 }
 
 // There's no link yet to say which later clips it flies through, so this takes as few as will do.

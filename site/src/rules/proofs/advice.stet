@@ -1,7 +1,7 @@
 part of advice
 
 // The track up to the clip's end is the start of the throws that the link was checked with.
-proof fn linking_is_safe(linked: Routine, index: Size, next: [Height], room: Room) {
+proof fn linking_keeps_balls(linked: Routine, index: Size, next: [Height]) {
   require index < linked.clips.size
 
   spec clip = linked.clips[index]
@@ -9,9 +9,8 @@ proof fn linking_is_safe(linked: Routine, index: Size, next: [Height], room: Roo
 
   require leads_with(next, clip)
   require is_safe_link(linked.balls, before, clip.link, next)
-  require has_low_link(linked, index, room)
 
-  claim is_safely_linked(linked, index, room)
+  claim keeps_balls(linked.balls, track_throws(linked.clips[..index + 1]))
 
   throws = track_throws(linked.clips[..index + 1])
   prove throws == (before + clip.link + next)[..throws.size]

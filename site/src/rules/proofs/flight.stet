@@ -80,14 +80,11 @@ proof fn steady_spare(room: Room, pace: Beats, beat: Int, height: Height, tempo:
   if rises_at_most(steady, mm) { shorter_rises_no_more(time, steady, mm) }
 }
 
-proof fn same_time(pace: Beats, beat: Int, other: Int, tenths: Int, count: Int) {
-  require every flown in 0..count {
-    tempo_on(pace, beat + flown) == tempo_on(pace, other + flown)
-  }
-
-  claim numerator(pace, beat, tenths, count) == numerator(pace, other, tenths, count)
-  claim denominator(pace, beat, count) == denominator(pace, other, count)
+proof fn same_time(pace: Beats, beat: Int, other: Beats, at: Int, tenths: Int, count: Int) {
+  require every flown in 0..count { tempo_on(pace, beat + flown) == tempo_on(other, at + flown) }
+  claim numerator(pace, beat, tenths, count) == numerator(other, at, tenths, count)
+  claim denominator(pace, beat, count) == denominator(other, at, count)
   decreases max(count, 0)
 
-  if count > 0 { same_time(pace, beat, other, tenths, count - 1) }
+  if count > 0 { same_time(pace, beat, other, at, tenths, count - 1) }
 }

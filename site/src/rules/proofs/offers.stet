@@ -97,6 +97,66 @@ proof fn mending_carries(now: Offer, kneeling: Offer, offer: Offer) {
   }
 }
 
+// A clip's beats have its tempo, and the other clips' come before and after them.
+proof fn tempos_around(clips: [Clip], index: Int) {
+  require 0 <= index < clips.size
+  claim track_tempos(clips)
+    == track_tempos(clips[..index]) + clip_tempos(clips[index]) + track_tempos(clips[index + 1..])
+  claim track_tempos(clips[..index]).size == track_throws(clips[..index]).size
+}
+
+// A link is tried just before its pattern, and flies through the same tempos in place of the old
+// one.
+proof fn link_fits_in_track(routine: Routine, index: Size, link: List<Height>, room: Room) {
+  require index < routine.clips.size
+
+  spec first = track_throws(routine.clips[..index]).size
+  spec start = first + routine.clips[index].link.size
+  spec pace = track_pace(routine.clips, room)
+
+  require start <= pace.opening.size and are_low(link, 0, room, with_link(pace, start, link.size))
+
+  claim has_low_link(routine.with_link(index, link), index, room)
+
+  linked = routine.with_link(index, link)
+  (tried, taken) = (with_link(pace, start, link.size), track_pace(linked.clips, room))
+  tempos_around(routine.clips, index)
+  tempos_around(linked.clips, index)
+  prove linked.clips[..index] == routine.clips[..index]
+  prove linked.clips[index + 1..] == routine.clips[index + 1..]
+  prove taken.opening[first..] == tried.opening and taken.lap == tried.lap
+  prove every at, height in link { clears_ceiling(room, taken, first + at, height) } by {
+    same_flight(room, tried, at, taken, first + at, height)
+  }
+}
+
+// An offer changes no throw, so whichever of the gap's links fits is still a link.
+proof fn gap_is_mended(now: Offer, offer: Offer, index: Size, need: Need) {
+  spec pace = track_pace(offer.routine.clips, offer.room)
+
+  require index < now.routine.clips.size and only_eases(now, offer)
+  require is_met(need, offer.room, pace)
+  require need is :link(start, choices)
+    and start == track_throws(now.routine.clips[..index]).size + now.routine.clips[index].link.size
+    and every link in choices {
+      keeps_balls(
+        now.routine.balls,
+        track_throws(now.routine.with_link(index, link).clips[..index + 1]),
+      )
+    }
+
+  claim has_safe_link(offer, index)
+
+  :link(start, choices) = need else return
+  link = choices.first_where(it => are_low(it, 0, offer.room, with_link(pace, start, it.size)))
+    else return
+  (before, after) = (now.routine.with_link(index, link), offer.routine.with_link(index, link))
+  beats_no_slower(now.routine.clips[..index], now.room, offer.routine.clips[..index], offer.room)
+  beats_no_slower(before.clips[..index + 1], now.room, after.clips[..index + 1], offer.room)
+  link_fits_in_track(offer.routine, index, link, offer.room)
+  prove is_safely_linked(after, index, offer.room)
+}
+
 // Speeding a clip up from the least tempo gives it just the tempo that's asked for.
 proof fn from_slowest(clips: [Clip], index: Size, slowest: Offer, need: Need, tempo: Tempo) {
   require index < clips.size and slowest.routine.clips == retimed(clips, index, min_tempo)
