@@ -300,8 +300,9 @@ pub fn link_up(routine: Routine, room: Room) -> Routine {
 
   var linked = routine
   while find_trouble(linked) is some(trouble) {
-    // Each link goes in after all the clips that she gets through, so those stay as they are.
     invariant is_relinked(routine, linked, room)
+
+    // Each link goes in after all the clips that she gets through, so those stay as they are.
     invariant every count in 0..=routine.clips.size {
       if gets_through(routine, count) { linked.clips[..count] == routine.clips[..count] }
     }

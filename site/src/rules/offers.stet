@@ -170,6 +170,8 @@ fn least_tempo(now: Offer, scope: Scope, need: Need) -> Tempo? {
   while low < high {
     // The answer is always from `low` to `high`.
     invariant low <= high and will_do(now, scope, high, need)
+
+    // Nothing that's been passed over would have done.
     invariant every tempo in min_tempo..low { not will_do(now, scope, tempo, need) }
 
     middle = (low + high) / 2
@@ -253,7 +255,6 @@ pub fn offers_for_hits(routine: Routine, room: Room) -> List<Offer> {
   spec kneeling = Offer { routine, room: Room { ..room, is_kneeling: true } }
   found = offers(Offer { routine, room }, :fit(0, routine.throws()), now => speedups_for_hits(now))
 
-  proof easing_is_harmless(standing, kneeling)
   prove every offer in found { mends_first_hit(standing, offer) } by {
     if mends_first_hit(kneeling, offer) { mending_carries(standing, kneeling, offer) }
   }
@@ -311,7 +312,6 @@ fn clips_of_first_hits(routine: Routine, room: Room) -> (Size, Size) {
   throws = routine.throws()
   hits = ceiling_hits(room, routine.pace(room), throws)
   first = hits[0]
-  prove not fits_on(Offer { routine, room }, first)
   prove every beat in hits { first <= beat }
   prove is_first_hit(Offer { routine, room }, first)
   index = routine.clip_at(first) else panic("a throw is in no clip")

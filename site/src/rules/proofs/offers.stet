@@ -122,7 +122,6 @@ proof fn link_fits_in_track(routine: Routine, index: Size, link: List<Height>, r
   (tried, taken) = (with_link(pace, start, link.size), track_pace(linked.clips, room))
   tempos_around(routine.clips, index)
   tempos_around(linked.clips, index)
-  prove linked.clips[..index] == routine.clips[..index]
   prove linked.clips[index + 1..] == routine.clips[index + 1..]
   prove taken.opening[first..] == tried.opening and taken.lap == tried.lap
   prove every at, height in link { clears_ceiling(room, taken, first + at, height) } by {
@@ -154,7 +153,6 @@ proof fn gap_is_mended(now: Offer, offer: Offer, index: Size, need: Need) {
   beats_no_slower(now.routine.clips[..index], now.room, offer.routine.clips[..index], offer.room)
   beats_no_slower(before.clips[..index + 1], now.room, after.clips[..index + 1], offer.room)
   link_fits_in_track(offer.routine, index, link, offer.room)
-  prove is_safely_linked(after, index, offer.room)
 }
 
 // Speeding a clip up from the least tempo gives it just the tempo that's asked for.
