@@ -1,5 +1,5 @@
 import test_tabs { BrowserTab, css, open_tab }
-import ../testing { clips, open_with, throws }
+import ../testing { clips, open_with, saved_text, throws }
 
 with test_tabs
 
@@ -71,4 +71,28 @@ test "of two balls that land together, the top one can be dragged to the hand th
   point_at_beat(tab, 3)
   tab.pointer_up()
   expect throws(tab) == "423333" and tab.count(css(".faulty")) == 0
+}
+
+// Two balls land on beat 9. The lower dot's middle is 106 pixels down, and the upper one's is 91.
+test "of two balls that land together, the one whose dot she presses is the one that moves" {
+  tab = open_with("3x6 51x2")
+  (y, expected) = each(
+    (100.0, "3x4 42x1 51x2"),
+    (106.0, "3x4 42x1 51x2"),
+    (112.0, "3x4 42x1 51x2"),
+    (91.0, "3x4 4x1 3x1 50x1 51x1"),
+  )
+
+  if each(true, false) {
+    tab.finger_down(css("#arcs"), 323.0, y)
+    tab.finger_move(css("#arcs"), 285.0, 106.0)
+    tab.finger_up()
+  } else {
+    tab.point_at(css("#arcs"), 323.0, y)
+    tab.pointer_down()
+    point_at_beat(tab, 7)
+    tab.pointer_up()
+  }
+
+  expect saved_text(tab) == expected
 }
