@@ -1,3 +1,4 @@
+import random
 import test_tabs { BrowserTab, css, open_tab }
 import ../testing { clips, open_with, saved_text, throws }
 
@@ -95,4 +96,36 @@ test "of two balls that land together, the one whose dot she presses is the one 
   }
 
   expect saved_text(tab) == expected
+}
+
+// Where the middle of each dot is drawn, in the order of their throws.
+fn dots(tab: BrowserTab) -> List<(F64, F64)> {
+  sky = tab.bounding_box(css("#arcs"))
+  tab.bounding_boxes(css(".landing .dot"))
+    .map(dot => (dot.x + dot.width / 2.0 - sky.x, dot.y + dot.height / 2.0 - sky.y))
+}
+
+// Each countdown is a stack on beat 9, and the throws after it make others at random.
+test "a press on or near any dot takes the landing whose dot is nearest, however they're stacked" {
+  set_time_limit(120s)
+  (seed, countdown) = each((1, "33333321"), (2, "33654321"), (3, "87654321"))
+  var rng = random.new(seed)
+  tab = open_with("{countdown}{List.filled_by(6, _ => "{1 + rng.below(4)}").join("")}x1")
+  is_finger = each(true, false)
+  drawn = dots(tab)
+  for (dot_x, dot_y) in drawn {
+    (x, y) = (dot_x + F64(rng.below(19) - 9), max(dot_y + F64(rng.below(19) - 9), 1.0))
+    if is_finger {
+      tab.finger_down(css("#arcs"), x, y)
+      tab.finger_up()
+    } else {
+      tab.point_at(css("#arcs"), x, y)
+      tab.pointer_down()
+      tab.pointer_up()
+    }
+
+    distances = drawn.map(dot => (dot.0 - x).hypot(dot.1 - y))
+    nearest = distances.find(distances.min() else 0.0) else panic("there are no dots")
+    expect tab.attribute(css(".landing.selected"), "id") == "landing-{nearest}"
+  }
 }
