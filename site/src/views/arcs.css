@@ -17,9 +17,10 @@ svg { display: block; max-width: none; }
 .start { fill: var(--page); stroke: currentColor; stroke-width: 2; }
 
 .choice { fill: none; stroke: #cdbcff; stroke-dasharray: 3 3; }
-.dragging, .dragging .landing { cursor: grabbing; }
+.dragging, .dragging .landing:hover { cursor: grabbing; }
 
-.landing { cursor: grab; }
+/* Chromium moves a finger's press to a nearby button, unless what it's on has a style for :hover. */
+.landing:hover { cursor: grab; }
 .reach { fill: currentColor; opacity: 0; }
-.landing:hover .reach, .landing.selected .reach { opacity: 0.22; }
+.landings:hover .nearest .reach, .landing.selected .reach { opacity: 0.22; }
 .dot { fill: currentColor; stroke: var(--page); stroke-width: 2; }

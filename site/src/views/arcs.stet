@@ -1,4 +1,5 @@
 // An arc for each throw, from its beat to the beat that it lands on.
+import page
 import ../rules/diagram { Arc, Scale, beat_width, beat_x, scale_for, sky_height }
 import ../state/editor
 import ../state/landing_drag
@@ -8,6 +9,8 @@ const ground = sky_height + 2.0
 const stack_gap = 15.0
 
 pub view Arcs(arcs: [Arc]) {
+  var pointed_at: Int? = none
+
   live scale = scale_for(arcs)
   live thrown = arcs.filter(arc => arc.height > 0)
 
@@ -18,6 +21,7 @@ pub view Arcs(arcs: [Arc]) {
     height={ground + 16.0}
     role="img"
     aria-label="The path of each throw"
+    on.pointermove={@pointed_at = nearest_landing(@thrown, event)}
     on.touchmove={if landing_drag.is_pressed { event.prevent_default() }}
   >
     <line class="ground" x2="100%" y1={ground} y2={ground}/>
@@ -35,8 +39,26 @@ pub view Arcs(arcs: [Arc]) {
         <circle class="choice" cx={beat_x(F64(beat))} cy={ground} r="11"/>
       }
     </g>
-    for arc in @thrown { <Landing arc={arc}/> }
+    <g
+      class="landings"
+      on.pointerdown={landing_drag.press(nearest_landing(@thrown, event) else return, event)}
+    >
+      for arc in @thrown {
+        <Landing arc={arc} is_nearest={@pointed_at == arc.beat}/>
+      }
+    </g>
   </svg>
+}
+
+fn dot_x(arc: Arc) -> F64 { beat_x(F64(arc.landing())) }
+fn dot_y(arc: Arc) -> F64 { ground - stack_gap * F64(arc.stacked_on) }
+
+// The beat of the throw whose dot is nearest to the pointer. The event's target won't do, since in
+// a stack each dot's reach lies over the dot below.
+fn nearest_landing(thrown: [Arc], event: PointerEvent) -> Int? {
+  sky = try page.rect("#arcs")
+  (x, y) = (event.client_x - sky.x, event.client_y - sky.y)
+  thrown.min_by(arc => (dot_x(arc) - x).hypot(dot_y(arc) - y))?.beat
 }
 
 fn ball_class(arc: Arc) -> HtmlName {
@@ -56,14 +78,14 @@ view Path(arc: Arc, scale: Scale) {
   />
 }
 
-view Landing(arc: Arc) {
+view Landing(arc: Arc, is_nearest: Bool) {
   <g
     id="landing-{arc.beat}"
     class="landing {ball_class(arc)}"
     class.faulty={arc.is_faulty}
     class.selected={editor.selected == arc.beat}
-    transform="translate({beat_x(F64(arc.landing()))} {ground - stack_gap * F64(arc.stacked_on)})"
-    on.pointerdown={landing_drag.press(arc.beat, event)}
+    class.nearest={is_nearest}
+    transform="translate({dot_x(arc)} {dot_y(arc)})"
   >
     <circle class="reach" r="15"/>
     <circle class="dot" r="6.5"/>

@@ -129,3 +129,10 @@ test "a press on or near any dot takes the landing whose dot is nearest, however
     expect tab.attribute(css(".landing.selected"), "id") == "landing-{nearest}"
   }
 }
+
+test "the dot that lights up under the mouse is the one that a press would take" {
+  tab = open_with("3x6 51x2")
+  (y, id) = each((100.0, "landing-5"), (97.0, "landing-7"))
+  tab.point_at(css("#arcs"), 323.0, y)
+  expect tab.attribute(css(".landings:hover .nearest"), "id") == id
+}
