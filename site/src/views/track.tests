@@ -1,9 +1,12 @@
+import random
 import test_tabs { BrowserTab, css }
 import ../testing { open_with, saved_text }
 
 with test_tabs
 
-fn picked(tab: BrowserTab) -> Text? { tab.attribute(css(".throw[aria-pressed=true]"), "id") }
+fn is_picked(tab: BrowserTab, beat: Int) -> Bool {
+  tab.attribute(css("#beat-{beat}"), "aria-pressed") == "true"
+}
 
 test "a click or a tap on a pattern's grip picks it, and the next one moves nothing" {
   tab = open_with("3x2 4x1 2x1 3x4")
@@ -14,6 +17,66 @@ test "a click or a tap on a pattern's grip picks it, and the next one moves noth
   ] {
     if is_finger { tab.tap(target) } else { tab.click(target) }
     expect saved_text(tab) == "3x2 4x1 2x1 3x4" and tab.is_disabled("Undo")
-    expect tab.count(css("#beat-{beat}[aria-pressed=true]")) == 1
+    expect is_picked(tab, beat)
   }
+}
+
+const patterns: List<Text> = ["3x2@200", "4x1", "2x1", "4_51x1", "2_3x3"]
+const first_beats: List<Int> = [0, 2, 3, 5, 8]
+
+fn card(index: Int) -> Text { css(".track li:nth-child({index + 1}) .clip") }
+fn grip(index: Int) -> Text { css(".track li:nth-child({index + 1}) button") }
+
+// Half of the presses are on a grip. Some come while the keys have lifted a pattern.
+test "no run of clicks and taps on the patterns moves one, and each picks the one that it's on" {
+  set_time_limit(120s)
+  var rng = random.new(each(0..4))
+  tab = open_with(patterns.join(" "))
+  for _ in 0..12 {
+    if rng.below(3) == 0 { tab.press_in(grip(rng.below(patterns.size)), "space") }
+    index = rng.below(patterns.size)
+    width = tab.bounding_box(card(index)).width
+    (x, y) = if rng.below(2) == 0 {
+      (width - 12.0, 17.0)
+    } else {
+      (8.0 + rng.float() * (width - 16.0), 2.0 + rng.float() * 30.0)
+    }
+
+    // The row has five pixels above its card.
+    row = css(".track li:nth-child({index + 1})")
+    if rng.below(2) == 0 {
+      tab.finger_down(row, x, y + 5.0)
+      tab.finger_up()
+    } else {
+      tab.point_at(row, x, y + 5.0)
+      tab.pointer_down()
+      tab.pointer_up()
+    }
+
+    expect saved_text(tab) == patterns.join(" ") and tab.is_disabled("Undo")
+    expect is_picked(tab, first_beats[index])
+  }
+}
+
+test "a pattern is still moved by its grip, with a mouse, a finger or the keys" {
+  tab = open_with("3x2 4x1 2x1 3x4")
+  match each("mouse", "finger", "enter", "space") {
+    "mouse" => {
+      tab.hover(grip(1))
+      tab.pointer_down()
+      for x in [150.0, 295.0] { tab.point_at(css(".track"), x, 22.0) }
+      tab.pointer_up()
+    }
+    "finger" => {
+      tab.finger_down(grip(1), 6.0, 9.0)
+      tab.finger_move(css(".track"), 295.0, 22.0)
+      tab.finger_up()
+    }
+    key => {
+      tab.press_in(grip(1), key)
+      for next in ["right", "right", key] { tab.press(next) }
+    }
+  }
+
+  expect saved_text(tab) == "3x2 2x1 3x4 4x1" and is_picked(tab, 7)
 }
