@@ -1,4 +1,5 @@
 // The clips, each as wide as its beats, which can be dragged into another order.
+import browser
 import extra/sortable { Sortable }
 import ../rules/diagram { beat_width }
 import ../rules/library { name_of }
@@ -8,8 +9,29 @@ import ../state/editor
 import ./words { repeats_and_tempo }
 
 pub view Track() {
-  <div class="track">
+  // Starting the list again puts back a pattern that the keys have lifted.
+  var may_be_lifted = false
+  var restarts = 0
+
+  // The list would lift a pattern at a click on its grip, and put it down at the next click. It
+  // listens on the window for that, so this has to get there first. A key's click has no count.
+  fn intercept(click: browser.PointerEvent) {
+    target = click.target?.as<Element>() else return
+    if target.closest(".track") is none { return }
+    if click.detail == 0 {
+      @may_be_lifted = true
+      return
+    }
+
+    click.stop_immediate_propagation()
+    if clip_under(target) is some(index) { editor.select_clip(index) }
+    if @may_be_lifted { @restarts += 1 }
+    @may_be_lifted = false
+  }
+
+  <div class="track" on.mount={window.on_click(click => intercept(click), capture: true)}>
     <Sortable
+      key={@restarts}
       items={editor.current.clips}
       id={clip => clip.id}
       name={clip => repeats_and_tempo(clip)}
@@ -22,6 +44,13 @@ pub view Track() {
   </div>
 }
 
+// A clip's grip is beside its card, in the same row of the list.
+fn clip_under(target: Element) -> Size? {
+  card = try target.closest("li")?.query_selector("[data-clip]")
+  id = try card.get_attribute("data-clip")?.to_int()
+  editor.current.clips.find_where(clip => clip.id == id)
+}
+
 view ClipCard(clip: Clip) {
   live index = editor.current.clips.find_where(other => other.id == clip.id)
 
@@ -31,7 +60,7 @@ view ClipCard(clip: Clip) {
     class.selected={@index is not none and editor.selected_clip == @index}
     class.faulty={@index is not none and editor.trouble?.clip == @index}
     style.width="{clip.size() * beat_width}px"
-    on.click={editor.select_clip(@index else return)}
+    data-clip={clip.id}
   >
     if not clip.link.is_empty() {
       <span class="link-throws" style.width="{clip.link.size * beat_width}px">"link"</span>

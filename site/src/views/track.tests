@@ -24,7 +24,6 @@ test "a click or a tap on a pattern's grip picks it, and the next one moves noth
 const patterns: List<Text> = ["3x2@200", "4x1", "2x1", "4_51x1", "2_3x3"]
 const first_beats: List<Int> = [0, 2, 3, 5, 8]
 
-fn card(index: Int) -> Text { css(".track li:nth-child({index + 1}) .clip") }
 fn grip(index: Int) -> Text { css(".track li:nth-child({index + 1}) button") }
 
 // Half of the presses are on a grip. Some come while the keys have lifted a pattern.
@@ -32,23 +31,23 @@ test "no run of clicks and taps on the patterns moves one, and each picks the on
   set_time_limit(120s)
   var rng = random.new(each(0..4))
   tab = open_with(patterns.join(" "))
+  (track, cards) = (tab.bounding_box(css(".track")), tab.bounding_boxes(css(".clip")))
   for _ in 0..12 {
     if rng.below(3) == 0 { tab.press_in(grip(rng.below(patterns.size)), "space") }
     index = rng.below(patterns.size)
-    width = tab.bounding_box(card(index)).width
-    (x, y) = if rng.below(2) == 0 {
-      (width - 12.0, 17.0)
+    card = cards[index]
+    (across, down) = if rng.below(2) == 0 {
+      (card.width - 12.0, 17.0)
     } else {
-      (8.0 + rng.float() * (width - 16.0), 2.0 + rng.float() * 30.0)
+      (1.0 + rng.float() * (card.width - 4.0), 2.0 + rng.float() * 30.0)
     }
 
-    // The row has five pixels above its card.
-    row = css(".track li:nth-child({index + 1})")
+    (x, y) = (card.x - track.x + across, card.y - track.y + down)
     if rng.below(2) == 0 {
-      tab.finger_down(row, x, y + 5.0)
+      tab.finger_down(css(".track"), x, y)
       tab.finger_up()
     } else {
-      tab.point_at(row, x, y + 5.0)
+      tab.point_at(css(".track"), x, y)
       tab.pointer_down()
       tab.pointer_up()
     }
@@ -79,4 +78,6 @@ test "a pattern is still moved by its grip, with a mouse, a finger or the keys" 
   }
 
   expect saved_text(tab) == "3x2 2x1 3x4 4x1" and is_picked(tab, 7)
+  tab.click("Undo")
+  expect saved_text(tab) == "3x2 4x1 2x1 3x4" and tab.is_disabled("Undo")
 }
