@@ -228,3 +228,36 @@ test "a tempo is changed and undone by keys" {
   tab.press("ctrl+z")
   expect saved_text(tab) == "3x6@231"
 }
+
+test "holding a key on a tempo is one step for Undo, so earlier work can still be brought back" {
+  set_time_limit(120s)
+  tab = open_with("3x6@120 441x2 531x2")
+  tab.click("Beat 13: 5")
+  tab.click("Remove")
+  tab.click("Beat 1: 3")
+  tab.focus("Pattern's tempo")
+  tab.key_down("right")
+  for _ in 121..330 { tab.key_repeat("right") }
+  tab.key_up("right")
+  expect saved_text(tab) == "3x6@330 441x2"
+  tab.click("Undo")
+  expect saved_text(tab) == "3x6@120 441x2"
+  tab.click("Undo")
+  expect saved_text(tab) == "3x6@120 441x2 531x2"
+  for _ in 0..2 { tab.click("Redo") }
+  expect saved_text(tab) == "3x6@330 441x2"
+}
+
+test "a drag that starts beside the knob is one step for Undo, and two presses of a key are two" {
+  tab = open_with("3x6 441x2")
+  tab.click("Beat 7: 4")
+  hold_tempo(tab, [60.0, 75.0, 95.0])
+  tab.pointer_up()
+  expect saved_text(tab) == "3x6 441x2@400"
+  tab.click("Undo")
+  expect saved_text(tab) == "3x6 441x2"
+  for _ in 0..2 { tab.press_in("Pattern's tempo", "right") }
+  expect saved_text(tab) == "3x6 441x2@232"
+  tab.click("Undo")
+  expect saved_text(tab) == "3x6 441x2@231"
+}
