@@ -1,3 +1,4 @@
+import random
 import test_tabs { BrowserTab, css, open_tab }
 import ../testing { clips, open_with, position, saved_text, throws }
 
@@ -260,4 +261,64 @@ test "a drag that starts beside the knob is one step for Undo, and two presses o
   expect saved_text(tab) == "3x6 441x2@232"
   tab.click("Undo")
   expect saved_text(tab) == "3x6 441x2@231"
+}
+
+// One press on the slider, by key, mouse or finger. A key that does nothing may come partway.
+fn press_tempo_at_random(tab: BrowserTab, edit rng: random.Rng) {
+  places = List.filled_by(1 + rng.below(3), _ => 2.0 + F64(rng.below(92)))
+  has_stray_key = rng.below(3) == 0
+  match rng.below(3) {
+    0 => {
+      key = ["left", "right", "up", "down", "pageup", "pagedown", "home", "end"][rng.below(8)]
+      tab.focus("Pattern's tempo")
+      tab.key_down(key)
+      if has_stray_key { tab.press("x") }
+      for _ in places[1..] { tab.key_repeat(key) }
+      tab.key_up(key)
+    }
+    1 => {
+      hold_tempo(tab, places[..1])
+      if has_stray_key { tab.press("x") }
+      for x in places[1..] { tab.point_at("Pattern's tempo", x, 12.0) }
+      tab.pointer_up()
+    }
+    else => {
+      tab.finger_down("Pattern's tempo", places[0], 12.0)
+      for x in places[1..] { tab.finger_move("Pattern's tempo", x, 12.0) }
+      tab.finger_up()
+    }
+  }
+}
+
+test "each press that changes a tempo is exactly one step for Undo, wherever the focus was" {
+  set_time_limit(120s)
+  var rng = random.new(each(0..6))
+  tab = open_with("3x6 441x2")
+  tab.click("Beat 7: 4")
+  var versions: List<Text> = [saved_text(tab)]
+  for turn in 0..10 {
+    match rng.below(5) {
+      0 => tab.click(css("#beat-{rng.below(12)}"))
+      1 => tab.focus(["Tempo", "Pattern's beats a minute", "Duplicate"][rng.below(3)])
+      // A tempo that's typed and then left is a step of its own.
+      2 => {
+        tab.click("Beat 7: 4")
+        tab.type("Pattern's beats a minute", "{150 + turn}")
+        (cascade, _) = saved_text(tab).cut(' ')
+        typed = "{cascade} 441x2@{150 + turn}"
+        if typed != versions.last() { versions.push(typed) }
+      }
+      else => {}
+    }
+
+    press_tempo_at_random(tab, edit rng)
+    if saved_text(tab) != versions.last() { versions.push(saved_text(tab)) }
+  }
+
+  for version in reverse versions[..versions.size - 1] {
+    tab.click("Undo")
+    expect saved_text(tab) == version
+  }
+
+  expect versions.size > 5 and tab.is_disabled("Undo")
 }
