@@ -30,8 +30,8 @@ live saved = storage.slot("notebook", Notebook {}, on.outside_change: follow_oth
 var trails = Map<Balls, Trail>()
 var chosen_beat: Int? = none
 
-// The routine as it was when she began to drag a pattern's tempo. Each move is saved, but the whole
-// drag only becomes a step for Undo when it ends.
+// The routine as it was when she began to slide a pattern's tempo. Each move is saved, but the
+// whole slide only becomes a step for Undo when she lets go.
 var before_slide: Routine? = none
 
 pub live current = @saved.value.routine_for(@saved.value.balls)

@@ -322,3 +322,37 @@ test "each press that changes a tempo is exactly one step for Undo, wherever the
 
   expect versions.size > 5 and tab.is_disabled("Undo")
 }
+
+test "a tempo that's typed just before a drag is a step before the drag's" {
+  tab = open_with("3x6")
+  tab.click("Beat 1: 3")
+  tab.type("Pattern's beats a minute", "150")
+  if each(true, false) {
+    hold_tempo(tab, [60.0, 95.0])
+    tab.pointer_up()
+  } else {
+    tab.finger_down("Pattern's tempo", 60.0, 12.0)
+    tab.finger_move("Pattern's tempo", 95.0, 12.0)
+    tab.finger_up()
+  }
+
+  expect tab.value("Pattern's beats a minute") == "400"
+  for version in ["3x6@150", "3x6"] {
+    tab.click("Undo")
+    expect saved_text(tab) == version
+  }
+}
+
+test "a key that's let go once the focus has left doesn't join later presses into one step" {
+  tab = open_with("3x6")
+  tab.click("Beat 1: 3")
+  tab.focus("Pattern's tempo")
+  tab.key_down("up")
+  tab.focus("Duplicate")
+  tab.key_up("up")
+  for _ in 0..2 { tab.press_in("Pattern's tempo", "right") }
+  for version in ["3x6@232", "3x6@231", "3x6"] {
+    tab.click("Undo")
+    expect saved_text(tab) == version
+  }
+}
