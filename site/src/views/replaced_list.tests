@@ -1,5 +1,7 @@
 import test_tabs { BrowserTab, css, open_tab }
-import ../testing { delete_entry, entry, open_entry, open_shared, open_with, replaced, throws }
+import ../testing {
+  delete_entry, entry, open_entry, open_shared, open_with, replaced, saved_text, throws,
+}
 
 with test_tabs
 
@@ -136,4 +138,45 @@ test "the question before a Delete names a long routine by how it begins" {
   tab.click("Replaced routines")
   tab.click("Delete {entry("42x1 ".repeat(count))}")
   expect tab.has_text(css("dialog.confirm"), "It has {"42 × 1, ".repeat(11)}42 × 1{ending}")
+}
+
+test "a cleared routine is kept once, at the top, and outlasts a reload" {
+  tab = open_with("531x2")
+  open_shared(tab, "3x6 441x2@180")
+  both = [entry("3x6 441x2@180"), entry("531x2")]
+  tab.click("Clear the track")
+  expect throws(tab) == "" and replaced(tab) == both
+  tab.click("Undo")
+  expect saved_text(tab) == "3x6 441x2@180" and replaced(tab) == both
+  tab.click("Clear the track")
+  tab.reload()
+  expect throws(tab) == "" and replaced(tab) == both
+  open_entry(tab, entry("3x6 441x2@180"))
+  expect saved_text(tab) == "3x6 441x2@180"
+}
+
+test "the track isn't cleared until there's room to keep her routine" {
+  tab = open_with("3x6 441x2")
+  tab.set_storage_full(true)
+  tab.click("Clear the track")
+  expect throws(tab) == "333333441441" and replaced(tab).is_empty() and tab.is_disabled("Undo")
+  expect tab.is_visible(
+    "The track wasn't cleared, since this browser has no room to keep your routine."
+  )
+  tab.set_storage_full(false)
+  tab.click("Clear the track")
+  expect throws(tab) == "" and replaced(tab) == [entry("3x6 441x2")]
+}
+
+test "clearing an unchanged starter adds no entry, and nor does removing patterns one by one" {
+  tab = open_tab("/")
+  tab.click("Clear the track")
+  expect throws(tab) == "" and replaced(tab).is_empty()
+  for pattern in ["3", "441"] { tab.click("Add {pattern}") }
+  for _ in 0..2 {
+    tab.click(css("#beat-0"))
+    tab.click("Remove")
+  }
+
+  expect throws(tab) == "" and replaced(tab).is_empty()
 }
