@@ -3,7 +3,9 @@ import test_tabs { BrowserTab, open_tab }
 import ../rules/library { starter }
 import ../rules/notation { write_routine }
 import ../rules/timing { Balls }
-import ../testing { delete_entry, entry, notebook, open_entry, open_shared, open_with, replaced }
+import ../testing {
+  delete_entry, entry, notebook, open_entry, open_shared, open_with, replaced, throws,
+}
 
 with test_tabs
 
@@ -15,7 +17,7 @@ fn saved_routine(tab: BrowserTab, balls: Balls) -> Written {
 
 fn Written.name(self) -> Text { entry(@text, balls: @balls) }
 
-// The rule for what's kept, in the ticket's words.
+// The rule for what's kept, in the tickets' words. Clearing is like opening an empty track.
 fn note_opening(edit kept: List<Written>, own: Written, incoming: Written) {
   is_starter = own.text == write_routine(starter(own.balls))
   if own.text != "" and not is_starter and own != incoming and not kept.has(own) {
@@ -24,14 +26,14 @@ fn note_opening(edit kept: List<Written>, own: Written, incoming: Written) {
 }
 
 // Two tabs take turns at random with two routines. There are few shared ones, so they recur.
-test "opening a routine never loses one that she has worked on, whatever else is done" {
+test "opening a routine or clearing the track never loses her work, whatever else is done" {
   set_time_limit(120s)
   var rng = random.new(each(0..6))
   tabs = [open_with("3x2 4_51x1"), open_tab("/")]
   var kept = List<Written>()
   for _ in 0..24 {
     tab = tabs[rng.below(2)]
-    match rng.below(9) {
+    match rng.below(11) {
       0 | 1 => {
         balls: Balls = 3 + rng.below(2)
         shared = Written { balls, text: "{balls}x{["1", "2", "2@150", "2@151"][rng.below(4)]}" }
@@ -51,8 +53,22 @@ test "opening a routine never loses one that she has worked on, whatever else is
         if kept.is_empty() { continue }
         delete_entry(tab, kept.remove(rng.below(kept.size)).name())
       }
+      7 | 8 => {
+        own = saved_routine(tab, notebook(tab).balls)
+        if own.text == "" { continue }
+        var with_hers = copy kept
+        note_opening(edit with_hers, own, Written { ..own, text: "" })
+
+        // Sometimes there's no room for the entry that it needs.
+        is_full = with_hers != kept and rng.below(3) == 0
+        tab.set_storage_full(is_full)
+        tab.click("Clear the track")
+        tab.set_storage_full(false)
+        expect (throws(tab) == "") != is_full
+        if not is_full { kept = with_hers }
+      }
       else => {
-        button = ["Undo", "Redo", "Clear the track", "3 balls", "4 balls"][rng.below(5)]
+        button = ["Undo", "Redo", "3 balls", "4 balls"][rng.below(4)]
         if tab.is_enabled(button) { tab.click(button) }
       }
     }
