@@ -1,4 +1,5 @@
-// The routines that others have replaced, which are kept so that she can open them again.
+// The routines that others have replaced, which are kept so that she can open them again. One that
+// she clears is replaced by an empty track.
 import json { Json }
 import ./library { starter }
 import ./notation { reads_alike }

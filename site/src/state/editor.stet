@@ -133,13 +133,10 @@ pub fn displaced_by(incoming: Routine) -> Routine? {
 }
 
 // Opens this routine in place of hers, which is kept. It returns false if hers couldn't be.
-pub fn adopt(incoming: Routine) -> ignorable Bool {
+fn supplant(incoming: Routine) -> Bool {
   // A tab that was asleep may have missed her latest work in another.
   @saved.read_again()
-  if not replaced.keep(@saved.value.routine_for(incoming.balls), incoming) {
-    toasts.show("That wasn't opened, since this browser has no room to keep yours.", kind: :error)
-    return false
-  }
+  if not replaced.keep(@saved.value.routine_for(incoming.balls), incoming) { return false }
 
   // Hers is opened first, so that this is a step for its Undo. There's no limit on beats here,
   // since a routine that was saved too long has to open again.
@@ -150,10 +147,15 @@ pub fn adopt(incoming: Routine) -> ignorable Bool {
   true
 }
 
+pub fn adopt(incoming: Routine) -> ignorable Bool {
+  if supplant(incoming) { return true }
+  toasts.show("That wasn't opened, since this browser has no room to keep yours.", kind: :error)
+  false
+}
+
 pub fn clear() {
-  commit(Routine { balls: @current.balls }, :other)
-  @chosen_beat = none
-  player.rewind()
+  if supplant(Routine { balls: @current.balls }) { return }
+  toasts.show("The track wasn't cleared, since this browser has no room to keep your routine.", kind: :error)
 }
 
 // Adds the pattern at the end, and has the figure go on from just before it.

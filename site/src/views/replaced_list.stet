@@ -1,4 +1,4 @@
-// The routines that others have replaced, in a dialog, and the button that shows it.
+// The routines that have been replaced or cleared, in a dialog, and the button that shows it.
 import icons { Icon }
 import widgets/dialog { Dialog }
 import ../rules/pattern { spell }
@@ -29,7 +29,8 @@ pub view ReplacedList() {
       </header>
       if replaced.routines.is_empty() {
         <p class="muted">
-          "There are none yet. When you open another routine in place of your own, yours is kept here."
+          "There are none yet. When you clear the track, or open another routine in place of your own, "
+          "yours is kept here."
         </p>
       } else {
         <ul>

@@ -87,7 +87,7 @@ test "the question says where hers will be kept, unless it's an empty track" {
   tab.visit("/?balls=3&routine=531x1")
   expect tab.is_visible("It replaces your empty 3-ball track.")
   tab.click("Open it")
-  expect throws(tab) == "531" and replaced(tab).is_empty()
+  expect throws(tab) == "531" and replaced(tab) == [entry("441x2")]
 }
 
 test "what's kept is her latest work, even if this tab slept through it" {
@@ -179,4 +179,58 @@ test "clearing an unchanged starter adds no entry, and nor does removing pattern
   }
 
   expect throws(tab) == "" and replaced(tab).is_empty()
+}
+
+test "the empty list says that clearing adds to it" {
+  tab = open_tab("/")
+  tab.click("Replaced routines")
+  expect tab.has_text(css(".replaced"), "When you clear the track, or open another routine")
+}
+
+test "a refused Clear leaves the edits that there was no room to save" {
+  tab = open_with("3x2")
+  tab.set_storage_full(true)
+  tab.click("Add 42")
+  tab.click("Clear the track")
+  expect throws(tab) == "3342424242" and replaced(tab).is_empty()
+}
+
+test "a routine that's in the list already needs no room to be cleared" {
+  tab = open_with("441x2")
+  for button in ["Clear the track", "Undo"] { tab.click(button) }
+  tab.set_storage_full(true)
+  tab.click("Clear the track")
+  expect throws(tab) == "" and replaced(tab) == [entry("441x2")]
+}
+
+test "Clear keeps her latest work, and spares other balls, if this tab slept through changes" {
+  tab = open_with("441x2")
+  three = `{"balls":3,"clips":[{"id":1,"pattern":[4,2],"repeats":5}]}`
+  four = `{"balls":4,"clips":[{"id":1,"pattern":[5,3],"repeats":1}]}`
+  tab.store(:local, "notebook", `{"balls":4,"routines":[` + "{three},{four}]}", is_heard: false)
+  tab.click("Clear the track")
+  expect throws(tab) == "" and replaced(tab) == [entry("42x5")]
+  tab.click("4 balls")
+  expect throws(tab) == "53"
+}
+
+test "a cleared routine is kept again if this tab slept through its entry's deletion" {
+  tab = open_with("441x2")
+  for button in ["Clear the track", "Undo"] { tab.click(button) }
+  tab.store(:local, "replaced-routines", `{"routines":[]}`, is_heard: false)
+  tab.click("Clear the track")
+  tab.reload()
+  expect replaced(tab) == [entry("441x2")]
+}
+
+test "a tab that was refused for want of room still shares the list once there's some" {
+  tab = open_with("441x2")
+  other = open_tab("/")
+  tab.set_storage_full(true)
+  tab.click("Clear the track")
+  tab.set_storage_full(false)
+  open_shared(other, "531x2")
+  tab.click("Clear the track")
+  expect throws(tab) == "" and replaced(tab) == [entry("531x2"), entry("441x2")]
+  expect tab.stored_keys(:local).sorted() == ["notebook", "replaced-routines"]
 }
