@@ -252,12 +252,27 @@ test "slowing a pattern leaves her loop and the room as they were, and outlasts 
   expect tab.value("Tempo") == "230"
 }
 
-test "slowing a pattern doesn't make the one before it hit" {
-  tab = open_with("531x2 3x4")
-  pick(tab, 7)
-  tab.click("Slow Cascade to 148")
-  expect report(tab)
-    == ["It fits under the ceiling", "The highest throw, 5, has less than 1 cm to spare."]
+test "slowing a pattern leaves 10 cm for the earlier throws that it sends higher" {
+  (routine, beat, offer) = each(
+    ("531x2 3x4", 7, "Slow Cascade to 172"),
+    ("531x2@217 3x4", 7, "Slow Cascade to 212"),
+    ("3x6 4_51x3 2_3x4", 15, "Slow Cascade to 202"),
+  )
+
+  tab = open_with(routine)
+  pick(tab, beat)
+  expect offers(tab) == [offer]
+  tab.click(offer)
+  expect report(tab) == ["It fits under the ceiling", "The highest throw, 5, has 10 cm to spare."]
+}
+
+test "a throw with little to spare only stops a pattern from slowing if it would go higher" {
+  (routine, beat, expected): (Str, Int, List<Text>) =
+    each(("531x2 3x4", 7, []), ("531x2 3x2 441x2", 9, ["Slow Half box to 158"]))
+  tab = open_with(routine)
+  tab.type("Tempo", "210")
+  pick(tab, beat)
+  expect report(tab)[1] == "The highest throw, 5, has 2 cm to spare." and offers(tab) == expected
 }
 
 test "if a slowed pattern only hits in a loop, the loop's note says so" {
