@@ -72,6 +72,13 @@ pub spec fn spares_10_cm(room: Room, pace: Beats, beat: Int, height: Height) -> 
   rises_at_most(air_time(pace, beat, height), space - 100)
 }
 
+// The ball is longer in the air at the second pace than at the first.
+pub spec fn goes_higher(before: Beats, after: Beats, beat: Int, height: Height) -> Bool {
+  opaque
+
+  not is_at_most(air_time(after, beat, height), air_time(before, beat, height))
+}
+
 // A flight at just one tempo fits exactly when it would in a room that had that tempo.
 pub proof fn steady_flight(room: Room, pace: Beats, beat: Int, height: Height, tempo: Tempo) {
   require every flown in 0..beats_flown(height) { tempo_on(pace, beat + flown) == tempo }

@@ -55,7 +55,7 @@ test "the highest throw is the one that's longest in the air, and the earliest i
 
 // The ticket's physics in floats, a tenth of a beat at a time. It's how high the top of the ball
 // gets.
-fn plain_peak_mm(room: Room, tempos: [Tempo], height: Height) -> F64 {
+pub fn plain_peak_mm(room: Room, tempos: [Tempo], height: Height) -> F64 {
   var seconds = 0.0
   for tenth in 0..if height == 1 { 5 } else if height >= 3 { 10 * height - 13 } else { 0 } {
     seconds += 6.0 / F64(tempos[min(tenth / 10, tempos.size - 1)])

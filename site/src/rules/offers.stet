@@ -3,7 +3,7 @@
 import ./advice { has_low_link, is_safely_linked, keeps_balls, lowest_links }
 import ./flight {
   all_clear, beats_flown, ceiling_hits, clears_ceiling, faster_is_lower, faster_spares_more,
-  has_spare, same_flight, spares_10_cm,
+  goes_higher, has_spare, same_flight, spares_10_cm,
 }
 import ./links { link_pace }
 import ./pace { Beats, tempo_on }
@@ -374,6 +374,15 @@ spec fn clip_has_spare(clips: [Clip], index: Size, room: Room) -> Bool {
   have_spare(clip_throws(clips[index]), start, room, track_pace(clips, room))
 }
 
+// So has every throw, in any clip, that goes higher than it did.
+spec fn higher_have_spare(before: [Clip], after: [Clip], room: Room) -> Bool {
+  every beat, height in track_throws(after) {
+    if goes_higher(track_pace(before, room), track_pace(after, room), beat, height) {
+      spares_10_cm(room, track_pace(after, room), beat, height)
+    }
+  }
+}
+
 spec fn retimed(clips: [Clip], index: Size, tempo: Tempo) -> [Clip] {
   require index < clips.size
 
@@ -397,6 +406,9 @@ pub fn offer_to_slow(routine: Routine, index: Size, room: Room) -> Offer? {
   claim if result is some(offer) {
     clip_has_spare(offer.routine.clips, index, room) and nothing_hits(offer.routine.clips, room)
   }
+
+  // It never uses up the margin of any throw.
+  claim if result is some(offer) { higher_have_spare(routine.clips, offer.routine.clips, room) }
 
   // There's only one while the timing works and no throw hits.
   claim if result is not none {

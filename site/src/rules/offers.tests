@@ -1,6 +1,6 @@
 import random
 import ./advice { height_needed, links_into }
-import ./flight { is_out_of_reach, plain_fits, plain_has_spare, plain_tempos }
+import ./flight { is_out_of_reach, plain_fits, plain_has_spare, plain_peak_mm, plain_tempos }
 import ./notation { write_routine, written }
 import ./search { any_routine }
 
@@ -176,13 +176,19 @@ fn plain_slowest(now: Offer, index: Size) -> Offer? {
   if not plain_hits(now).is_empty() { return none }
   start = now.routine.clips[..index].sum(clip => clip.size())
   clip = now.routine.clips[index]
+  (throws, before) = (now.routine.throws(), plain_tempos(now.routine, now.room))
   for tempo in 120..(clip.tempo else now.room.tempo) {
     var slower = now
     slower.routine.clips[index].tempo = tempo
-    (throws, tempos) = (clip.throws(), plain_tempos(slower.routine, now.room))
-    are_spare =
-      List.filled_by(throws.size, at => plain_has_spare(now.room, tempos[start + at..], throws[at]))
-    if not are_spare.has(false) and plain_hits(slower).is_empty() { return slower }
+    after = plain_tempos(slower.routine, now.room)
+    will_do = List.filled_by(throws.size, beat => beat).all(beat => {
+      is_higher = plain_peak_mm(now.room, after[beat..], throws[beat])
+        > plain_peak_mm(now.room, before[beat..], throws[beat])
+      needs_spare = is_higher or start <= beat < start + clip.size()
+      not needs_spare or plain_has_spare(now.room, after[beat..], throws[beat])
+    })
+
+    if will_do { return slower }
   }
 
   none
