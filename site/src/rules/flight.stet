@@ -162,6 +162,34 @@ pub proof fn faster_spares_more(
   shorter_rises_no_more(time, air_time(slow, beat, height), room.space_mm() - 100)
 }
 
+// A throw goes higher exactly when a beat that it's in the air for has slowed down.
+pub proof fn slower_is_higher(fast: Beats, slow: Beats, beat: Int, height: Height) {
+  require every at in beat..beat + max_height { tempo_on(slow, at) <= tempo_on(fast, at) }
+  claim goes_higher(fast, slow, beat, height) == any flown in 0..beats_flown(height) {
+    tempo_on(slow, beat + flown) < tempo_on(fast, beat + flown)
+  }
+
+  if any flown in 0..beats_flown(height) {
+    tempo_on(slow, beat + flown) < tempo_on(fast, beat + flown)
+  } {
+    slower_time(slow, fast, beat, flight_tenths(height), beats_flown(height))
+  } else {
+    same_time(slow, beat, fast, beat, flight_tenths(height), beats_flown(height))
+  }
+}
+
+// A throw that fitted still does if it goes no higher, or has 10 cm to spare.
+pub proof fn still_clears(room: Room, before: Beats, after: Beats, beat: Int, height: Height) {
+  require clears_ceiling(room, before, beat, height)
+  require not goes_higher(before, after, beat, height) or spares_10_cm(room, after, beat, height)
+  claim clears_ceiling(room, after, beat, height)
+
+  faster_time(after, after, beat, flight_tenths(height), beats_flown(height))
+  if not goes_higher(before, after, beat, height) {
+    shorter_fits(air_time(after, beat, height), air_time(before, beat, height), room.space_mm())
+  }
+}
+
 // In seconds.
 type Flight { over: Integer, under: Integer }
 

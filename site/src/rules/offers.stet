@@ -3,12 +3,14 @@
 import ./advice { has_low_link, is_safely_linked, keeps_balls, lowest_links }
 import ./flight {
   all_clear, beats_flown, ceiling_hits, clears_ceiling, faster_is_lower, faster_spares_more,
-  goes_higher, has_spare, same_flight, spares_10_cm,
+  goes_higher, has_spare, same_flight, slower_is_higher, spares_10_cm, still_clears,
 }
 import ./links { link_pace }
 import ./pace { Beats, tempo_on }
 import ./room { Room, Tempo, max_tempo, min_tempo }
-import ./routine { Clip, Routine, clip_tempos, clip_throws, track_pace, track_tempos, track_throws }
+import ./routine {
+  Clip, Routine, Span, clip_tempos, clip_throws, splits_at, track_pace, track_tempos, track_throws,
+}
 import ./timing { Height, can_juggle, is_juggleable }
 
 part proofs/offers
@@ -25,17 +27,23 @@ type Need =
   | fit(start: Size, throws: List<Height>)
   // One of the links fits, if it's put in just before `start`.
   | link(start: Size, choices: List<List<Height>>)
-  // The throws from `start` on have 10 cm to spare, and all of the routine's fit.
-  | spare(start: Size, throws: List<Height>, all: List<Height>)
+  // Those of the routine's throws that are made or in the air during these beats have 10 cm to
+  // spare.
+  | spare(during: Span, throws: List<Height>)
 
 spec fn is_met(need: Need, room: Room, pace: Beats) -> Bool {
   match need {
     :fit(start, throws) => are_low(throws, start, room, pace)
     :link(start, choices) => start <= pace.opening.size
       and any link in choices { are_low(link, 0, room, with_link(pace, start, link.size)) }
-    :spare(start, throws, all) =>
-      have_spare(throws, start, room, pace) and are_low(all, 0, room, pace)
+    :spare(during, throws) => every beat, height in throws {
+      if is_in_play(beat, height, during) { spares_10_cm(room, pace, beat, height) }
+    }
   }
+}
+
+fn is_in_play(beat: Size, height: Height, during: Span) -> Bool {
+  during.has(beat) or beat < during.start < beat + beats_flown(height)
 }
 
 spec fn are_low(throws: [Height], start: Int, room: Room, pace: Beats) -> Bool {
@@ -72,12 +80,14 @@ fn Offer.meets(self, need: Need) -> Bool {
 
       false
     }
-    :spare(start, throws, all) => {
-      for at, height in throws {
-        if not has_spare(@room, pace, start + at, height) { return false }
+    :spare(during, throws) => {
+      for beat, height in throws {
+        if is_in_play(beat, height, during) and not has_spare(@room, pace, beat, height) {
+          return false
+        }
       }
 
-      all_clear(@room, pace, 0, all)
+      true
     }
   }
 }
@@ -390,7 +400,7 @@ spec fn retimed(clips: [Clip], index: Size, tempo: Tempo) -> [Clip] {
 }
 
 // The slowest that this clip can go with 10 cm to spare. That also lengthens the flights that come
-// into it from earlier clips, so it stops short of making one of those hit.
+// into it from earlier clips, so those need the 10 cm too.
 pub fn offer_to_slow(routine: Routine, index: Size, room: Room) -> Offer? {
   require index < routine.clips.size
 
@@ -407,7 +417,7 @@ pub fn offer_to_slow(routine: Routine, index: Size, room: Room) -> Offer? {
     clip_has_spare(offer.routine.clips, index, room) and nothing_hits(offer.routine.clips, room)
   }
 
-  // It never uses up the margin of any throw.
+  // It never uses up the 10 cm of a throw in another clip.
   claim if result is some(offer) { higher_have_spare(routine.clips, offer.routine.clips, room) }
 
   // There's only one while the timing works and no throw hits.
@@ -416,10 +426,11 @@ pub fn offer_to_slow(routine: Routine, index: Size, room: Room) -> Offer? {
   }
 
   // Then it's the least of the slower tempos that will do, and is only left out if none does.
-  claim if is_juggleable(routine.balls, track_throws(routine.clips)) {
+  claim if is_juggleable(routine.balls, track_throws(routine.clips))
+      and nothing_hits(routine.clips, room) {
     every tempo in min_tempo..routine.clips[index].tempo_in(room) {
       slower = retimed(routine.clips, index, tempo)
-      if clip_has_spare(slower, index, room) and nothing_hits(slower, room) {
+      if clip_has_spare(slower, index, room) and higher_have_spare(routine.clips, slower, room) {
         result is some(offer) and offer.routine.clips[index].tempo_in(room) <= tempo
       }
     }
@@ -427,18 +438,19 @@ pub fn offer_to_slow(routine: Routine, index: Size, room: Room) -> Offer? {
 
   throws = routine.throws()
   if not can_juggle(routine.balls, throws) { return none }
-  need = Need.spare(routine.span(index).start, routine.clips[index].throws(), throws)
+  if not all_clear(room, routine.pace(room), 0, throws) { return none }
+  need = Need.spare(routine.span(index), throws)
   slowest = Offer { routine: (copy routine).with_tempo(index, min_tempo), room }
-  prove every tempo in min_tempo..=max_tempo {
+  prove every tempo in min_tempo..routine.clips[index].tempo_in(room) {
     slower = retimed(routine.clips, index, tempo)
     will_do(slowest, :clips(index, index + 1), tempo, need)
-      == (clip_has_spare(slower, index, room) and nothing_hits(slower, room))
+      == (clip_has_spare(slower, index, room) and higher_have_spare(routine.clips, slower, room))
   } by {
     from_slowest(routine.clips, index, slowest, need, tempo)
   }
 
   tempo = try least_tempo(slowest, :clips(index, index + 1), need)
   if tempo >= routine.clips[index].tempo_in(room) { return none }
-  proof fitted_before(routine.clips, index, tempo, room)
+  proof none_hits_after(routine.clips, index, tempo, room)
   Offer { routine: (copy routine).with_tempo(index, tempo), room }
 }

@@ -50,15 +50,18 @@ expect slowed("3x6 441x2@158", 1) is none and slowed("3x6@120", 0) is none
 expect slowed("3x6 441x2", 1, room: Room { tempo: 158 }) is none
 expect slowed("3x6 51x3", 0) is none and slowed("3x6 4_612x2 2_3x4", 0) is none
 
-// The second 5 has three beats at 230, and 0.284 s left for 0.7 of one. That's 147.9 a minute.
-test "slowing a pattern stops short of making an earlier throw hit" {
-  expect slowed("531x2 3x4", 1) == "531x2 3x4@148, 230"
-  expect slowed("531x2 3x4@148", 1) is none
-  expect slowed("5x1 3x1 1x1 3x4", 3) == "5x1 3x1 1x1 3x4@148, 230"
+// The second 5 has three beats at 230, and 0.245 s left for 0.7 of one. That's 171.4 a minute.
+test "slowing a pattern stops short of leaving an earlier throw less than 10 cm" {
+  expect slowed("531x2 3x4", 1) == "531x2 3x4@172, 230"
+  expect slowed("531x2 3x4@172", 1) is none and slowed("531x2 3x4@148", 1) is none
+  expect slowed("5x1 3x1 1x1 3x4", 3) == "5x1 3x1 1x1 3x4@172, 230"
 }
 
-test "another pattern's throws needn't have 10 cm to spare" {
+// The second 5 is caught 0.7 of the way through beat 7.
+test "a throw whose height doesn't change needn't have 10 cm to spare" {
   expect slowed("531x2@209 3x2 3x2", 2) == "531x2@209 3x2 3x2@120, 230"
+  expect slowed("531x2@209 3x1 3x2", 2) == "531x2@209 3x1 3x2@120, 230"
+  expect slowed("3x2 531x2@209", 0) == "3x2@120 531x2@209, 230"
 }
 
 fn plain_hits(offer: Offer) -> List<Int> {

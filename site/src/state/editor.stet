@@ -155,7 +155,10 @@ pub fn adopt(incoming: Routine) -> ignorable Bool {
 
 pub fn clear() {
   if supplant(Routine { balls: @current.balls }) { return }
-  toasts.show("The track wasn't cleared, since this browser has no room to keep your routine.", kind: :error)
+  toasts.show(
+    "The track wasn't cleared, since this browser has no room to keep your routine.",
+    kind: :error,
+  )
 }
 
 // Adds the pattern at the end, and has the figure go on from just before it.

@@ -46,6 +46,38 @@ proof fn sum_keeps_order(a: Seconds, b: Seconds, part: Int, fast: Int, slow: Int
     <= (b.over * slow + b.under * part) * (a.under * fast)
 }
 
+// If any of those beats is really slower, the flight is really longer.
+proof fn slower_time(slow: Beats, fast: Beats, beat: Int, tenths: Int, count: Int) {
+  require 0 <= count and 10 * (count - 1) < tenths
+  require every flown in 0..count { tempo_on(slow, beat + flown) <= tempo_on(fast, beat + flown) }
+  require any flown in 0..count { tempo_on(slow, beat + flown) < tempo_on(fast, beat + flown) }
+  claim numerator(fast, beat, tenths, count) * denominator(slow, beat, count)
+    < numerator(slow, beat, tenths, count) * denominator(fast, beat, count)
+  decreases count
+
+  last = count - 1
+  if tempo_on(slow, beat + last) < tempo_on(fast, beat + last) {
+    faster_time(slow, fast, beat, tenths, last)
+  } else {
+    slower_time(slow, fast, beat, tenths, last)
+  }
+
+  sum_is_less(
+    Seconds { over: numerator(fast, beat, tenths, last), under: denominator(fast, beat, last) },
+    Seconds { over: numerator(slow, beat, tenths, last), under: denominator(slow, beat, last) },
+    6 * min(tenths - 10 * last, 10),
+    tempo_on(fast, beat + last),
+    tempo_on(slow, beat + last),
+  )
+}
+
+proof fn sum_is_less(a: Seconds, b: Seconds, part: Int, fast: Int, slow: Int) {
+  require a.under > 0 and b.under > 0 and is_at_most(a, b) and part > 0 and 0 < slow <= fast
+  require slow < fast or not is_at_most(b, a)
+  claim (a.over * fast + a.under * part) * (b.under * slow)
+    < (b.over * slow + b.under * part) * (a.under * fast)
+}
+
 // A flight that's no longer than one which fits has room too.
 proof fn shorter_fits(a: Seconds, b: Seconds, space: Int) {
   require a.over >= 0 and a.under > 0 and b.under > 0 and is_at_most(a, b) and rises_less(b, space)

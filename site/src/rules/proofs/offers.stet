@@ -44,10 +44,13 @@ proof fn still_met(need: Need, room: Room, slow: Beats, roomier: Room, fast: Bea
 
   match need {
     :fit(start, throws) => still_low(throws, start, room, slow, roomier, fast)
-    :spare(start, throws, all) => {
-      still_low(all, 0, room, slow, roomier, fast)
-      prove every at, height in throws { spares_10_cm(roomier, fast, start + at, height) } by {
-        faster_spares_more(room, slow, roomier, fast, start + at, height)
+    :spare(during, throws) => {
+      prove every beat, height in throws {
+        if is_in_play(beat, height, during) { spares_10_cm(roomier, fast, beat, height) }
+      } by {
+        if is_in_play(beat, height, during) {
+          faster_spares_more(room, slow, roomier, fast, beat, height)
+        }
       }
     }
     :link(start, choices) => {
@@ -155,32 +158,92 @@ proof fn gap_is_mended(now: Offer, offer: Offer, index: Size, need: Need) {
   link_fits_in_track(offer.routine, index, link, offer.room)
 }
 
+// Slowing a clip slows its own beats. Any other that it slows comes after the end of the routine.
+proof fn beats_slowed(clips: [Clip], index: Size, tempo: Tempo, room: Room) {
+  require index < clips.size and tempo < clips[index].tempo_in(room)
+
+  spec start = track_throws(clips[..index]).size
+  spec end = start + clip_throws(clips[index]).size
+  spec fast = track_pace(clips, room)
+  spec slow = track_pace(retimed(clips, index, tempo), room)
+
+  claim keeps_up(slow, fast) and fast.opening.size == track_throws(clips).size
+  claim end <= fast.opening.size
+  claim every beat in 0..fast.opening.size {
+    (slow.opening[beat] < fast.opening[beat]) == (start <= beat < end)
+  }
+
+  claim slow.lap[0] == fast.lap[0] or end == fast.opening.size
+
+  slower = retimed(clips, index, tempo)
+  beats_no_slower(slower, room, clips, room)
+  tempos_around(clips, index)
+  tempos_around(slower, index)
+  prove slower[..index] == clips[..index] and slower[index + 1..] == clips[index + 1..]
+}
+
+// When just these beats slow down, the throws in play are their own and those that go higher.
+proof fn in_play_if_higher(fast: Beats, slow: Beats, during: Span, beat: Size, height: Height) {
+  require keeps_up(slow, fast) and 0 <= during.start < during.end <= fast.opening.size
+  require every at in 0..fast.opening.size {
+    (slow.opening[at] < fast.opening[at]) == (during.start <= at < during.end)
+  }
+
+  require slow.lap[0] == fast.lap[0] or during.end == fast.opening.size
+  require beat < fast.opening.size
+  claim is_in_play(beat, height, during)
+    == (during.has(beat) or goes_higher(fast, slow, beat, height))
+
+  slower_is_higher(fast, slow, beat, height)
+  prove tempo_on(slow, during.start) < tempo_on(fast, during.start)
+}
+
 // Speeding a clip up from the least tempo gives it just the tempo that's asked for.
 proof fn from_slowest(clips: [Clip], index: Size, slowest: Offer, need: Need, tempo: Tempo) {
+  spec room = slowest.room
+
   require index < clips.size and slowest.routine.clips == retimed(clips, index, min_tempo)
-  require need is :spare(start, throws, all)
-    and start == track_throws(clips[..index]).size
-    and throws == clip_throws(clips[index])
-    and all == track_throws(clips)
+  require tempo < clips[index].tempo_in(room)
+  require need is :spare(during, throws)
+    and during.start == track_throws(clips[..index]).size
+    and during.end == during.start + clip_throws(clips[index]).size
+    and throws == track_throws(clips)
 
   spec slower = retimed(clips, index, tempo)
 
   claim will_do(slowest, :clips(index, index + 1), tempo, need)
-    == (clip_has_spare(slower, index, slowest.room) and nothing_hits(slower, slowest.room))
+    == (clip_has_spare(slower, index, room) and higher_have_spare(clips, slower, room))
 
+  :spare(during, throws) = need else return
+  (fast, slow) = (track_pace(clips, room), track_pace(slower, room))
   prove faster_clips(slowest, :clips(index, index + 1), tempo) == slower
   prove slower[..index] == clips[..index]
   prove clip_throws(slower[index]) == clip_throws(clips[index])
   prove track_throws(slower) == track_throws(clips)
+  splits_at(clips, index)
+  prove throws[during.start..during.end] == clip_throws(slower[index])
+  beats_slowed(clips, index, tempo, room)
+  prove every beat, height in throws {
+    is_in_play(beat, height, during) == (during.has(beat) or goes_higher(fast, slow, beat, height))
+  } by {
+    in_play_if_higher(fast, slow, during, beat, height)
+  }
 }
 
-// What fits once a clip has been slowed down fitted before.
-proof fn fitted_before(clips: [Clip], index: Size, tempo: Tempo, room: Room) {
-  require index < clips.size and tempo <= clips[index].tempo_in(room)
-  require nothing_hits(retimed(clips, index, tempo), room)
-  claim nothing_hits(clips, room)
+// Each throw is as high as it was, or has 10 cm to spare.
+proof fn none_hits_after(clips: [Clip], index: Size, tempo: Tempo, room: Room) {
+  require index < clips.size and nothing_hits(clips, room)
 
-  slower = retimed(clips, index, tempo)
-  beats_no_slower(slower, room, clips, room)
-  still_low(track_throws(clips), 0, room, track_pace(slower, room), room, track_pace(clips, room))
+  spec slower = retimed(clips, index, tempo)
+
+  require higher_have_spare(clips, slower, room)
+
+  claim nothing_hits(slower, room)
+
+  prove track_throws(slower) == track_throws(clips)
+  prove every beat, height in track_throws(clips) {
+    clears_ceiling(room, track_pace(slower, room), beat, height)
+  } by {
+    still_clears(room, track_pace(clips, room), track_pace(slower, room), beat, height)
+  }
 }
