@@ -174,6 +174,7 @@ pub proof fn slower_is_higher(fast: Beats, slow: Beats, beat: Int, height: Heigh
   } {
     slower_time(slow, fast, beat, flight_tenths(height), beats_flown(height))
   } else {
+    // Every beat of the flight is as it was.
     same_time(slow, beat, fast, beat, flight_tenths(height), beats_flown(height))
   }
 }

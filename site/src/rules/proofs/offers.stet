@@ -218,10 +218,8 @@ proof fn from_slowest(clips: [Clip], index: Size, slowest: Offer, need: Need, te
   (fast, slow) = (track_pace(clips, room), track_pace(slower, room))
   prove faster_clips(slowest, :clips(index, index + 1), tempo) == slower
   prove slower[..index] == clips[..index]
-  prove clip_throws(slower[index]) == clip_throws(clips[index])
   prove track_throws(slower) == track_throws(clips)
   splits_at(clips, index)
-  prove throws[during.start..during.end] == clip_throws(slower[index])
   beats_slowed(clips, index, tempo, room)
   prove every beat, height in throws {
     is_in_play(beat, height, during) == (during.has(beat) or goes_higher(fast, slow, beat, height))
@@ -240,7 +238,6 @@ proof fn none_hits_after(clips: [Clip], index: Size, tempo: Tempo, room: Room) {
 
   claim nothing_hits(slower, room)
 
-  prove track_throws(slower) == track_throws(clips)
   prove every beat, height in track_throws(clips) {
     clears_ceiling(room, track_pace(slower, room), beat, height)
   } by {
