@@ -1,6 +1,6 @@
 import random
 import test_tabs { BrowserTab, css, open_tab }
-import ../testing { open_with, throws }
+import ../testing { open_with, saved_text, throws }
 
 with test_tabs
 
@@ -22,6 +22,22 @@ test "every way of growing a routine can reach 600 beats, and none can pass it" 
   tab.click(button)
   expect throws(tab).size == if excess == 0 { 600 } else { size }
   expect tab.is_visible("A routine can have up to 600 beats.") == (excess == 1)
+}
+
+test "a routine that was saved too long opens, and only takes edits that bring it within the limit" {
+  tab = open_tab("/")
+  clips = `[{"id":1,"pattern":[4,2],"repeats":301}]`
+  tab.store(:local, "notebook", `{"balls":3,"routines":[{"balls":3,"clips":` + clips + "}]}")
+  tab.reload()
+  expect throws(tab).size == 602
+  tab.click(css("#beat-0"))
+  tab.press_in("Pattern's tempo", "right")
+  expect saved_text(tab) == "42x301" and tab.value("Pattern's tempo") == "230"
+  expect tab.is_visible("A routine can have up to 600 beats.") and tab.is_disabled("Undo")
+  tab.click("Fewer repeats")
+  expect saved_text(tab) == "42x300"
+  tab.click("Undo")
+  expect saved_text(tab) == "42x301"
 }
 
 // Half of these put a throw back just as it was.

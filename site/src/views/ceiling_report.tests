@@ -282,3 +282,15 @@ test "if a slowed pattern only hits in a loop, the loop's note says so" {
   tab.click("Slow Tower to 203")
   expect tab.has_text(css(".loop-note"), "beat 1 hits")
 }
+
+test "Undo takes back an offer's tempos, and leaves her kneeling" {
+  tab = open_with("5x5 97531x1 5x5", balls: 5)
+  expect report(tab)[0] == "2 throws hit the ceiling"
+  expect offers(tab)
+    == ["Kneel, and speed up 2 patterns to 391", "Kneel, and raise the tempo to 391"]
+  tab.click("Kneel, and speed up 2 patterns to 391")
+  expect saved_text(tab) == "5x5 97531x1@391 5x5@391"
+  expect report(tab)[0] == "It fits under the ceiling"
+  tab.click("Undo")
+  expect saved_text(tab) == "5x5 97531x1 5x5" and tab.is_checked("Kneeling")
+}

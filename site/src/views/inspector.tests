@@ -356,3 +356,32 @@ test "a key that's let go once the focus has left doesn't join later presses int
     expect saved_text(tab) == version
   }
 }
+
+test "presses that overlap are one step for Undo" {
+  tab = open_with("3x6 441x2")
+  tab.click("Beat 7: 4")
+  tab.focus("Pattern's tempo")
+  tab.key_down("right")
+  tab.key_down("up")
+  tab.key_up("right")
+  tab.key_repeat("up")
+  tab.key_up("up")
+  expect saved_text(tab) == "3x6 441x2@233"
+  tab.click("Undo")
+  expect saved_text(tab) == "3x6 441x2"
+}
+
+test "a key that's still held when she goes to other balls is a step of the routine that she left" {
+  tab = open_with("3x6 441x2")
+  tab.click("Beat 7: 4")
+  tab.focus("Pattern's tempo")
+  tab.key_down("right")
+  tab.key_repeat("right")
+  tab.click("4 balls")
+  expect tab.is_disabled("Undo")
+  tab.key_up("right")
+  tab.click("3 balls")
+  expect saved_text(tab) == "3x6 441x2@232"
+  tab.click("Undo")
+  expect saved_text(tab) == "3x6 441x2"
+}

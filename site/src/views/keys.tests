@@ -98,3 +98,11 @@ test "the help opens by its button or its key" {
   tab.press("?")
   expect tab.is_visible("Throw higher")
 }
+
+test "Escape closes the help" {
+  tab = open_with("3x2")
+  tab.click("Help")
+  expect tab.is_visible("Throw higher")
+  tab.press("escape")
+  expect not tab.is_visible("Throw higher")
+}

@@ -125,6 +125,25 @@ test "the list outlasts a damaged notebook" {
   expect throws(tab).size == 30 and replaced(tab) == [entry("531x4"), entry("3x6 441x2")]
 }
 
+test "a damaged list starts empty, and its text is set aside when the list is next saved" {
+  tab = open_with("3x6 441x2")
+  tab.store(:local, "replaced-routines", "damaged")
+  tab.reload()
+  expect replaced(tab).is_empty() and throws(tab) == "333333441441"
+  expect tab.stored(:local, "replaced-routines.unread") is none
+  tab.click("Clear the track")
+  expect replaced(tab) == [entry("3x6 441x2")]
+  expect tab.stored(:local, "replaced-routines.unread") == "damaged"
+}
+
+test "Escape closes the list" {
+  tab = open_with("3x2")
+  tab.click("Replaced routines")
+  expect tab.is_visible(css(".replaced"))
+  tab.press("escape")
+  expect not tab.is_visible(css(".replaced"))
+}
+
 test "its button leaves the header one row on a phone that's on its side" {
   tab = open_tab("/")
   tab.resize(720, 360)

@@ -1,5 +1,5 @@
 import test_tabs { BrowserTab, css, open_tab }
-import ../testing { open_with, position, throws }
+import ../testing { open_with, position, saved_text, throws }
 
 with test_tabs
 
@@ -81,6 +81,15 @@ test "a gap with no link that fits is offered the least that brings one" {
   expect fixes(tab) == ["Speed up Three in one hand to 209", "Kneel down"]
   tab.click(each("Speed up Three in one hand to 209", "Kneel down"))
   expect fixes(tab) == ["Link with 45"]
+}
+
+test "a gap that needs her both to kneel and to speed up is offered both" {
+  tab = open_with("5x5 91x2", balls: 5)
+  tab.type("Ceiling", "210")
+  expect report(tab)[2].ends_with("It would take a throw of 8.")
+  expect fixes(tab) == ["Kneel, and speed up Shower to 375", "Kneel, and raise the tempo to 375"]
+  tab.click("Kneel, and raise the tempo to 375")
+  expect saved_text(tab) == "5x5 91x2" and fixes(tab) == ["Link with 678", "Link with 858"]
 }
 
 test "a gap that no tempo would bring a link says so" {
