@@ -1,8 +1,9 @@
 // Helpers for the page's tests.
 import json
 import test_tabs { BrowserTab, css, open_tab }
-import ./rules/notation { write_routine, written }
+import ./rules/notation { write_routine }
 import ./rules/notebook { Notebook }
+import ./rules/samples { written }
 import ./rules/timing { Balls }
 
 // Opens the page, paused at the start of a routine such as "3x2 4_51x4".

@@ -1,7 +1,5 @@
-import ./notation { write_routine, written }
-
-// The highest throw that fits in here is a 5.
-const bedroom = Room {}
+import ./notation { write_routine }
+import ./samples { bedroom, written }
 
 expect find_trouble(written("3x4 4_51x4 2_3x2")) is none
 expect find_trouble(written("3x4 51x4")) == Trouble { beat: 5, fault: :collision(3), clip: 1 }

@@ -1,5 +1,6 @@
-import ./notation { write_routine, written }
+import ./notation { write_routine }
 import ./routine { max_beats }
+import ./samples { written }
 
 fn after_throw(text: Str, beat: Size, height: Height) -> Text {
   write_routine(with_throw(written(text), beat, height))

@@ -1,8 +1,6 @@
-import ./notation { written }
+import ./plain { plain_has_spare, plain_peak_mm }
 import ./room { min_tempo }
-import ./routine { Routine }
-
-const bedroom = Room {}
+import ./samples { bedroom, written }
 
 fn hits_in(text: Str, room: Room = bedroom) -> List<Size> {
   ceiling_hits(room, written(text).pace(room), written(text).throws())
@@ -51,32 +49,6 @@ test "the highest throw is the one that's longest in the air, and the earliest i
   // 1 / 120 + 1 / 360 is the same as 2 / 180.
   expect highest_in("4x1@120 0x1@360 0x1 4x1@180 0x1@180 0x1") == 0
   expect highest_in("4x1@180 0x1@180 0x1 4x1@120 0x1@360 0x1") == 0
-}
-
-// The ticket's physics in floats, a tenth of a beat at a time. It's how high the top of the ball
-// gets.
-pub fn plain_peak_mm(room: Room, tempos: [Tempo], height: Height) -> F64 {
-  var seconds = 0.0
-  for tenth in 0..if height == 1 { 5 } else if height >= 3 { 10 * height - 13 } else { 0 } {
-    seconds += 6.0 / F64(tempos[min(tenth / 10, tempos.size - 1)])
-  }
-
-  hands = F64(room.stature_cm) * if room.is_kneeling { 4.0 } else { 6.0 }
-  hands + 45.0 + 9810.0 * seconds * seconds / 8.0
-}
-
-// A float can fall just short of a ceiling that the ball exactly touches.
-pub fn plain_fits(room: Room, tempos: [Tempo], height: Height) -> Bool {
-  plain_peak_mm(room, tempos, height) < F64(10 * room.ceiling_cm) - 1e-9
-}
-
-pub fn plain_has_spare(room: Room, tempos: [Tempo], height: Height) -> Bool {
-  F64(10 * room.ceiling_cm) - plain_peak_mm(room, tempos, height) >= 100.0 - 1e-9
-}
-
-// The tempo of each of a routine's beats.
-pub fn plain_tempos(routine: Routine, room: Room) -> List<Tempo> {
-  routine.clips.flat_map(clip => clip.throws().map(_ => clip.tempo else room.tempo))
 }
 
 test "heights agree with plain physics, whatever the tempos" (

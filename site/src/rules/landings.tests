@@ -1,4 +1,4 @@
-import ./links { wander }
+import ./samples { wander }
 import ./timing { accept, can_juggle }
 
 const cascade: List<Height> = [3, 3, 3, 3, 3, 3]

@@ -1,7 +1,5 @@
 import ./advice { find_trouble, link_up }
-import ./room { Room }
-
-const hall = Room { ceiling_cm: 600, tempo: 400 }
+import ./samples { hall }
 
 expect name_of(3, [5, 1]) == "Shower"
 expect name_of(3, [1, 5]) == "Your pattern"

@@ -1,20 +1,9 @@
 import ./pattern { is_pattern, repeated }
+import ./plain { effort, plain_runs }
+import ./samples { bedroom, hall, steady_links, wander }
 import ./timing { accept }
 
-const hall = Room { ceiling_cm: 600, tempo: 400 }
-
-// The highest throw that fits in here is a 5.
-const bedroom = Room {}
-
-const heights: List<Height> = [0, 1, 2, 3, 4, 5, 6]
 const cascade = accept(3, [3, 3, 3])
-
-pub fn steady(room: Room) -> Pace { Pace { lap: [room.tempo] } }
-
-// The links when everything goes at the room's tempo.
-pub fn steady_links(before: Accepted, next: [Height], room: Room) -> List<List<Height>> {
-  find_links(before, next, room, steady(room))
-}
 
 expect steady_links(cascade, repeated([4, 4, 1], 6), bedroom) == [[]]
 expect steady_links(cascade, repeated([5, 1], 9), bedroom) == [[4]]
@@ -39,41 +28,9 @@ test "the largest search there is comes to an end" {
   expect steady_links(accept(7, []), [8, 7], hall) == []
 }
 
-// Throws that can be juggled, each picked from those that are possible by one of the choices.
-pub fn wander(before: Accepted, choices: [u8]) -> List<Height> {
-  var throws = copy before.throws
-  for choice in choices {
-    possible = heights.filter(height => can_juggle(before.balls, throws + [height]))
-    throws.push(possible[Int(choice) % possible.size])
-  }
-
-  throws
-}
-
 fn plain_links(before: Accepted, next: [Height], room: Room) -> List<List<Height>> {
   plain_runs(before, room, run => can_juggle(before.balls, before.throws + run + next))
 }
-
-// Tries every run of throws that can be juggled, a beat longer each time.
-pub fn plain_runs(
-  before: Accepted,
-  room: Room,
-  will_do: fn([Height]) -> Bool,
-) -> List<List<Height>> {
-  var runs: List<List<Height>> = [[]]
-  for _ in 0..=6 {
-    links = runs.filter(run => will_do(run))
-    if not links.is_empty() { return links }
-    runs = runs
-      .flat_map(run => heights.map(height => run + [height]))
-      .filter(run => run.all(height => room.fits(height)))
-      .filter(run => can_juggle(before.balls, before.throws + run))
-  }
-
-  []
-}
-
-pub fn effort(link: [Height]) -> Int { link.sum(height => height * height) }
 
 test "the links are the gentlest of the shortest" (first: [u8; 5], second: [u8; 9], is_low: Bool) {
   room = Room { tempo: if is_low { 180 } else { 230 } }

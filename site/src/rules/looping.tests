@@ -1,4 +1,4 @@
-import ./notation { written }
+import ./samples { written }
 
 // These keep their ids, as they do when only links or repeats are changed.
 fn fate_of(start: Int, end: Int, before: Str, after: Str) -> Fate {

@@ -1,7 +1,7 @@
 import ./flight { peak_mm }
-import ./links { steady, wander }
 import ./room { Tempo }
 import ./routine { Span }
+import ./samples { steady, wander }
 import ./show { looped, once_through }
 import ./timing { accept }
 

@@ -1,7 +1,4 @@
-// The routine that's written here, for tests to start from.
-pub fn written(text: Str, balls: Balls = 3) -> Routine {
-  read_routine(balls, text) else panic("{text} isn't a routine")
-}
+import ./samples { written }
 
 expect written("3x2 4_51x2").throws() == [3, 3, 4, 5, 1, 5, 1]
 expect written("").clips.is_empty()

@@ -1,10 +1,9 @@
 import random
 import ./advice { height_needed, links_into }
-import ./flight { is_out_of_reach, plain_fits, plain_has_spare, plain_peak_mm, plain_tempos }
-import ./notation { write_routine, written }
-import ./search { any_routine }
-
-const bedroom = Room {}
+import ./flight { is_out_of_reach }
+import ./notation { write_routine }
+import ./plain { plain_fits, plain_has_spare, plain_peak_mm, plain_tempos }
+import ./samples { any_routine, bedroom, written }
 
 fn summary(offer: Offer) -> Text {
   "{write_routine(offer.routine)}, {offer.room.tempo}{if offer.room.is_kneeling { ", kneeling" } else { "" }}"
@@ -92,7 +91,8 @@ fn plain_least(now: Offer, clips: [Int], will_do: fn(Offer) -> Bool) -> List<Off
   []
 }
 
-// The ticket's three ways to speed up, in its own words.
+// The pattern with the first hit is sped up alone, or with those that its hits fly through, or else
+// the room's tempo is raised until nothing hits.
 fn plain_speedups(now: Offer) -> List<Offer> {
   throws = now.routine.throws()
   clip_of = List

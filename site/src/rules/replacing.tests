@@ -1,4 +1,5 @@
-import ./notation { write_routine, written }
+import ./notation { write_routine }
+import ./samples { written }
 
 // The list after each of these routines has been replaced by a cascade.
 fn after_replacing(routines: [Routine]) -> List<Text> {

@@ -1,4 +1,5 @@
-import ./notation { write_routine, written }
+import ./notation { write_routine }
+import ./samples { written }
 
 test "each beat belongs to one clip, and a link belongs to the clip that it leads into" {
   routine = written("3x2 4_51x2 2_3x1")

@@ -2,31 +2,13 @@
 // height of ceiling.
 import random
 import ./advice { height_needed, links_into, lower_links }
-import ./flight { plain_fits, plain_tempos }
-import ./links { steady, steady_links }
 import ./pattern { is_pattern }
+import ./plain { Due, due_after, plain_fits, plain_tempos, plain_throw, plain_throws }
 import ./room { Tempo }
 import ./routine { Routine, Span }
+import ./samples { any_routine, any_throws, steady, steady_links }
 import ./show { looped }
 import ./timing { Balls, accept }
-
-// How many beats from now each ball is due, in order.
-type Due = List<Int>
-
-fn plain_throw(due: Due, height: Int) -> Due? {
-  if due.has(0) != (height > 0) or (height > 0 and due.has(height)) { return none }
-  due.map(beat => if beat == 0 { height - 1 } else { beat - 1 }).sorted()
-}
-
-fn plain_throws(start: Due, throws: [Height]) -> Due? {
-  var due = start
-  for height in throws { due = try plain_throw(due, height) }
-  due
-}
-
-fn due_after(balls: Balls, throws: [Height]) -> Due {
-  plain_throws(List.filled_by(balls, ball => ball), throws) else panic("that can't be juggled")
-}
 
 // The length of a run of throws, and the sum of their squares.
 data Cost { beats: Int, effort: Int }
@@ -75,19 +57,6 @@ fn room_up_to(highest: Int) -> Room {
   }
 
   panic("no room stops at {highest}")
-}
-
-// Sixteen throws that can be juggled. Most routines fit the room, and the rest may go to any
-// height.
-fn any_throws(balls: Balls, highest: Int, edit rng: random.Rng) -> List<Height> {
-  reach = if rng.below(3) == 0 { max_height } else { max(highest, balls) }
-  var throws = List<Height>()
-  while throws.size < 16 {
-    height = Height(rng.below(reach + 1))
-    if plain_throw(due_after(balls, throws), height) is not none { throws.push(height) }
-  }
-
-  throws
 }
 
 test "the links are the gentlest of the shortest, with any balls under any ceiling" (seed: u32) {
@@ -210,21 +179,6 @@ fn plain_costs_through(
   }
 
   []
-}
-
-// Throws that can be juggled, cut into short clips, most of which have their own tempo.
-pub fn any_routine(balls: Balls, edit rng: random.Rng) -> Routine {
-  throws = any_throws(balls, balls + 3, edit rng)
-  var routine = Routine { balls }
-  while routine.size() < throws.size {
-    start = routine.size()
-    routine.add(throws[start..min(start + 1 + rng.below(3), throws.size)], 1)
-    if rng.below(4) > 0 {
-      routine.clips[routine.clips.size - 1].tempo = 120 + rng.below(281)
-    }
-  }
-
-  routine
 }
 
 test "through any tempos, the links are the gentlest of the shortest that fit in the track" (

@@ -1,7 +1,7 @@
-import ./links { effort, plain_runs, steady, wander }
 import ./pattern { repeated }
+import ./plain { effort, plain_runs }
+import ./samples { bedroom, steady, wander }
 
-const bedroom = Room {}
 const performed = accept(3, [3, 3, 4, 5, 1, 5, 1, 2, 3])
 
 fn lap_of(start: Int, end: Int, room: Room = bedroom) -> List<Height>? {

@@ -25,7 +25,7 @@ fn Tagged.beats(self, at: Int) -> (Int, Int) { (@sizes[..at].sum() + 1, @sizes[.
 
 type Outcome = follows | stays | ends
 
-// The ticket's rules. The Bool is true if she has to start again.
+// What README.md says becomes of a loop. The Bool is true if she has to start again.
 fn expected_loop(
   looped: (Int, Int),
   before: Tagged,

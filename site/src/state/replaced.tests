@@ -17,7 +17,7 @@ fn saved_routine(tab: BrowserTab, balls: Balls) -> Written {
 
 fn Written.name(self) -> Text { entry(@text, balls: @balls) }
 
-// The rule for what's kept, in the tickets' words. Clearing is like opening an empty track.
+// README.md's rule for what's kept. Clearing is like opening an empty track.
 fn note_opening(edit kept: List<Written>, own: Written, incoming: Written) {
   is_starter = own.text == write_routine(starter(own.balls))
   if own.text != "" and not is_starter and own != incoming and not kept.has(own) {
