@@ -1,5 +1,5 @@
 import test_tabs { BoundingBox, BrowserTab, css, open_tab, wait }
-import ./testing { open_with, position }
+import ./testing { open_with, pick, position, throw_on }
 
 with test_tabs
 
@@ -158,7 +158,7 @@ test "picking a number doesn't move the timeline, and the longest note on a loop
   top = tab.bounding_box(css("#timeline")).y
   tab.click("Beat 11: 4")
   expect tab.bounding_box(css("#timeline")).y == top
-  tab.press_in(css("#beat-6"), "o")
+  tab.press_in(throw_on(7), "o")
   expect tab.has_text(css(".loop-note"), "with 2 to link back, but beat 6 hits")
   desk = tab.bounding_box(css(".desk"))
   expect desk.y + desk.height <= 640.0
@@ -169,23 +169,23 @@ test "picking a number doesn't move the timeline, and the longest note on a loop
 test "a laptop's window cuts nothing off, whatever the reports and the loop have to say" {
   set_time_limit(120s)
   (routine, tempo, looped) = each(
-    ("3x40", 230, 0),
-    ("3x6 51x2 612x2", 230, 6),
-    ("3x2 6_31x1 51x2 3x2 60x2 3x2 711x2 3x30", 230, 2),
-    ("3x2 6_31x1 51x2 3x2 60x2 441x2", 180, 2),
-    ("3x2 53_1x1 3x3 51x2", 170, 2),
-    ("3x2 5_31x1 3x3 711x2", 195, 2),
-    ("3x4 711x2 f1x1", 150, 4),
-    ("4_51x1 2_3x2", 150, 4),
-    ("3x3 43x1 9x1", 230, 3),
-    ("63_60x1 3x1@290 0_522x1 60x1 42x1 51x1@230", 200, 2),
-    ("3x4 4440x1@120 0x1 9x1", 150, 4),
-    ("3x2 4_51x1@120 2_3x30", 400, 2),
+    ("3x40", 230, 1),
+    ("3x6 51x2 612x2", 230, 7),
+    ("3x2 6_31x1 51x2 3x2 60x2 3x2 711x2 3x30", 230, 3),
+    ("3x2 6_31x1 51x2 3x2 60x2 441x2", 180, 3),
+    ("3x2 53_1x1 3x3 51x2", 170, 3),
+    ("3x2 5_31x1 3x3 711x2", 195, 3),
+    ("3x4 711x2 f1x1", 150, 5),
+    ("4_51x1 2_3x2", 150, 5),
+    ("3x3 43x1 9x1", 230, 4),
+    ("63_60x1 3x1@290 0_522x1 60x1 42x1 51x1@230", 200, 3),
+    ("3x4 4440x1@120 0x1 9x1", 150, 5),
+    ("3x2 4_51x1@120 2_3x30", 400, 3),
   )
 
   tab = open_with(routine)
   tab.type("Tempo", "{tempo}")
-  tab.click(css("#beat-{looped}"))
+  pick(tab, looped)
   for is_looping in [false, true] {
     if is_looping { tab.click("Loop this pattern") }
     for (width, height) in [(1366, 640), (1280, 640), (1366, 768), (1536, 730), (1920, 1000)] {

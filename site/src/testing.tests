@@ -1,4 +1,4 @@
-// Helpers for the page's tests.
+// Helpers for the page's tests. Beats count from 1 here, as they do for her.
 import json
 import test_tabs { BrowserTab, css, open_tab }
 import ./rules/notation { write_routine }
@@ -32,6 +32,16 @@ pub fn saved_text(tab: BrowserTab) -> Text {
 
 // The numbers along the timeline.
 pub fn throws(tab: BrowserTab) -> Text { tab.texts(css(".throw b")).join("") }
+
+// The target for one of those numbers.
+pub fn throw_on(beat: Int) -> Text { css("#beat-{beat - 1}") }
+
+pub fn pick(tab: BrowserTab, beat: Int) { tab.click(throw_on(beat)) }
+
+pub fn loop_beats(tab: BrowserTab, first: Int, last: Int) {
+  tab.press_in(throw_on(first), "i")
+  tab.press_in(throw_on(last), "o")
+}
 
 pub fn position(tab: BrowserTab) -> Text { tab.texts(css(".position")).join("") }
 

@@ -1,6 +1,6 @@
 import random
-import test_tabs { BrowserTab, css, open_tab }
-import ../testing { open_with, saved_text, throws }
+import test_tabs { BrowserTab, open_tab }
+import ../testing { open_with, pick, saved_text, throws }
 
 with test_tabs
 
@@ -18,7 +18,7 @@ test "every way of growing a routine can reach 600 beats, and none can pass it" 
   excess = each(0, 1)
   size = 600 - added + excess
   tab = open_with("{start} 3x{size - beats}")
-  tab.click(css("#beat-0"))
+  pick(tab, 1)
   tab.click(button)
   expect throws(tab).size == if excess == 0 { 600 } else { size }
   expect tab.is_visible("A routine can have up to 600 beats.") == (excess == 1)
@@ -30,7 +30,7 @@ test "a routine that was saved too long opens, and only takes edits that bring i
   tab.store(:local, "notebook", `{"balls":3,"routines":[{"balls":3,"clips":` + clips + "}]}")
   tab.reload()
   expect throws(tab).size == 602
-  tab.click(css("#beat-0"))
+  pick(tab, 1)
   tab.press_in("Pattern's tempo", "right")
   expect saved_text(tab) == "42x301" and tab.value("Pattern's tempo") == "230"
   expect tab.is_visible("A routine can have up to 600 beats.") and tab.is_disabled("Undo")
@@ -49,7 +49,7 @@ fn try_an_edit(tab: BrowserTab, balls: Int, edit rng: random.Rng) {
   }
 
   beat = rng.below(before.size)
-  tab.click(css("#beat-{beat}"))
+  pick(tab, beat + 1)
   tab.press(if rng.below(3) == 0 { "delete" } else { before[beat..beat + 1] })
 }
 

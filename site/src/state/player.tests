@@ -1,7 +1,9 @@
 import random
 import test_tabs { BrowserTab, css }
 import ../rules/notation { write_routine }
-import ../testing { entry, notebook, open_entry, open_shared, open_with, position }
+import ../testing {
+  entry, loop_beats, notebook, open_entry, open_shared, open_with, position, throw_on,
+}
 
 with test_tabs
 
@@ -52,7 +54,7 @@ fn try_an_edit(
   edit rng: random.Rng,
 ) -> Outcome {
   at = rng.below(track.sizes.size)
-  first_beat = css("#beat-{track.beats(at).0 - 1}")
+  first_beat = throw_on(track.beats(at).0)
   unused = 1000 * (1 + rng.below(1_000_000))
   tab.click(first_beat)
   match rng.below(11) {
@@ -95,8 +97,7 @@ fn try_an_edit(
 
 fn start_a_loop(tab: BrowserTab, track: Tagged, edit rng: random.Rng) {
   (first, last) = track.beats(rng.below(track.sizes.size))
-  tab.press_in(css("#beat-{first - 1}"), "i")
-  tab.press_in(css("#beat-{if rng.below(4) == 0 { first - 1 } else { last - 1 }}"), "o")
+  loop_beats(tab, first, if rng.below(4) == 0 { first } else { last })
 }
 
 test "no edit, Undo or Redo leaves a loop on another pattern's throws" {

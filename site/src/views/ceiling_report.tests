@@ -1,9 +1,16 @@
 import test_tabs { BrowserTab, css, open_tab }
-import ../testing { open_with, saved_text, throws }
+import ../testing { open_with, pick, saved_text, throws }
 
 with test_tabs
 
 fn report(tab: BrowserTab) -> List<Text> { tab.texts(css(".report.ceiling :is(h2, p, button)")) }
+fn offers(tab: BrowserTab) -> List<Text> { tab.texts(css(".report.ceiling button")) }
+
+// The one throw that's marked as too high.
+fn only_hit(tab: BrowserTab) -> Text {
+  expect tab.count(css(".throw.too-high")) == 1
+  tab.name_of(css(".throw.too-high"))
+}
 
 // At 230 a minute a 5 flies for 0.965 s and rises 1.142 m, from hands at 0.96 m. The top of the
 // ball is 0.045 m higher, at 2.147 m.
@@ -100,7 +107,7 @@ test "a throw just before a slower pattern goes higher" {
     "Raise the tempo to 252",
     "Kneel down",
   ]
-  expect tab.count(css(".throw.too-high")) == 1 and tab.count(css("#beat-3.too-high")) == 1
+  expect only_hit(tab) == "Beat 4: 5"
   expect tab.count(css(".arc.too-high")) == 1
 }
 
@@ -122,7 +129,7 @@ test "a pattern is sped up alone, or less along with the one that its hit flies 
   expect report(tab)[1] == "The highest throw, 6, has less than 1 cm to spare."
   tab.click("Beat 8: 6")
   tab.type("Pattern's tempo", "288")
-  expect tab.count(css(".throw.too-high")) == 1 and tab.count(css("#beat-10.too-high")) == 1
+  expect only_hit(tab) == "Beat 11: 6"
 
   for _ in 0..2 { tab.click("Undo") }
   tab.click("Speed up 2 patterns to 265")
@@ -155,11 +162,6 @@ test "she isn't told that the highest throw is beyond help if it's another that 
     "No tempo is fast enough for a throw of a in this room.",
   ]
 }
-
-fn offers(tab: BrowserTab) -> List<Text> { tab.texts(css(".report.ceiling button")) }
-
-// Beats count from 1 here, as they do for her.
-fn pick(tab: BrowserTab, beat: Int) { tab.click(css("#beat-{beat - 1}")) }
 
 fn offers_on(routine: Str, beat: Int) -> List<Text> {
   tab = open_with(routine)

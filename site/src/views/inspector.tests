@@ -1,6 +1,6 @@
 import random
 import test_tabs { BrowserTab, css, open_tab }
-import ../testing { clips, open_with, position, saved_text, throws }
+import ../testing { clips, loop_beats, open_with, pick, position, saved_text, throw_on, throws }
 
 with test_tabs
 
@@ -72,9 +72,9 @@ test "a clip is dragged along the track, with its link" {
 
 test "each clip lies over its own beats" {
   tab = open_with("3x1 441x2 4_51x2")
-  for (clip, beat) in [(2, 1), (3, 7)] {
+  for (clip, beat) in [(2, 2), (3, 8)] {
     left = tab.bounding_box(css(".track li:nth-child({clip}) .clip")).x
-    expect left == tab.bounding_box(css("#beat-{beat}")).x
+    expect left == tab.bounding_box(throw_on(beat)).x
   }
 }
 
@@ -199,8 +199,7 @@ test "Undo can't wipe out what another tab did during a drag of a tempo" {
 test "a change of tempo leaves any loop on its beats, and her on hers" {
   tab = open_with("3x6 441x2")
   (first, last) = each((7, 12), (5, 9))
-  tab.press_in(css("#beat-{first - 1}"), "i")
-  tab.press_in(css("#beat-{last - 1}"), "o")
+  loop_beats(tab, first, last)
   tab.click("Next beat")
   note = tab.texts(css(".loop-note"))
   tab.type("Pattern's tempo", "300")
@@ -298,7 +297,7 @@ test "each press that changes a tempo is exactly one step for Undo, wherever the
   var versions: List<Text> = [saved_text(tab)]
   for turn in 0..10 {
     match rng.below(5) {
-      0 => tab.click(css("#beat-{rng.below(12)}"))
+      0 => pick(tab, 1 + rng.below(12))
       1 => tab.focus(["Tempo", "Pattern's beats a minute", "Duplicate"][rng.below(3)])
       // A tempo that's typed and then left is a step of its own.
       2 => {

@@ -1,5 +1,5 @@
 import test_tabs { css }
-import ../testing { open_with, position, throws }
+import ../testing { open_with, position, throw_on, throws }
 
 with test_tabs
 
@@ -64,11 +64,11 @@ test "keys loop beats that cross from one pattern into the next" {
 test "any beats can be looped by keys, whichever end is marked first and whatever was looping" {
   tab = open_with("3x5")
   is_start_first = each(true, false)
-  for first in 0..5 {
-    for last in first..5 {
+  for first in 1..=5 {
+    for last in first..=5 {
       marks = if is_start_first { [(first, "i"), (last, "o")] } else { [(last, "o"), (first, "i")] }
-      for (beat, key) in marks { tab.press_in(css("#beat-{beat}"), key) }
-      beats = if first == last { "beat {first + 1}" } else { "beats {first + 1} to {last + 1}" }
+      for (beat, key) in marks { tab.press_in(throw_on(beat), key) }
+      beats = if first == last { "beat {first}" } else { "beats {first} to {last}" }
       expect tab.texts(css(".loop-note")) == ["Looping {beats}"]
     }
   }

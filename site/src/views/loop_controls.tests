@@ -1,6 +1,9 @@
 import random
 import test_tabs { BrowserTab, css, open_tab, wait }
-import ../testing { delete_entry, entry, open_entry, open_shared, open_with, position, throws }
+import ../testing {
+  delete_entry, entry, loop_beats, open_entry, open_shared, open_with, pick, position, throw_on,
+  throws,
+}
 
 with test_tabs
 
@@ -51,11 +54,6 @@ test "a loop whose way back would hit the ceiling jumps back instead" {
   expect position(tab) == "Beat 4 of 6"
   tab.type("Tempo", "230")
   expect note(tab) == "Looping beats 4 to 6, with 4 to link back"
-}
-
-fn loop_beats(tab: BrowserTab, first: Int, last: Int) {
-  tab.press_in(css("#beat-{first - 1}"), "i")
-  tab.press_in(css("#beat-{last - 1}"), "o")
 }
 
 test "the way back has the tempo of the loop's first beat" {
@@ -124,7 +122,7 @@ test "steps go through a loop's beats in order, whatever the tempo does between 
   (first, last) = each((1, 3), (4, 6), (7, 10), (11, 15))
   var rng = random.new(first)
   tab = open_with("4_51x1 2_3x2 45_60x1 12_3x3")
-  tab.click(css("#beat-{first - 1}"))
+  pick(tab, first)
   tab.click("Loop this pattern")
   for step in 0..16 {
     expected = "Beat {first + step % (last - first + 1)} of 15"
@@ -162,7 +160,7 @@ test "a drag along the ruler loops those beats, and a click beyond them goes the
   tab.pointer_up()
   expect note(tab) == "Looping beats 3 to 7"
   band = tab.bounding_box(css(".loop-band"))
-  expect band.x == tab.bounding_box(css("#beat-2")).x and band.width == 190.0
+  expect band.x == tab.bounding_box(throw_on(3)).x and band.width == 190.0
 
   point_at_beat(tab, 10)
   tab.pointer_down()
@@ -189,12 +187,10 @@ test "a loop ends when another tab changes the routine" {
   expect note(tab) == ""
 }
 
-fn pick(tab: BrowserTab, number: Int) { tab.click(css("#beat-{number - 1}")) }
-
 // Opens a routine, and loops the pattern that this beat is in.
-fn looping(routine: Str, number: Int) -> BrowserTab {
+fn looping(routine: Str, beat: Int) -> BrowserTab {
   tab = open_with(routine)
-  pick(tab, number)
+  pick(tab, beat)
   tab.click("Loop this pattern")
   tab
 }
@@ -232,8 +228,7 @@ test "a loop takes in its pattern's new link, and she starts again there" {
 test "a loop ends when another routine is opened, even one that's just as long" {
   tab = open_with("3x16")
   open_shared(tab, "3x6 441x2 3x4")
-  tab.press_in(css("#beat-4"), "i")
-  tab.press_in(css("#beat-8"), "o")
+  loop_beats(tab, 5, 9)
   expect note(tab) == "Looping beats 5 to 9"
   drag_half_box_to_front(tab)
   expect note(tab) == ""

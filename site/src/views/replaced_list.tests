@@ -1,6 +1,6 @@
 import test_tabs { BrowserTab, css, open_tab }
 import ../testing {
-  delete_entry, entry, open_entry, open_shared, open_with, replaced, saved_text, throws,
+  delete_entry, entry, open_entry, open_shared, open_with, pick, replaced, saved_text, throws,
 }
 
 with test_tabs
@@ -193,7 +193,7 @@ test "clearing an unchanged starter adds no entry, and nor does removing pattern
   expect throws(tab) == "" and replaced(tab).is_empty()
   for pattern in ["3", "441"] { tab.click("Add {pattern}") }
   for _ in 0..2 {
-    tab.click(css("#beat-0"))
+    pick(tab, 1)
     tab.click("Remove")
   }
 

@@ -1,5 +1,5 @@
 import test_tabs { css, open_tab, wait }
-import ../testing { open_with, throws }
+import ../testing { open_with, throw_on, throws }
 
 with test_tabs
 
@@ -24,11 +24,11 @@ test "the timeline follows the playhead, unless it's been scrolled away" {
   tab.set_frame_rate(20)
   wait(4s)
   expect 0.0 < tab.bounding_box(css(".playhead")).x < 390.0
-  expect tab.bounding_box(css("#beat-0")).x < 0.0
+  expect tab.bounding_box(throw_on(1)).x < 0.0
   tab.scroll_by(css("#timeline"), -1000.0, 0.0)
   tab.hover(css(".position"))
   wait(1s)
-  expect tab.bounding_box(css("#beat-0")).x > 0.0
+  expect tab.bounding_box(throw_on(1)).x > 0.0
 }
 
 // The sky's 104 pixels stand for 4.9 beats of flight. A 5 flies for 3.7, and a throw that just
@@ -54,7 +54,7 @@ test "the timeline stays put while the selected throw is in sight" {
   tab.click("Beat 1: 3")
   tab.click("Play")
   wait(4s)
-  expect tab.bounding_box(css("#beat-0")).x > 0.0 and tab.bounding_box(css(".playhead")).x > 390.0
+  expect tab.bounding_box(throw_on(1)).x > 0.0 and tab.bounding_box(css(".playhead")).x > 390.0
 }
 
 test "the playhead stays in sight when the reports are beside the timeline" {

@@ -1,19 +1,19 @@
 import random
 import test_tabs { BrowserTab, css }
-import ../testing { open_with, saved_text }
+import ../testing { open_with, saved_text, throw_on }
 
 with test_tabs
 
 fn is_picked(tab: BrowserTab, beat: Int) -> Bool {
-  tab.attribute(css("#beat-{beat}"), "aria-pressed") == "true"
+  tab.attribute(throw_on(beat), "aria-pressed") == "true"
 }
 
 test "a click or a tap on a pattern's grip picks it, and the next one moves nothing" {
   tab = open_with("3x2 4x1 2x1 3x4")
   is_finger = each(true, false)
   for (target, beat) in [
-    (css("li:nth-child(2) button[aria-label^=Move]"), 2),
-    (css(".clip .name"), 4),
+    (css("li:nth-child(2) button[aria-label^=Move]"), 3),
+    (css(".clip .name"), 5),
   ] {
     if is_finger { tab.tap(target) } else { tab.click(target) }
     expect saved_text(tab) == "3x2 4x1 2x1 3x4" and tab.is_disabled("Undo")
@@ -22,7 +22,7 @@ test "a click or a tap on a pattern's grip picks it, and the next one moves noth
 }
 
 const patterns: List<Text> = ["3x2@200", "4x1", "2x1", "4_51x1", "2_3x3"]
-const first_beats: List<Int> = [0, 2, 3, 5, 8]
+const first_beats: List<Int> = [1, 3, 4, 6, 9]
 
 fn grip(index: Int) -> Text { css(".track li:nth-child({index + 1}) button") }
 
@@ -77,7 +77,7 @@ test "a pattern is still moved by its grip, with a mouse, a finger or the keys" 
     }
   }
 
-  expect saved_text(tab) == "3x2 2x1 3x4 4x1" and is_picked(tab, 7)
+  expect saved_text(tab) == "3x2 2x1 3x4 4x1" and is_picked(tab, 8)
   tab.click("Undo")
   expect saved_text(tab) == "3x2 4x1 2x1 3x4" and tab.is_disabled("Undo")
 }
