@@ -1,76 +1,60 @@
 import random
 import test_tabs { BrowserTab, css, open_tab }
+import ../pointing { Spot, finger, mouse, on_dot }
 import ../testing { clips, open_with, saved_text, throws }
 
 with test_tabs
 
-// Moves the pointer to the line of landings, at a beat that's counted from 0.
-fn point_at_beat(tab: BrowserTab, beat: Int) {
-  tab.point_at(css("#arcs"), 38.0 * F64(beat) + 19.0, 106.0)
-}
-
-fn hold_landing(tab: BrowserTab, from: Int, to: Int) {
-  point_at_beat(tab, from)
-  tab.pointer_down()
-  point_at_beat(tab, to)
-}
-
 test "dragging a landing shows the swap, and dropping it makes it as one step" {
   tab = open_with("3x8")
-  hold_landing(tab, 5, 6)
+  mouse.hold(tab, [on_dot(6), on_dot(7)])
   expect throws(tab) == "33423333" and clips(tab) == ["3 × 8"]
-  point_at_beat(tab, 7)
+  mouse.move_to(tab, on_dot(8))
   expect throws(tab) == "33531333"
-  tab.pointer_up()
+  mouse.let_go(tab)
   expect clips(tab) == ["3 × 2", "531", "3 × 3"]
   expect tab.texts(css(".throw[aria-pressed=true] b")) == ["5"]
   tab.click("Undo")
   expect clips(tab) == ["3 × 8"] and tab.is_disabled("Undo")
 }
 
-// The throw on beat 2 can land anywhere from beat 3, where the first thrown ball lands, to beat 8.
+// The throw on beat 3 can land anywhere from beat 4, where the first thrown ball lands, to beat 9.
 test "the beats that a landing can go to are marked, and a drop elsewhere does nothing" {
   tab = open_with("3x12")
-  hold_landing(tab, 5, 9)
+  mouse.hold(tab, [on_dot(6), on_dot(10)])
   expect tab.count(css(".choice")) == 6
   expect tab.attribute(css(".choice:last-of-type"), "cx") == "323"
-  tab.pointer_up()
+  mouse.let_go(tab)
   expect clips(tab) == ["3 × 12"] and tab.count(css(".choice")) == 0
 }
 
 test "Escape puts a landing back" {
   tab = open_with("3x8")
-  hold_landing(tab, 5, 7)
+  mouse.hold(tab, [on_dot(6), on_dot(8)])
   tab.press("escape")
   expect throws(tab) == "33333333"
-  tab.pointer_up()
+  mouse.let_go(tab)
   expect tab.is_disabled("Undo")
 }
 
 test "a drag ends if another tab changes the routine" {
   tab = open_with("3x8")
   other = open_tab("/")
-  hold_landing(tab, 9, 10)
+  mouse.hold(tab, [on_dot(10), on_dot(11)])
   other.click("Clear the track")
-  tab.pointer_up()
+  mouse.let_go(tab)
   expect throws(tab) == "" and tab.count(css(".choice")) == 0
 }
 
 test "a finger drags a landing too" {
   tab = open_with("3x8")
-  tab.finger_down(css("#arcs"), 209.0, 106.0)
-  tab.finger_move(css("#arcs"), 230.0, 106.0)
-  tab.finger_move(css("#arcs"), 247.0, 106.0)
-  tab.finger_up()
+  finger.drag(tab, [on_dot(6), Spot { ..on_dot(7), x: 230.0 }, on_dot(7)])
   expect throws(tab) == "33423333"
 }
 
 test "of two balls that land together, the top one can be dragged to the hand that has none" {
   tab = open_with("4x1 3x5")
-  tab.point_at(css("#arcs"), 171.0, 91.0)
-  tab.pointer_down()
-  point_at_beat(tab, 3)
-  tab.pointer_up()
+  mouse.drag(tab, [Spot { ..on_dot(5), y: 91.0 }, on_dot(4)])
   expect throws(tab) == "423333" and tab.count(css(".faulty")) == 0
 }
 
@@ -84,17 +68,7 @@ test "of two balls that land together, the one whose dot she presses is the one 
     (91.0, "3x4 4x1 3x1 50x1 51x1"),
   )
 
-  if each(true, false) {
-    tab.finger_down(css("#arcs"), 323.0, y)
-    tab.finger_move(css("#arcs"), 285.0, 106.0)
-    tab.finger_up()
-  } else {
-    tab.point_at(css("#arcs"), 323.0, y)
-    tab.pointer_down()
-    point_at_beat(tab, 7)
-    tab.pointer_up()
-  }
-
+  each(finger, mouse).drag(tab, [Spot { ..on_dot(9), y }, on_dot(8)])
   expect saved_text(tab) == expected
 }
 
@@ -111,19 +85,11 @@ test "a press on or near any dot takes the landing whose dot is nearest, however
   (seed, countdown) = each((1, "33333321"), (2, "33654321"), (3, "87654321"))
   var rng = random.new(seed)
   tab = open_with("{countdown}{List.filled_by(6, _ => "{1 + rng.below(4)}").join("")}x1")
-  is_finger = each(true, false)
+  pointer = each(finger, mouse)
   drawn = dots(tab)
   for (dot_x, dot_y) in drawn {
     (x, y) = (dot_x + F64(rng.below(19) - 9), max(dot_y + F64(rng.below(19) - 9), 1.0))
-    if is_finger {
-      tab.finger_down(css("#arcs"), x, y)
-      tab.finger_up()
-    } else {
-      tab.point_at(css("#arcs"), x, y)
-      tab.pointer_down()
-      tab.pointer_up()
-    }
-
+    pointer.press(tab, Spot { target: css("#arcs"), x, y })
     distances = drawn.map(dot => (dot.0 - x).hypot(dot.1 - y))
     nearest = distances.find(distances.min() else 0.0) else panic("there are no dots")
     expect tab.attribute(css(".landing.selected"), "id") == "landing-{nearest}"
@@ -133,6 +99,6 @@ test "a press on or near any dot takes the landing whose dot is nearest, however
 test "the dot that lights up under the mouse is the one that a press would take" {
   tab = open_with("3x6 51x2")
   (y, id) = each((100.0, "landing-5"), (97.0, "landing-7"))
-  tab.point_at(css("#arcs"), 323.0, y)
+  mouse.move_to(tab, Spot { ..on_dot(9), y })
   expect tab.attribute(css(".landings:hover .nearest"), "id") == id
 }

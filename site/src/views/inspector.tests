@@ -1,5 +1,6 @@
 import random
 import test_tabs { BrowserTab, css, open_tab }
+import ../pointing { finger, mouse, on_tempo }
 import ../testing { clips, loop_beats, open_with, pick, position, saved_text, throw_on, throws }
 
 with test_tabs
@@ -144,28 +145,19 @@ test "a typed tempo that's not a whole number in range changes nothing" {
   expect saved_text(tab) == "3x6@150" and tab.is_disabled("Undo")
 }
 
-// Presses the slider at the first of these places, and drags it through the rest.
-fn hold_tempo(tab: BrowserTab, places: [F64]) {
-  tab.point_at("Pattern's tempo", places[0], 12.0)
-  tab.pointer_down()
-  for x in places[1..] { tab.point_at("Pattern's tempo", x, 12.0) }
-}
-
 test "each drag of a tempo is one step for Undo, however long, and she sees it as it goes" {
   tab = open_with("3x6 441x2")
   tab.click("Beat 1: 3")
-  hold_tempo(tab, [40.0, 60.0, 20.0, 1.0])
+  mouse.hold(tab, [40.0, 60.0, 20.0, 1.0].map(on_tempo))
   expect tab.texts(css(".own-tempo")) == ["@120"]
-  tab.pointer_up()
-  hold_tempo(tab, [30.0, 50.0, 95.0])
-  tab.pointer_up()
+  mouse.let_go(tab)
+  mouse.drag(tab, [30.0, 50.0, 95.0].map(on_tempo))
   expect saved_text(tab) == "3x6@400 441x2"
   tab.click("Undo")
   expect saved_text(tab) == "3x6@120 441x2"
 
   // A drag that ends where it began is no step, and doesn't cost her the Redo.
-  hold_tempo(tab, [1.0, 50.0, 1.0])
-  tab.pointer_up()
+  mouse.drag(tab, [1.0, 50.0, 1.0].map(on_tempo))
   tab.click("Undo")
   expect saved_text(tab) == "3x6 441x2" and tab.is_disabled("Undo")
   for _ in 0..2 { tab.click("Redo") }
@@ -175,12 +167,11 @@ test "each drag of a tempo is one step for Undo, however long, and she sees it a
 test "a drag of a tempo that's cut short is still a step of its own" {
   tab = open_with("3x6 441x2")
   tab.click("Beat 1: 3")
-  hold_tempo(tab, [40.0, 1.0])
+  mouse.hold(tab, [40.0, 1.0].map(on_tempo))
   tab.press("escape")
-  tab.pointer_up()
+  mouse.let_go(tab)
   tab.click("Beat 7: 4")
-  hold_tempo(tab, [40.0, 95.0])
-  tab.pointer_up()
+  mouse.drag(tab, [40.0, 95.0].map(on_tempo))
   expect saved_text(tab) == "3x6@120 441x2@400"
   tab.click("Undo")
   expect saved_text(tab) == "3x6@120 441x2"
@@ -190,9 +181,9 @@ test "Undo can't wipe out what another tab did during a drag of a tempo" {
   tab = open_with("3x6")
   other = open_tab("/")
   tab.click("Beat 1: 3")
-  hold_tempo(tab, [40.0, 1.0])
+  mouse.hold(tab, [40.0, 1.0].map(on_tempo))
   other.click("Add 42")
-  tab.pointer_up()
+  mouse.let_go(tab)
   expect saved_text(tab) == "3x6@120 42x4" and tab.is_disabled("Undo")
 }
 
@@ -251,8 +242,7 @@ test "holding a key on a tempo is one step for Undo, so earlier work can still b
 test "a drag that starts beside the knob is one step for Undo, and two presses of a key are two" {
   tab = open_with("3x6 441x2")
   tab.click("Beat 7: 4")
-  hold_tempo(tab, [60.0, 75.0, 95.0])
-  tab.pointer_up()
+  mouse.drag(tab, [60.0, 75.0, 95.0].map(on_tempo))
   expect saved_text(tab) == "3x6 441x2@400"
   tab.click("Undo")
   expect saved_text(tab) == "3x6 441x2"
@@ -264,7 +254,7 @@ test "a drag that starts beside the knob is one step for Undo, and two presses o
 
 // One press on the slider, by key, mouse or finger. A key that does nothing may come partway.
 fn press_tempo_at_random(tab: BrowserTab, edit rng: random.Rng) {
-  places = List.filled_by(1 + rng.below(3), _ => 2.0 + F64(rng.below(92)))
+  places = List.filled_by(1 + rng.below(3), _ => on_tempo(2.0 + F64(rng.below(92))))
   has_stray_key = rng.below(3) == 0
   match rng.below(3) {
     0 => {
@@ -276,16 +266,12 @@ fn press_tempo_at_random(tab: BrowserTab, edit rng: random.Rng) {
       tab.key_up(key)
     }
     1 => {
-      hold_tempo(tab, places[..1])
+      mouse.hold(tab, places[..1])
       if has_stray_key { tab.press("x") }
-      for x in places[1..] { tab.point_at("Pattern's tempo", x, 12.0) }
-      tab.pointer_up()
+      for place in places[1..] { mouse.move_to(tab, place) }
+      mouse.let_go(tab)
     }
-    else => {
-      tab.finger_down("Pattern's tempo", places[0], 12.0)
-      for x in places[1..] { tab.finger_move("Pattern's tempo", x, 12.0) }
-      tab.finger_up()
-    }
+    else => finger.drag(tab, places)
   }
 }
 
@@ -326,15 +312,7 @@ test "a tempo that's typed just before a drag is a step before the drag's" {
   tab = open_with("3x6")
   tab.click("Beat 1: 3")
   tab.type("Pattern's beats a minute", "150")
-  if each(true, false) {
-    hold_tempo(tab, [60.0, 95.0])
-    tab.pointer_up()
-  } else {
-    tab.finger_down("Pattern's tempo", 60.0, 12.0)
-    tab.finger_move("Pattern's tempo", 95.0, 12.0)
-    tab.finger_up()
-  }
-
+  each(mouse, finger).drag(tab, [60.0, 95.0].map(on_tempo))
   expect tab.value("Pattern's beats a minute") == "400"
   for version in ["3x6@150", "3x6"] {
     tab.click("Undo")

@@ -1,5 +1,6 @@
 import random
 import test_tabs { BrowserTab, css, open_tab, wait }
+import ../pointing { mouse, on_ruler }
 import ../testing {
   delete_entry, entry, loop_beats, open_entry, open_shared, open_with, pick, position, throw_on,
   throws,
@@ -17,10 +18,6 @@ fn positions(tab: BrowserTab, steps: Int) -> List<Text> {
   }
 
   seen
-}
-
-fn point_at_beat(tab: BrowserTab, number: Int) {
-  tab.point_at(css(".ruler"), 38.0 * F64(number) - 19.0, 10.0)
 }
 
 test "the hardest part is looped with its link, and a link back" {
@@ -154,28 +151,21 @@ test "there's nothing to loop on an empty track" {
 
 test "a drag along the ruler loops those beats, and a click beyond them goes there" {
   tab = open_with("3x12")
-  point_at_beat(tab, 7)
-  tab.pointer_down()
-  point_at_beat(tab, 3)
-  tab.pointer_up()
+  mouse.drag(tab, [on_ruler(7), on_ruler(3)])
   expect note(tab) == "Looping beats 3 to 7"
   band = tab.bounding_box(css(".loop-band"))
   expect band.x == tab.bounding_box(throw_on(3)).x and band.width == 190.0
 
-  point_at_beat(tab, 10)
-  tab.pointer_down()
-  tab.pointer_up()
+  mouse.press(tab, on_ruler(10))
   expect note(tab) == "" and position(tab) == "Beat 10 of 12"
 }
 
 test "Escape gives up a drag along the ruler" {
   tab = open_with("3x12")
-  point_at_beat(tab, 2)
-  tab.pointer_down()
-  point_at_beat(tab, 5)
+  mouse.hold(tab, [on_ruler(2), on_ruler(5)])
   expect tab.count(css(".loop-band")) == 1
   tab.press("escape")
-  tab.pointer_up()
+  mouse.let_go(tab)
   expect note(tab) == "" and tab.count(css(".loop-band")) == 0
 }
 
@@ -256,10 +246,7 @@ test "a loop follows past a duplicate, and stays on its beats when a landing is 
 
 test "a loop that's dragged along the ruler follows too, and she stays paused" {
   tab = open_with("3x6 441x2 3x4")
-  point_at_beat(tab, 7)
-  tab.pointer_down()
-  point_at_beat(tab, 12)
-  tab.pointer_up()
+  mouse.drag(tab, [on_ruler(7), on_ruler(12)])
   expect positions(tab, 2) == ["Beat 8 of 16", "Beat 9 of 16"]
   pick(tab, 13)
   tab.click("Fewer repeats")

@@ -1,5 +1,6 @@
 import random
 import test_tabs { BrowserTab, css }
+import ../pointing { Spot, finger, mouse }
 import ../testing { open_with, saved_text, throw_on }
 
 with test_tabs
@@ -43,15 +44,8 @@ test "no run of clicks and taps on the patterns moves one, and each picks the on
     }
 
     (x, y) = (card.x - track.x + across, card.y - track.y + down)
-    if rng.below(2) == 0 {
-      tab.finger_down(css(".track"), x, y)
-      tab.finger_up()
-    } else {
-      tab.point_at(css(".track"), x, y)
-      tab.pointer_down()
-      tab.pointer_up()
-    }
-
+    pointer = if rng.below(2) == 0 { finger } else { mouse }
+    pointer.press(tab, Spot { target: css(".track"), x, y })
     expect saved_text(tab) == patterns.join(" ") and tab.is_disabled("Undo")
     expect is_picked(tab, first_beats[index])
   }
@@ -59,18 +53,11 @@ test "no run of clicks and taps on the patterns moves one, and each picks the on
 
 test "a pattern is still moved by its grip, with a mouse, a finger or the keys" {
   tab = open_with("3x2 4x1 2x1 3x4")
+  start = Spot { target: grip(1), x: 6.0, y: 9.0 }
+  end = Spot { target: css(".track"), x: 295.0, y: 22.0 }
   match each("mouse", "finger", "enter", "space") {
-    "mouse" => {
-      tab.hover(grip(1))
-      tab.pointer_down()
-      for x in [150.0, 295.0] { tab.point_at(css(".track"), x, 22.0) }
-      tab.pointer_up()
-    }
-    "finger" => {
-      tab.finger_down(grip(1), 6.0, 9.0)
-      tab.finger_move(css(".track"), 295.0, 22.0)
-      tab.finger_up()
-    }
+    "mouse" => mouse.drag(tab, [start, Spot { ..end, x: 150.0 }, end])
+    "finger" => finger.drag(tab, [start, end])
     key => {
       tab.press_in(grip(1), key)
       for next in ["right", "right", key] { tab.press(next) }
