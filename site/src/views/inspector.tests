@@ -1,7 +1,7 @@
 import random
 import test_tabs { BrowserTab, css, open_tab }
 import ../pointing { finger, mouse, on_tempo }
-import ../testing { clips, loop_beats, open_with, pick, position, saved_text, throw_on, throws }
+import ../testing { clips, loop_beats, open_with, pick, position, saved_text, throws }
 
 with test_tabs
 
@@ -61,22 +61,6 @@ test "the controls go when Undo takes the selected beat away" {
   expect tab.is_visible("Remove")
   tab.click("Undo")
   expect not tab.is_visible("Remove")
-}
-
-test "a clip is dragged along the track, with its link" {
-  tab = open_with("3x4 441x2 4_51x2")
-  tab.drag(css(".clip b", text: "51"), css(".clip b", text: "3"))
-  expect throws(tab) == "451513333441441"
-  expect tab.texts(css(".clip.selected b")) == ["51"]
-  expect tab.texts(css(".clip.faulty b")) == ["3"]
-}
-
-test "each clip lies over its own beats" {
-  tab = open_with("3x1 441x2 4_51x2")
-  for (clip, beat) in [(2, 2), (3, 8)] {
-    left = tab.bounding_box(css(".track li:nth-child({clip}) .clip")).x
-    expect left == tab.bounding_box(throw_on(beat)).x
-  }
 }
 
 test "a tempo goes to every piece of its pattern, and the track shows it" {

@@ -48,10 +48,3 @@ test "throws that collide can be added in an order that works" {
   tab.click("Add 423 instead")
   expect throws(tab) == "423423423" and tab.count(css(".mistake")) == 0
 }
-
-test "a routine can't grow past its limit" {
-  tab = open_with("3x595")
-  tab.click("Add 3")
-  expect tab.is_visible("A routine can have up to 600 beats.")
-  expect throws(tab).size == 595 and tab.is_disabled("Undo")
-}

@@ -1,9 +1,25 @@
 import random
 import test_tabs { BrowserTab, css }
 import ../pointing { Spot, finger, mouse }
-import ../testing { open_with, saved_text, throw_on }
+import ../testing { open_with, saved_text, throw_on, throws }
 
 with test_tabs
+
+test "each clip lies over its own beats" {
+  tab = open_with("3x1 441x2 4_51x2")
+  for (clip, beat) in [(2, 2), (3, 8)] {
+    left = tab.bounding_box(css(".track li:nth-child({clip}) .clip")).x
+    expect left == tab.bounding_box(throw_on(beat)).x
+  }
+}
+
+test "a clip is dragged along the track, with its link" {
+  tab = open_with("3x4 441x2 4_51x2")
+  tab.drag(css(".clip b", text: "51"), css(".clip b", text: "3"))
+  expect throws(tab) == "451513333441441"
+  expect tab.texts(css(".clip.selected b")) == ["51"]
+  expect tab.texts(css(".clip.faulty b")) == ["3"]
+}
 
 fn is_picked(tab: BrowserTab, beat: Int) -> Bool {
   tab.attribute(throw_on(beat), "aria-pressed") == "true"
