@@ -16,6 +16,7 @@ import ../rules/routine { Repeats, Routine, Throws, max_beats, usual_repeats }
 import ../rules/timing { Balls, Height, accept }
 import ./player
 import ./replaced
+import ./selection
 import ./settings
 
 // A routine, and the kind of step that led to it.
@@ -28,7 +29,6 @@ live saved = storage.slot("notebook", Notebook {}, on.outside_change: follow_oth
 
 // Each routine has its own, so that opening or editing one costs the others nothing.
 var trails = Map<Balls, Trail>()
-var chosen_beat: Int? = none
 
 // The routine as it was when she began to slide a pattern's tempo. Each move is saved, but the
 // whole slide only becomes a step for Undo when she lets go.
@@ -45,27 +45,14 @@ pub live can_undo =
 
 pub live can_redo = @trails.get(@current.balls)?.history.can_redo() else false
 
-// The beat whose throw, and whose clip, the controls act on.
-pub live selected: Size? = if @chosen_beat is some(beat) and 0 <= beat < @throws.size {
-  Size(beat)
-} else {
-  none
-}
-
-pub live selected_clip: Size? = if @selected is some(beat) { @current.clip_at(beat) } else { none }
-
 // In a routine that another tab has changed, Undo would wipe out its work. The beats may now be
 // other throws, too.
 fn follow_other_tab() {
   @trails.retain((balls, trail) => trail.latest.routine == @saved.value.routine_for(balls))
-  @chosen_beat = none
+  selection.clear()
   @before_slide = none
   player.stop_looping()
 }
-
-pub fn select(beat: Int?) { @chosen_beat = beat }
-
-pub fn select_clip(index: Size) { @chosen_beat = @current.pattern_start(index) }
 
 // Makes this the routine, as one step for Undo. It returns false if the routine is too long.
 fn commit(edited: Routine, change: Change) -> ignorable Bool {
@@ -103,7 +90,7 @@ fn open(edited: Routine, change: Change) {
   @saved.change(it => it.open(edited))
   player.follow(before, edited, change)
   if edited.balls != before.balls {
-    @chosen_beat = none
+    selection.clear()
     player.rewind()
   }
 }
@@ -142,7 +129,7 @@ fn supplant(incoming: Routine) -> Bool {
   // since a routine that was saved too long has to open again.
   switch_to(incoming.balls)
   record(incoming, :other)
-  @chosen_beat = none
+  selection.clear()
   player.rewind()
   true
 }
@@ -166,7 +153,7 @@ pub fn add(pattern: Throws) -> ignorable Bool {
   var edited = copy @current
   edited.add(pattern, usual_repeats(pattern))
   if not commit(edited, :other) { return false }
-  select_clip(edited.clips.size - 1)
+  selection.select_clip(edited.clips.size - 1)
   player.cue(edited.span(edited.clips.size - 1).start)
   true
 }
@@ -174,7 +161,7 @@ pub fn add(pattern: Throws) -> ignorable Bool {
 pub fn set_repeats(index: Size, repeats: Int) {
   var edited = copy @current
   edited.clips[index].repeats = Repeats.of(repeats) else return
-  if commit(edited, :clips) { select_clip(index) }
+  if commit(edited, :clips) { selection.select_clip(index) }
 }
 
 pub fn set_tempo(index: Size, tempo: Tempo?) { commit(@current.with_tempo(index, tempo), :throws) }
@@ -193,21 +180,23 @@ pub fn end_slide() {
 pub fn duplicate(index: Size) {
   var edited = copy @current
   edited.duplicate(index)
-  if commit(edited, :clips) { select_clip(index + 1) }
+  if commit(edited, :clips) { selection.select_clip(index + 1) }
 }
 
 pub fn remove(index: Size) {
   var edited = copy @current
   _ = edited.clips.remove(index)
   commit(edited, :clips)
-  @chosen_beat = none
+  selection.clear()
 }
 
 pub fn reorder(move: Move<Int>) {
   var edited = copy @current
   move.apply(edit edited.clips, clip => clip.id)
   commit(edited, :clips)
-  if edited.clips.find_where(clip => clip.id == move.id) is some(index) { select_clip(index) }
+  if edited.clips.find_where(clip => clip.id == move.id) is some(index) {
+    selection.select_clip(index)
+  }
 }
 
 pub fn set_throw(beat: Size, height: Int) {
@@ -227,7 +216,7 @@ pub fn set_link(index: Size, link: [Height]) {
   edited = @current.with_link(index, link)
   if not commit(edited, :clips) { return }
   start = edited.span(index).start
-  @chosen_beat = start
+  selection.select(start)
   if not player.is_looping_a_clip { player.cue(start) }
 }
 

@@ -5,6 +5,7 @@ import ../rules/diagram { beat_at }
 import ../rules/landings { move_landing }
 import ../rules/timing { Height, max_height }
 import ./editor
+import ./selection
 
 // The beat of the throw whose landing is held, and the beat that the pointer is over.
 var held: Size? = none
@@ -57,7 +58,7 @@ fn cancel() {
 
 pub fn press(beat: Size, event: PointerEvent) {
   @drag.begin(beat, event.handle, on_handle: true)
-  editor.select(beat)
+  selection.select(beat)
 }
 
 fn lift(beat: Size) {

@@ -3,6 +3,7 @@ import page
 import ../rules/diagram { Arc, Scale, beat_width, beat_x, scale_for, sky_height }
 import ../state/editor
 import ../state/landing_drag
+import ../state/selection
 import ../state/settings
 
 const ground = sky_height + 2.0
@@ -73,7 +74,7 @@ view Path(arc: Arc, scale: Scale) {
     class.held={arc.height == 2}
     class.faulty={arc.is_faulty}
     class.too-high={arc.is_too_high}
-    class.selected={editor.selected == arc.beat}
+    class.selected={selection.beat == arc.beat}
     d="M {beat_x(F64(arc.beat))} {ground} q {@reach / 2} {-2.0 * scale.rise(arc)} {@reach} 0"
   />
 }
@@ -83,7 +84,7 @@ view Landing(arc: Arc, is_nearest: Bool) {
     id="landing-{arc.beat}"
     class="landing {ball_class(arc)}"
     class.faulty={arc.is_faulty}
-    class.selected={editor.selected == arc.beat}
+    class.selected={selection.beat == arc.beat}
     class.nearest={is_nearest}
     transform="translate({dot_x(arc)} {dot_y(arc)})"
   >

@@ -7,6 +7,7 @@ import ../rules/offers { offer_to_slow, offers_for_hits }
 import ../rules/pattern { symbol }
 import ../rules/timing { Height }
 import ../state/editor
+import ../state/selection
 import ../state/settings
 import ./offer_buttons { OfferButtons }
 import ./timing_report { LinkButtons }
@@ -16,7 +17,7 @@ pub view CeilingReport() {
   live hits = ceiling_hits(settings.current, editor.pace, editor.throws)
   live highest = highest_beat(editor.pace, editor.throws)
   live offers = offers_for_hits(editor.current, settings.current)
-  live slower = if editor.selected_clip is some(index) {
+  live slower = if selection.clip is some(index) {
     offer_to_slow(editor.current, index, settings.current)
   } else {
     none

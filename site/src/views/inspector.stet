@@ -8,13 +8,14 @@ import ../rules/room { Tempo, max_tempo, min_tempo }
 import ../rules/timing { max_height }
 import ../state/editor
 import ../state/player
+import ../state/selection
 import ../state/settings
 import ./controls { IconButton }
 import ./words { beat_number, hand_of }
 
 pub view Inspector() {
   <div class="inspector">
-    if editor.selected is some(beat) and editor.selected_clip is some(index) {
+    if selection.beat is some(beat) and selection.clip is some(index) {
       <ClipControls index={index}/>
       <ThrowControls beat={beat}/>
     } else if editor.throws.is_empty() {

@@ -3,6 +3,7 @@ import widgets/shortcuts { Command, Listener }
 import ../rules/advice { hardest_clip }
 import ../state/editor
 import ../state/player
+import ../state/selection
 import ./help
 import ./loop_controls { toggle_loop }
 
@@ -48,7 +49,7 @@ pub fn press_on_page(key: KeyEvent) {
 
 pub fn press_on_throw(key: KeyEvent, beat: Size) {
   if @throw_listener.press(key, throw_commands) is some(command) {
-    editor.select(beat)
+    selection.select(beat)
     run_on_throw(command, beat)
   } else if not (key.ctrl or key.meta or key.alt) and key.key.parse_digits(10) is some(height) {
     editor.set_throw(beat, height)
@@ -60,10 +61,10 @@ fn run(command: PageAction) {
   match command {
     :play => player.toggle()
     :step(step) => player.step_by(step)
-    :practice => toggle_loop(editor.selected_clip else hardest_clip(editor.current))
+    :practice => toggle_loop(selection.clip else hardest_clip(editor.current))
     :take_back => editor.take_back()
     :do_again => editor.do_again()
-    :deselect => editor.select(none)
+    :deselect => selection.clear()
     :show_help => help.open()
   }
 }
@@ -82,6 +83,6 @@ fn run_on_throw(command: ThrowAction, beat: Size) {
 
 fn go_to(beat: Int) {
   within = beat.clamp(0, editor.throws.size - 1)
-  editor.select(within)
+  selection.select(within)
   Window.focus("beat-{within}")
 }

@@ -4,6 +4,7 @@ import ../rules/pattern { symbol }
 import ../state/editor
 import ../state/landing_drag
 import ../state/player
+import ../state/selection
 import ../state/settings
 import ./arcs { Arcs }
 import ./keys
@@ -38,14 +39,14 @@ pub view Timeline() {
 
     is_working = @is_pointed_at
       or landing_drag.is_dragging
-      or (editor.selected is some(beat) and is_in_sight(beat))
+      or (selection.beat is some(beat) and is_in_sight(beat))
     if not (player.is_playing and is_working) { follow(player.beat) }
   }
 
   task follow_selection {
-    restart on editor.selected
+    restart on selection.beat
 
-    if editor.selected is some(beat) and not landing_drag.is_pressed { bring_into_sight(beat) }
+    if selection.beat is some(beat) and not landing_drag.is_pressed { bring_into_sight(beat) }
   }
 
   <div
@@ -93,10 +94,10 @@ view Throw(arc: Arc) {
     class.faulty={arc.is_faulty}
     class.too-high={arc.is_too_high}
     style.width="{beat_width}px"
-    tabindex={if arc.beat == (editor.selected else 0) { 0 } else { -1 }}
+    tabindex={if arc.beat == (selection.beat else 0) { 0 } else { -1 }}
     aria-label="Beat {beat_number(arc.beat)}: {symbol(arc.height)}"
-    aria-pressed={editor.selected == arc.beat}
-    on.click={editor.select(arc.beat)}
+    aria-pressed={selection.beat == arc.beat}
+    on.click={selection.select(arc.beat)}
     on.keydown={keys.press_on_throw(event, arc.beat)}
   >
     <b>{symbol(arc.height)}</b>

@@ -6,6 +6,7 @@ import ../rules/library { name_of }
 import ../rules/pattern { spell }
 import ../rules/routine { Clip }
 import ../state/editor
+import ../state/selection
 import ./words { repeats_and_tempo }
 
 pub view Track() {
@@ -24,7 +25,7 @@ pub view Track() {
     }
 
     click.stop_immediate_propagation()
-    if clip_under(target) is some(index) { editor.select_clip(index) }
+    if clip_under(target) is some(index) { selection.select_clip(index) }
     if @may_be_lifted { @restarts += 1 }
     @may_be_lifted = false
   }
@@ -57,7 +58,7 @@ view ClipCard(clip: Clip) {
   <div
     class="clip"
     role="presentation"
-    class.selected={@index is not none and editor.selected_clip == @index}
+    class.selected={@index is not none and selection.clip == @index}
     class.faulty={@index is not none and editor.trouble?.clip == @index}
     style.width="{clip.size() * beat_width}px"
     data-clip={clip.id}
