@@ -1,38 +1,24 @@
 // The routine that's being written. It's kept in the browser, and every change can be undone.
 import storage
 import extra/sortable { Move }
-import extra/undo { History }
 import widgets/toasts
 import ../rules/advice { find_trouble, link_up }
 import ../rules/editing { with_landing, with_throw }
 import ../rules/landings { next_landing }
 import ../rules/looping { Change }
-import ../rules/notation { reads_alike }
 import ../rules/notebook { Notebook }
 import ../rules/offers { Offer }
 import ../rules/replacing { displaces }
 import ../rules/room { Tempo }
 import ../rules/routine { Repeats, Routine, Throws, max_beats, usual_repeats }
 import ../rules/timing { Balls, Height, accept }
+import ./history
 import ./player
 import ./replaced
 import ./selection
 import ./settings
 
-// A routine, and the kind of step that led to it.
-type Version { routine: Routine, change: Change = :other }
-
-// The steps that Undo and Redo can take, and the version that they start from.
-type Trail { history: History<Version> = History<Version>.new(max_steps: 200), latest: Version }
-
 live saved = storage.slot("notebook", Notebook {}, on.outside_change: follow_other_tab())
-
-// Each routine has its own, so that opening or editing one costs the others nothing.
-var trails = Map<Balls, Trail>()
-
-// The routine as it was when she began to slide a pattern's tempo. Each move is saved, but the
-// whole slide only becomes a step for Undo when she lets go.
-var before_slide: Routine? = none
 
 pub live current = @saved.value.routine_for(@saved.value.balls)
 pub live throws = @current.throws()
@@ -40,24 +26,31 @@ pub live pace = @current.pace(settings.current)
 pub live accepted = accept(@current.balls, @throws)
 pub live trouble = find_trouble(@current)
 
-pub live can_undo =
-  @before_slide is not none or (@trails.get(@current.balls)?.history.can_undo() else false)
+pub fn routine_for(balls: Balls) -> Routine { @saved.value.routine_for(balls) }
 
-pub live can_redo = @trails.get(@current.balls)?.history.can_redo() else false
+// Puts this routine on the track, and saves it. Only history.stet may call this, so that Undo
+// misses nothing.
+pub fn show(routine: Routine, change: Change) {
+  before = copy @current
+  @saved.change(it => it.open(routine))
+  player.follow(before, routine, change)
+  if routine.balls != before.balls {
+    selection.clear()
+    player.rewind()
+  }
+}
 
-// In a routine that another tab has changed, Undo would wipe out its work. The beats may now be
-// other throws, too.
+// The beats that were picked or looped may now be other throws.
 fn follow_other_tab() {
-  @trails.retain((balls, trail) => trail.latest.routine == @saved.value.routine_for(balls))
+  history.forget_outdated()
   selection.clear()
-  @before_slide = none
   player.stop_looping()
 }
 
 // Makes this the routine, as one step for Undo. It returns false if the routine is too long.
 fn commit(edited: Routine, change: Change) -> ignorable Bool {
   if refuses_length(edited) { return false }
-  record(edited, change)
+  history.make_step(edited, change)
   true
 }
 
@@ -65,52 +58,6 @@ fn refuses_length(edited: Routine) -> Bool {
   if edited.size() <= max_beats { return false }
   toasts.show("A routine can have up to {max_beats} beats.", kind: :warning)
   true
-}
-
-// Swapping two clips that read alike is no step for Undo, but a loop still has to go with its own.
-fn record(edited: Routine, change: Change) {
-  end_slide()
-  is_swap = change == :clips and edited != @current
-  if reads_alike(edited, @current) and not is_swap { return }
-  extend_trail(@current, edited, change)
-  open(edited, change)
-}
-
-fn extend_trail(before: Routine, after: Routine, change: Change) {
-  edit trail = @trails.get_or_insert(before.balls, Trail { latest: Version { routine: before } })
-  if reads_alike(after, before) {
-    trail.latest.routine = after
-  } else {
-    trail.history.record(replace(edit trail.latest, Version { routine: after, change }))
-  }
-}
-
-fn open(edited: Routine, change: Change) {
-  before = copy @current
-  @saved.change(it => it.open(edited))
-  player.follow(before, edited, change)
-  if edited.balls != before.balls {
-    selection.clear()
-    player.rewind()
-  }
-}
-
-pub fn take_back() {
-  end_slide()
-  edit trail = @trails.get(@current.balls) else return
-  undone = trail.latest.change
-  if trail.history.undo(edit trail.latest) { open(copy trail.latest.routine, undone) }
-}
-
-pub fn do_again() {
-  end_slide()
-  edit trail = @trails.get(@current.balls) else return
-  if trail.history.redo(edit trail.latest) { open(copy trail.latest.routine, trail.latest.change) }
-}
-
-pub fn switch_to(balls: Balls) {
-  end_slide()
-  if balls != @current.balls { open(@saved.value.routine_for(balls), :other) }
 }
 
 // Her own routine, if opening this one would displace it.
@@ -127,8 +74,8 @@ fn supplant(incoming: Routine) -> Bool {
 
   // Hers is opened first, so that this is a step for its Undo. There's no limit on beats here,
   // since a routine that was saved too long has to open again.
-  switch_to(incoming.balls)
-  record(incoming, :other)
+  history.switch_to(incoming.balls)
+  history.make_step(incoming, :other)
   selection.clear()
   player.rewind()
   true
@@ -168,13 +115,7 @@ pub fn set_tempo(index: Size, tempo: Tempo?) { commit(@current.with_tempo(index,
 
 pub fn slide_tempo(index: Size, tempo: Tempo) {
   if refuses_length(@current) { return }
-  if @before_slide is none { @before_slide = @current }
-  open(@current.with_tempo(index, tempo), :throws)
-}
-
-pub fn end_slide() {
-  before = @before_slide.take() else return
-  extend_trail(before, @current, :throws)
+  history.continue_step(@current.with_tempo(index, tempo), :throws)
 }
 
 pub fn duplicate(index: Size) {

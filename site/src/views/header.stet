@@ -2,6 +2,7 @@
 import icons
 import ../rules/timing { Balls }
 import ../state/editor
+import ../state/history
 import ../state/sharing
 import ./controls { IconButton }
 import ./help
@@ -25,7 +26,7 @@ pub view Header() {
           <button
             aria-label="{balls} balls"
             aria-pressed={balls == editor.current.balls}
-            on.click={editor.switch_to(balls)}
+            on.click={history.switch_to(balls)}
           >
             "{balls}"
           </button>
@@ -36,14 +37,14 @@ pub view Header() {
       <IconButton
         label="Undo"
         icon={icons.undo_2}
-        disabled={not editor.can_undo}
-        on.click={editor.take_back()}
+        disabled={not history.can_undo}
+        on.click={history.take_back()}
       />
       <IconButton
         label="Redo"
         icon={icons.redo_2}
-        disabled={not editor.can_redo}
-        on.click={editor.do_again()}
+        disabled={not history.can_redo}
+        on.click={history.do_again()}
       />
       <IconButton
         label="Clear the track"

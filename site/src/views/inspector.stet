@@ -7,6 +7,7 @@ import ../rules/pattern { symbol }
 import ../rules/room { Tempo, max_tempo, min_tempo }
 import ../rules/timing { max_height }
 import ../state/editor
+import ../state/history
 import ../state/player
 import ../state/selection
 import ../state/settings
@@ -77,7 +78,7 @@ view TempoControls(index: Size, own: Tempo?) {
   live tempo: Tempo = own else settings.current.tempo
 
   fn end_unless_held() {
-    if @presses.is_empty() { editor.end_slide() }
+    if @presses.is_empty() { history.finish_step() }
   }
 
   fn hold(press: Press) {

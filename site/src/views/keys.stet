@@ -2,6 +2,7 @@
 import widgets/shortcuts { Command, Listener }
 import ../rules/advice { hardest_clip }
 import ../state/editor
+import ../state/history
 import ../state/player
 import ../state/selection
 import ./help
@@ -62,8 +63,8 @@ fn run(command: PageAction) {
     :play => player.toggle()
     :step(step) => player.step_by(step)
     :practice => toggle_loop(selection.clip else hardest_clip(editor.current))
-    :take_back => editor.take_back()
-    :do_again => editor.do_again()
+    :take_back => history.take_back()
+    :do_again => history.do_again()
     :deselect => selection.clear()
     :show_help => help.open()
   }
