@@ -5,6 +5,7 @@ import ../rules/diagram { beat_at }
 import ../rules/landings { move_landing }
 import ../rules/timing { Height, max_height }
 import ./editor
+import ./edits
 import ./selection
 
 // The beat of the throw whose landing is held, and the beat that the pointer is over.
@@ -74,7 +75,7 @@ fn aim() {
 fn drop() {
   (beat, landing) = (@held else return, @target else return)
   let_go()
-  editor.move_landing(beat, landing)
+  edits.move_landing(beat, landing)
 }
 
 fn let_go() {

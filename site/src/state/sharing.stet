@@ -7,6 +7,7 @@ import ../rules/notation { read_routine, write_routine }
 import ../rules/routine { Routine }
 import ../rules/timing { Balls }
 import ./editor
+import ./opening
 
 pub action copy_address() {
   skip if running
@@ -28,8 +29,8 @@ pub action open_shared() {
   found = routine_in_address()
   router.replace("?")
   if found is some(shared) {
-    if editor.displaced_by(shared) is some(own) and not await asks_to_replace(own) { return }
-    editor.adopt(shared)
+    if opening.displaced_by(shared) is some(own) and not await asks_to_replace(own) { return }
+    opening.open(shared)
   } else {
     toasts.show("The routine in that address couldn't be read.", kind: :error)
   }

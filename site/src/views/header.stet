@@ -3,6 +3,7 @@ import icons
 import ../rules/timing { Balls }
 import ../state/editor
 import ../state/history
+import ../state/opening
 import ../state/sharing
 import ./controls { IconButton }
 import ./help
@@ -50,7 +51,7 @@ pub view Header() {
         label="Clear the track"
         icon={icons.eraser}
         disabled={editor.throws.is_empty()}
-        on.click={editor.clear()}
+        on.click={opening.clear_track()}
       />
       <IconButton
         label="Share"

@@ -7,6 +7,7 @@ import ../rules/pattern { symbol }
 import ../rules/room { Tempo, max_tempo, min_tempo }
 import ../rules/timing { max_height }
 import ../state/editor
+import ../state/edits
 import ../state/history
 import ../state/player
 import ../state/selection
@@ -43,13 +44,13 @@ view ClipControls(index: Size) {
         label="Fewer repeats"
         icon={icons.minus}
         disabled={clip.repeats == 1}
-        on.click={editor.set_repeats(index, clip.repeats - 1)}
+        on.click={edits.set_repeats(index, clip.repeats - 1)}
       />
       <span>"× {clip.repeats}"</span>
       <IconButton
         label="More repeats"
         icon={icons.plus}
-        on.click={editor.set_repeats(index, clip.repeats + 1)}
+        on.click={edits.set_repeats(index, clip.repeats + 1)}
       />
     </div>
     <IconButton
@@ -57,8 +58,8 @@ view ClipControls(index: Size) {
       icon={icons.repeat}
       on.click={player.start_looping(editor.current.span(index))}
     />
-    <IconButton label="Duplicate" icon={icons.copy_plus} on.click={editor.duplicate(index)}/>
-    <IconButton label="Remove" icon={icons.trash} on.click={editor.remove(index)}/>
+    <IconButton label="Duplicate" icon={icons.copy_plus} on.click={edits.duplicate(index)}/>
+    <IconButton label="Remove" icon={icons.trash} on.click={edits.remove(index)}/>
     <TempoControls key={clip.id} index={index} own={clip.tempo}/>
   </div>
 }
@@ -101,7 +102,7 @@ view TempoControls(index: Size, own: Tempo?) {
         min={min_tempo}
         max={max_tempo}
         value={@tempo}
-        on.input={editor.slide_tempo(index, value)}
+        on.input={edits.slide_tempo(index, value)}
         on.change={end_unless_held()}
         on.focus={end_unless_held()}
         on.pointerdown={
@@ -131,16 +132,16 @@ view TempoControls(index: Size, own: Tempo?) {
       label="Use the room's tempo"
       icon={icons.rotate_ccw}
       disabled={own is none}
-      on.click={editor.set_tempo(index, none)}
+      on.click={edits.set_tempo(index, none)}
     />
   </div>
 }
 
 fn enter_tempo(index: Size, text: Str) {
   if text.is_blank() {
-    editor.set_tempo(index, none)
+    edits.set_tempo(index, none)
   } else if text.trim().parse_digits(10) is some(number) and Tempo.of(number) is some(tempo) {
-    editor.set_tempo(index, tempo)
+    edits.set_tempo(index, tempo)
   } else {
     toasts.show("A tempo is a whole number from {min_tempo} to {max_tempo}.", kind: :warning)
   }
@@ -156,7 +157,7 @@ view ThrowControls(beat: Size) {
         label="Lower throw"
         icon={icons.minus}
         disabled={height == 0}
-        on.click={editor.set_throw(beat, height - 1)}
+        on.click={edits.set_throw(beat, height - 1)}
       />
       <span>
         {if height == 0 { "is empty" } else { "throws {symbol(height)}" }}
@@ -165,7 +166,7 @@ view ThrowControls(beat: Size) {
         label="Higher throw"
         icon={icons.plus}
         disabled={height == max_height}
-        on.click={editor.set_throw(beat, height + 1)}
+        on.click={edits.set_throw(beat, height + 1)}
       />
     </div>
     <div class="stepper">
@@ -186,6 +187,6 @@ view Nudge(label: Str, icon: icons.Drawing, beat: Size, step: Int) {
     label={label}
     icon={icon}
     disabled={not @can_move}
-    on.click={editor.nudge_landing(beat, step)}
+    on.click={edits.nudge_landing(beat, step)}
   />
 }

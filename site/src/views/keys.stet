@@ -2,6 +2,7 @@
 import widgets/shortcuts { Command, Listener }
 import ../rules/advice { hardest_clip }
 import ../state/editor
+import ../state/edits
 import ../state/history
 import ../state/player
 import ../state/selection
@@ -53,7 +54,7 @@ pub fn press_on_throw(key: KeyEvent, beat: Size) {
     selection.select(beat)
     run_on_throw(command, beat)
   } else if not (key.ctrl or key.meta or key.alt) and key.key.parse_digits(10) is some(height) {
-    editor.set_throw(beat, height)
+    edits.set_throw(beat, height)
     go_to(beat + 1)
   }
 }
@@ -73,9 +74,9 @@ fn run(command: PageAction) {
 fn run_on_throw(command: ThrowAction, beat: Size) {
   match command {
     :select(step) => go_to(beat + step)
-    :raise(step) => editor.set_throw(beat, editor.throws[beat] + step)
-    :nudge(step) => editor.nudge_landing(beat, step)
-    :remove => editor.remove(editor.current.clip_at(beat) else return)
+    :raise(step) => edits.set_throw(beat, editor.throws[beat] + step)
+    :nudge(step) => edits.nudge_landing(beat, step)
+    :remove => edits.remove(editor.current.clip_at(beat) else return)
     :loop_from => player.loop_from(beat)
     :loop_to => player.loop_to(beat)
     :play => player.toggle()

@@ -2,11 +2,12 @@
 import ../rules/library { name_of }
 import ../rules/offers { Offer }
 import ../state/editor
+import ../state/edits
 import ../state/settings
 
 pub view OfferButtons(offers: [Offer]) {
   for place, offer in offers key place {
-    <button class="small" on.click={editor.take_offer(offer)}>{describe(offer)}</button>
+    <button class="small" on.click={edits.take_offer(offer)}>{describe(offer)}</button>
   }
 }
 

@@ -3,7 +3,7 @@ import icons { Icon }
 import widgets/dialog { Dialog }
 import ../rules/pattern { spell }
 import ../rules/routine { Routine }
-import ../state/editor
+import ../state/opening
 import ../state/replaced
 import ./controls { IconButton }
 import ./words { repeats_and_tempo }
@@ -68,7 +68,7 @@ fn describe(routine: Routine) -> List<Text> {
 }
 
 fn open(routine: Routine) {
-  if editor.adopt(routine) { @is_open = false }
+  if opening.open(routine) { @is_open = false }
 }
 
 action ask_to_delete(routine: Routine) {

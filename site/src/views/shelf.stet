@@ -4,6 +4,7 @@ import ../rules/library { Trick, tricks_for }
 import ../rules/pattern { Mistake, max_pattern_size, read_pattern, spell, symbol }
 import ../rules/timing { Balls, Height }
 import ../state/editor
+import ../state/edits
 import ../state/settings
 
 pub view Shelf() {
@@ -19,7 +20,7 @@ pub view Shelf() {
 view TrickButton(trick: Trick) {
   live spelling = spell(trick.pattern)
 
-  <button class="plain trick" aria-label="Add {@spelling}" on.click={editor.add(trick.pattern)}>
+  <button class="plain trick" aria-label="Add {@spelling}" on.click={edits.add(trick.pattern)}>
     <b>{@spelling}</b>
     <span>{trick.name}</span>
     if not trick.pattern.all(height => settings.current.fits(height)) {
@@ -39,7 +40,7 @@ view OwnPattern() {
     }
 
     @mistake = none
-    if editor.add(throws) { @typed = "" }
+    if edits.add(throws) { @typed = "" }
   }
 
   <form on.submit={add(@typed)}>

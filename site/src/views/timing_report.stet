@@ -6,6 +6,7 @@ import ../rules/offers { offers_for_gap }
 import ../rules/pattern { spell, symbol }
 import ../rules/timing { Height }
 import ../state/editor
+import ../state/edits
 import ../state/settings
 import ./offer_buttons { OfferButtons }
 import ./words { beat_number, hand_of, seconds }
@@ -60,7 +61,7 @@ view Remedy(index: Size) {
     <div class="fixes">
       <LinkButtons index={index} links={@links}/>
       if @gaps > 1 {
-        <button class="small" on.click={editor.link_everything()}>
+        <button class="small" on.click={edits.link_everything()}>
           "Link {@gaps} gaps at once"
         </button>
       }
@@ -83,7 +84,7 @@ view Remedy(index: Size) {
 
 pub view LinkButtons(index: Size, links: [List<Height>]) {
   for place, link in links key place {
-    <button class="small" class.primary={place == 0} on.click={editor.set_link(index, link)}>
+    <button class="small" class.primary={place == 0} on.click={edits.set_link(index, link)}>
       if link.is_empty() { "Remove the link" } else { "Link with {spell(link)}" }
     </button>
   }

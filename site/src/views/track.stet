@@ -6,6 +6,7 @@ import ../rules/library { name_of }
 import ../rules/pattern { spell }
 import ../rules/routine { Clip }
 import ../state/editor
+import ../state/edits
 import ../state/selection
 import ./words { repeats_and_tempo }
 
@@ -38,7 +39,7 @@ pub view Track() {
       name={clip => repeats_and_tempo(clip)}
       label="Track"
       flow={:across}
-      on.move={editor.reorder(value)}
+      on.move={edits.reorder(value)}
     >
       view row(clip) { <ClipCard clip={clip}/> }
     </Sortable>
