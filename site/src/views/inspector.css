@@ -19,7 +19,7 @@
 
 .tempo { gap: 0.4rem; padding-left: 0.6rem; }
 .tempo label { display: flex; align-items: center; gap: 0.4rem; color: var(--muted-foreground); }
-.tempo [type="range"] { width: 6rem; height: 1.7rem; min-height: 0; margin: 0; }
+.tempo .slider { width: 6rem; height: 1.7rem; min-height: 0; margin: 0; }
 .tempo > input { width: 2.8rem; height: 1.7rem; min-height: 0; padding: 0; text-align: center; }
 
 /* The controls have two rows kept for them, or else stay on one, so that picking a number doesn't

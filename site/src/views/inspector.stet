@@ -13,6 +13,7 @@ import ../state/player
 import ../state/selection
 import ../state/settings
 import ./controls { IconButton }
+import ./slider { Slider }
 import ./words { beat_number, hand_of }
 
 pub view Inspector() {
@@ -64,61 +65,21 @@ view ClipControls(index: Size) {
   </div>
 }
 
-// What she can hold down to move a slider.
-type Press = pointer | key(Text)
-
-const slider_keys: List<Text> = [
-  "ArrowLeft", "ArrowRight", "ArrowUp", "ArrowDown", "PageUp", "PageDown", "Home", "End",
-]
-
 view TempoControls(index: Size, own: Tempo?) {
-  // A step for Undo lasts until all of these are let go. The change event can't say when that is,
-  // since it comes at each repeat of a key, and not at all if a drag ends where it began.
-  var presses = List<Press>()
-
   live tempo: Tempo = own else settings.current.tempo
-
-  fn end_unless_held() {
-    if @presses.is_empty() { history.finish_step() }
-  }
-
-  fn hold(press: Press) {
-    end_unless_held()
-    if not @presses.has(press) { @presses.push(press) }
-  }
-
-  fn let_go(press: Press) {
-    @presses.retain(other => other != press)
-    end_unless_held()
-  }
 
   <div class="stepper tempo">
     <label>
       "Tempo"
-      <input
+      <Slider
         id="tempo-slider"
-        type="range"
+        class="slider"
         aria-label="Pattern's tempo"
         min={min_tempo}
         max={max_tempo}
         value={@tempo}
         on.input={edits.slide_tempo(index, value)}
-        on.change={end_unless_held()}
-        on.focus={end_unless_held()}
-        on.pointerdown={
-          // The browser would move the knob first, and only then enter a tempo that she has typed.
-          Window.focus("tempo-slider")
-          if event.button == 0 { hold(:pointer) }
-        }
-        on.pointerup={let_go(:pointer)}
-        on.pointercancel={let_go(:pointer)}
-        on.keydown={if slider_keys.has(event.key) { hold(:key(event.key)) }}
-        on.keyup={let_go(:key(event.key))}
-        on.blur={
-          // A key that's let go elsewhere isn't heard here.
-          @presses.retain(press => press == :pointer)
-          end_unless_held()
-        }
+        on.rest={history.finish_step()}
       />
     </label>
     <input
