@@ -14,6 +14,10 @@ part proofs/flight
 // Real throws vary, so a pattern is only slowed down until its throws have this much to spare.
 pub const spare_cm = 10
 
+// What has to be left between the top of a ball and the ceiling. A throw fits if it leaves any gap
+// at all.
+pub type Margin = any_gap | ten_cm
+
 // How many beats a throw is in the air for all or part of, starting with its own.
 pub fn beats_flown(height: Height) -> Int { flight_tenths(height).ceil_div(10) }
 
@@ -41,13 +45,13 @@ spec data Seconds { over: Int, under: Int }
 
 spec fn is_at_most(a: Seconds, b: Seconds) -> Bool { a.over * b.under <= b.over * a.under }
 
-// In t seconds of flight a ball rises by g t² / 8.
-spec fn rises_less(time: Seconds, mm: Int) -> Bool {
-  9810 * (time.over * time.over) < 8 * mm * (time.under * time.under)
-}
-
-spec fn rises_at_most(time: Seconds, mm: Int) -> Bool {
-  9810 * (time.over * time.over) <= 8 * mm * (time.under * time.under)
+// In t seconds of flight a ball rises by g t² / 8. Touching the ceiling leaves no gap, but exactly
+// 10 cm is enough.
+spec fn rises_within(time: Seconds, space_mm: Int, margin: Margin) -> Bool {
+  match margin {
+    :any_gap => 9810 * (time.over * time.over) < 8 * space_mm * (time.under * time.under)
+    :ten_cm => 9810 * (time.over * time.over) <= 8 * (space_mm - 100) * (time.under * time.under)
+  }
 }
 
 spec fn air_time(pace: Beats, beat: Int, height: Height) -> Seconds {
@@ -56,20 +60,22 @@ spec fn air_time(pace: Beats, beat: Int, height: Height) -> Seconds {
   Seconds { over: numerator(pace, beat, tenths, count), under: denominator(pace, beat, count) }
 }
 
-// The ball's rise is less than the space that it has. The room's own tempo doesn't come into it.
-pub spec fn clears_ceiling(room: Room, pace: Beats, beat: Int, height: Height) -> Bool {
+// The room's own tempo doesn't come into it.
+pub spec fn leaves_margin(
+  room: Room,
+  pace: Beats,
+  beat: Int,
+  height: Height,
+  margin: Margin,
+) -> Bool {
   opaque
 
   space = 10 * room.ceiling_cm - (if room.is_kneeling { 4 } else { 6 }) * room.stature_cm - 45
-  rises_less(air_time(pace, beat, height), space)
+  rises_within(air_time(pace, beat, height), space, margin)
 }
 
-// The top of the ball stays at least 10 cm below the ceiling.
-pub spec fn spares_10_cm(room: Room, pace: Beats, beat: Int, height: Height) -> Bool {
-  opaque
-
-  space = 10 * room.ceiling_cm - (if room.is_kneeling { 4 } else { 6 }) * room.stature_cm - 45
-  rises_at_most(air_time(pace, beat, height), space - 100)
+pub spec fn clears_ceiling(room: Room, pace: Beats, beat: Int, height: Height) -> Bool {
+  leaves_margin(room, pace, beat, height, :any_gap)
 }
 
 // The ball is longer in the air at the second pace than at the first.
@@ -79,17 +85,30 @@ pub spec fn goes_higher(before: Beats, after: Beats, beat: Int, height: Height) 
   not is_at_most(air_time(after, beat, height), air_time(before, beat, height))
 }
 
-// A flight at just one tempo fits exactly when it would in a room that had that tempo.
-pub proof fn steady_flight(room: Room, pace: Beats, beat: Int, height: Height, tempo: Tempo) {
+// A flight at just one tempo takes its tenths at that tempo. So it fits exactly when it would in a
+// room that had that tempo.
+pub proof fn steady_flight(
+  room: Room,
+  pace: Beats,
+  beat: Int,
+  height: Height,
+  margin: Margin,
+  tempo: Tempo,
+) {
+  spec steady = Seconds { over: 6 * flight_tenths(height), under: tempo }
+
   require every flown in 0..beats_flown(height) { tempo_on(pace, beat + flown) == tempo }
-  claim clears_ceiling(room, pace, beat, height)
-    == stays_under_ceiling(Room { ..room, tempo }, height)
+
+  claim leaves_margin(room, pace, beat, height, margin)
+    == rises_within(steady, room.space_mm(), margin)
+  claim if margin == :any_gap {
+    clears_ceiling(room, pace, beat, height) == stays_under_ceiling(Room { ..room, tempo }, height)
+  }
 
   steady_time(pace, beat, flight_tenths(height), beats_flown(height), tempo)
-  (time, steady) =
-    (air_time(pace, beat, height), Seconds { over: 6 * flight_tenths(height), under: tempo })
-  if rises_less(time, room.space_mm()) { shorter_fits(steady, time, room.space_mm()) }
-  if rises_less(steady, room.space_mm()) { shorter_fits(time, steady, room.space_mm()) }
+  (time, space) = (air_time(pace, beat, height), room.space_mm())
+  if rises_within(time, space, margin) { shorter_fits(steady, time, space, margin) }
+  if rises_within(steady, space, margin) { shorter_fits(time, steady, space, margin) }
 }
 
 // Once the laps have begun, a throw fits in any of them exactly when it does in the first.
@@ -126,7 +145,7 @@ pub proof fn same_flight(
   same_time(pace, beat, other, at, flight_tenths(height), beats_flown(height))
 }
 
-// Neither speeding up nor kneeling ever makes a throw hit.
+// Neither speeding up nor kneeling ever makes a throw hit, or costs it its 10 cm.
 pub proof fn faster_is_lower(
   room: Room,
   slow: Beats,
@@ -134,32 +153,14 @@ pub proof fn faster_is_lower(
   fast: Beats,
   beat: Int,
   height: Height,
+  margin: Margin,
 ) {
-  require room.space_mm() <= roomier.space_mm() and clears_ceiling(room, slow, beat, height)
+  require room.space_mm() <= roomier.space_mm() and leaves_margin(room, slow, beat, height, margin)
   require every at in beat..beat + max_height { tempo_on(slow, at) <= tempo_on(fast, at) }
-  claim clears_ceiling(roomier, fast, beat, height)
+  claim leaves_margin(roomier, fast, beat, height, margin)
 
   faster_time(slow, fast, beat, flight_tenths(height), beats_flown(height))
-  time = air_time(fast, beat, height)
-  shorter_fits(time, air_time(slow, beat, height), room.space_mm())
-}
-
-// Nor does either leave a throw less to spare.
-pub proof fn faster_spares_more(
-  room: Room,
-  slow: Beats,
-  roomier: Room,
-  fast: Beats,
-  beat: Int,
-  height: Height,
-) {
-  require room.space_mm() <= roomier.space_mm() and spares_10_cm(room, slow, beat, height)
-  require every at in beat..beat + max_height { tempo_on(slow, at) <= tempo_on(fast, at) }
-  claim spares_10_cm(roomier, fast, beat, height)
-
-  faster_time(slow, fast, beat, flight_tenths(height), beats_flown(height))
-  time = air_time(fast, beat, height)
-  shorter_rises_no_more(time, air_time(slow, beat, height), room.space_mm() - 100)
+  shorter_fits(air_time(fast, beat, height), air_time(slow, beat, height), room.space_mm(), margin)
 }
 
 // A throw goes higher exactly when a beat that it's in the air for has slowed down.
@@ -182,12 +183,18 @@ pub proof fn slower_is_higher(fast: Beats, slow: Beats, beat: Int, height: Heigh
 // A throw that fitted still does if it goes no higher, or has 10 cm to spare.
 pub proof fn still_clears(room: Room, before: Beats, after: Beats, beat: Int, height: Height) {
   require clears_ceiling(room, before, beat, height)
-  require not goes_higher(before, after, beat, height) or spares_10_cm(room, after, beat, height)
+  require not goes_higher(before, after, beat, height)
+    or leaves_margin(room, after, beat, height, :ten_cm)
   claim clears_ceiling(room, after, beat, height)
 
   faster_time(after, after, beat, flight_tenths(height), beats_flown(height))
   if not goes_higher(before, after, beat, height) {
-    shorter_fits(air_time(after, beat, height), air_time(before, beat, height), room.space_mm())
+    shorter_fits(
+      air_time(after, beat, height),
+      air_time(before, beat, height),
+      room.space_mm(),
+      :any_gap,
+    )
   }
 }
 
@@ -226,16 +233,28 @@ fn steady_tempo(pace: Pace, beat: Size, height: Height) -> Tempo? {
   tempo
 }
 
+pub fn has_margin(room: Room, pace: Pace, beat: Size, height: Height, margin: Margin) -> Bool {
+  claim result == leaves_margin(room, pace.beats(), beat, height, margin)
+
+  allowed_mm = room.space_mm() - if margin == :ten_cm { 10 * spare_cm } else { 0 }
+
+  // Only its sign matters. It's how much further the ball rises than it's allowed to, scaled up.
+  excess = if steady_tempo(pace, beat, height) is some(tempo) {
+    proof steady_flight(room, pace.beats(), beat, height, margin, tempo)
+    time = 6 * flight_tenths(height)
+    gravity_mm * (time * time) - 8 * allowed_mm * (tempo * tempo)
+  } else {
+    Flight { over, under } = flight_of(pace, beat, height)
+    over.mul(over).mul_int(gravity_mm).compare(under.mul(under).mul_int(8 * allowed_mm))
+  }
+
+  excess < 0 or (excess == 0 and margin == :ten_cm)
+}
+
 pub fn clears(room: Room, pace: Pace, beat: Size, height: Height) -> Bool {
   claim result == clears_ceiling(room, pace.beats(), beat, height)
 
-  if steady_tempo(pace, beat, height) is some(tempo) {
-    proof steady_flight(room, pace.beats(), beat, height, tempo)
-    return (Room { ..room, tempo }).fits(height)
-  }
-
-  Flight { over, under } = flight_of(pace, beat, height)
-  over.mul(over).mul_int(gravity_mm).compare(under.mul(under).mul_int(8 * room.space_mm())) < 0
+  has_margin(room, pace, beat, height, :any_gap)
 }
 
 // Whether all of these throws fit, when the first is on beat `start`.
@@ -248,20 +267,6 @@ pub fn all_clear(room: Room, pace: Pace, start: Size, throws: [Height]) -> Bool 
   }
 
   true
-}
-
-pub fn has_spare(room: Room, pace: Pace, beat: Size, height: Height) -> Bool {
-  claim result == spares_10_cm(room, pace.beats(), beat, height)
-
-  rise = room.space_mm() - 10 * spare_cm
-  if steady_tempo(pace, beat, height) is some(tempo) {
-    proof steady_spare(room, pace.beats(), beat, height, tempo)
-    time = 6 * flight_tenths(height)
-    return gravity_mm * (time * time) <= 8 * rise * (tempo * tempo)
-  }
-
-  Flight { over, under } = flight_of(pace, beat, height)
-  over.mul(over).mul_int(gravity_mm).compare(under.mul(under).mul_int(8 * rise)) <= 0
 }
 
 // No tempos are fast enough for this throw, whether she stands or kneels.
@@ -282,9 +287,9 @@ pub proof fn reaches_nowhere(
 
   (kneeling, fastest) =
     (Room { ..room, is_kneeling: true }, Beats { opening: [], lap: [max_tempo] })
-  steady_flight(kneeling, fastest, beat, height, max_tempo)
+  steady_flight(kneeling, fastest, beat, height, :any_gap, max_tempo)
   if clears_ceiling(Room { ..room, is_kneeling }, pace, beat, height) {
-    faster_is_lower(Room { ..room, is_kneeling }, pace, kneeling, fastest, beat, height)
+    faster_is_lower(Room { ..room, is_kneeling }, pace, kneeling, fastest, beat, height, :any_gap)
   }
 }
 

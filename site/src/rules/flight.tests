@@ -37,8 +37,8 @@ test "a ball that only just touches the ceiling is a hit, through several tempos
 // A 6 at 141 is in the air for exactly 2 s too. The lower room has 2 mm less.
 test "exactly 10 cm is enough to spare, at one tempo or through several" {
   pace = each(Pace { lap: [141] }, Pace { opening: [120, 120, 120], lap: [204] })
-  expect has_spare(Room { ceiling_cm: 595, stature_cm: 150 }, pace, 0, 6)
-  expect not has_spare(Room { ceiling_cm: 596, stature_cm: 152 }, pace, 0, 6)
+  expect has_margin(Room { ceiling_cm: 595, stature_cm: 150 }, pace, 0, 6, :ten_cm)
+  expect not has_margin(Room { ceiling_cm: 596, stature_cm: 152 }, pace, 0, 6, :ten_cm)
 }
 
 test "the highest throw is the one that's longest in the air, and the earliest in a tie" {
@@ -60,5 +60,5 @@ test "heights agree with plain physics, whatever the tempos" (
   expected = plain_peak_mm(room, tempos, height)
   expect -0.001 < expected - F64(peak_mm(room, pace, 1, height)) < 1.001
   expect clears(room, pace, 1, height) == (peak_mm(room, pace, 1, height) < 10 * room.ceiling_cm)
-  expect has_spare(room, pace, 1, height) == plain_has_spare(room, tempos, height)
+  expect has_margin(room, pace, 1, height, :ten_cm) == plain_has_spare(room, tempos, height)
 }

@@ -2,8 +2,8 @@
 // and the slowest that a pattern can go.
 import ./advice { has_low_link, is_safely_linked, keeps_balls, lowest_links }
 import ./flight {
-  all_clear, beats_flown, ceiling_hits, clears_ceiling, faster_is_lower, faster_spares_more,
-  goes_higher, has_spare, same_flight, slower_is_higher, spares_10_cm, still_clears,
+  all_clear, beats_flown, ceiling_hits, clears_ceiling, faster_is_lower, goes_higher, has_margin,
+  leaves_margin, same_flight, slower_is_higher, still_clears,
 }
 import ./links { link_pace }
 import ./pace { Beats, tempo_on }
@@ -37,7 +37,7 @@ spec fn is_met(need: Need, room: Room, pace: Beats) -> Bool {
     :link(start, choices) => start <= pace.opening.size
       and any link in choices { are_low(link, 0, room, with_link(pace, start, link.size)) }
     :spare(during, throws) => every beat, height in throws {
-      if is_in_play(beat, height, during) { spares_10_cm(room, pace, beat, height) }
+      if is_in_play(beat, height, during) { leaves_margin(room, pace, beat, height, :ten_cm) }
     }
   }
 }
@@ -51,7 +51,7 @@ spec fn are_low(throws: [Height], start: Int, room: Room, pace: Beats) -> Bool {
 }
 
 spec fn have_spare(throws: [Height], start: Int, room: Room, pace: Beats) -> Bool {
-  every at, height in throws { spares_10_cm(room, pace, start + at, height) }
+  every at, height in throws { leaves_margin(room, pace, start + at, height, :ten_cm) }
 }
 
 // The tempos from the first beat of a link that's put in before `start`.
@@ -82,7 +82,7 @@ fn Offer.meets(self, need: Need) -> Bool {
     }
     :spare(during, throws) => {
       for beat, height in throws {
-        if is_in_play(beat, height, during) and not has_spare(@room, pace, beat, height) {
+        if is_in_play(beat, height, during) and not has_margin(@room, pace, beat, height, :ten_cm) {
           return false
         }
       }
@@ -114,7 +114,7 @@ pub proof fn easing_is_harmless(now: Offer, offer: Offer) {
       clears_ceiling(offer.room, faster, beat, height)
     }
   } by {
-    faster_is_lower(now.room, pace, offer.room, faster, beat, height)
+    faster_is_lower(now.room, pace, offer.room, faster, beat, height, :any_gap)
   }
 
   beats_no_slower(now.routine.clips, now.room, offer.routine.clips, offer.room)
@@ -388,7 +388,7 @@ spec fn clip_has_spare(clips: [Clip], index: Size, room: Room) -> Bool {
 spec fn higher_have_spare(before: [Clip], after: [Clip], room: Room) -> Bool {
   every beat, height in track_throws(after) {
     if goes_higher(track_pace(before, room), track_pace(after, room), beat, height) {
-      spares_10_cm(room, track_pace(after, room), beat, height)
+      leaves_margin(room, track_pace(after, room), beat, height, :ten_cm)
     }
   }
 }

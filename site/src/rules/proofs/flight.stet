@@ -78,38 +78,20 @@ proof fn sum_is_less(a: Seconds, b: Seconds, part: Int, fast: Int, slow: Int) {
     < (b.over * slow + b.under * part) * (a.under * fast)
 }
 
-// A flight that's no longer than one which fits has room too.
-proof fn shorter_fits(a: Seconds, b: Seconds, space: Int) {
-  require a.over >= 0 and a.under > 0 and b.under > 0 and is_at_most(a, b) and rises_less(b, space)
-  claim rises_less(a, space)
+// A flight that's no longer than one which leaves the margin leaves it too.
+proof fn shorter_fits(a: Seconds, b: Seconds, space: Int, margin: Margin) {
+  require a.over >= 0 and a.under > 0 and b.under > 0 and is_at_most(a, b)
+  require rises_within(b, space, margin)
+  claim rises_within(a, space, margin)
 
   (left, right) = (a.over * b.under, b.over * a.under)
   product_grows(left, left, right, right)
-  scaling_keeps_order(9810 * (b.over * b.over), 8 * space * (b.under * b.under), a.under * a.under)
-}
-
-// The same goes for one that may use all of the space.
-proof fn shorter_rises_no_more(a: Seconds, b: Seconds, mm: Int) {
-  require a.over >= 0 and a.under > 0 and b.under > 0 and is_at_most(a, b) and rises_at_most(b, mm)
-  claim rises_at_most(a, mm)
-
-  (left, right) = (a.over * b.under, b.over * a.under)
-  product_grows(left, left, right, right)
-  scaling_keeps_order(9810 * (b.over * b.over), 8 * mm * (b.under * b.under), a.under * a.under)
-}
-
-proof fn steady_spare(room: Room, pace: Beats, beat: Int, height: Height, tempo: Tempo) {
-  spec steady = Seconds { over: 6 * flight_tenths(height), under: tempo }
-  spec mm = room.space_mm() - 100
-
-  require every flown in 0..beats_flown(height) { tempo_on(pace, beat + flown) == tempo }
-
-  claim spares_10_cm(room, pace, beat, height) == rises_at_most(steady, mm)
-
-  steady_time(pace, beat, flight_tenths(height), beats_flown(height), tempo)
-  time = air_time(pace, beat, height)
-  if rises_at_most(time, mm) { shorter_rises_no_more(steady, time, mm) }
-  if rises_at_most(steady, mm) { shorter_rises_no_more(time, steady, mm) }
+  allowed = if margin == :ten_cm { space - 100 } else { space }
+  scaling_keeps_order(
+    9810 * (b.over * b.over),
+    8 * allowed * (b.under * b.under),
+    a.under * a.under,
+  )
 }
 
 proof fn same_time(pace: Beats, beat: Int, other: Beats, at: Int, tenths: Int, count: Int) {

@@ -32,7 +32,7 @@ proof fn still_low(
   require keeps_up(slow, fast) and room.space_mm() <= roomier.space_mm()
   require are_low(throws, start, room, slow)
   claim every at, height in throws { clears_ceiling(roomier, fast, start + at, height) } by {
-    faster_is_lower(room, slow, roomier, fast, start + at, height)
+    faster_is_lower(room, slow, roomier, fast, start + at, height, :any_gap)
   }
 }
 
@@ -46,10 +46,10 @@ proof fn still_met(need: Need, room: Room, slow: Beats, roomier: Room, fast: Bea
     :fit(start, throws) => still_low(throws, start, room, slow, roomier, fast)
     :spare(during, throws) => {
       prove every beat, height in throws {
-        if is_in_play(beat, height, during) { spares_10_cm(roomier, fast, beat, height) }
+        if is_in_play(beat, height, during) { leaves_margin(roomier, fast, beat, height, :ten_cm) }
       } by {
         if is_in_play(beat, height, during) {
-          faster_spares_more(room, slow, roomier, fast, beat, height)
+          faster_is_lower(room, slow, roomier, fast, beat, height, :ten_cm)
         }
       }
     }
