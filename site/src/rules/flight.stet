@@ -2,6 +2,8 @@
 //
 // A tenth of a beat lasts 6 / tempo seconds. A flight can take in 14 tempos, whose product is too
 // large for an Int, so its time is a fraction of big integers, and no verdict depends on rounding.
+//
+// The physics comes first, as the claims state it, and then the functions that the page calls.
 import big { Integer }
 import ./pace { Beats, Pace, tempo_on }
 import ./room {
@@ -9,6 +11,7 @@ import ./room {
 }
 import ./timing { Height, max_height }
 
+part proofs/air_time
 part proofs/flight
 
 // Real throws vary, so a pattern is only slowed down until its throws have this much to spare.
@@ -85,123 +88,10 @@ pub spec fn goes_higher(before: Beats, after: Beats, beat: Int, height: Height) 
   not is_at_most(air_time(after, beat, height), air_time(before, beat, height))
 }
 
-// A flight at just one tempo takes its tenths at that tempo. So it fits exactly when it would in a
-// room that had that tempo.
-pub proof fn steady_flight(
-  room: Room,
-  pace: Beats,
-  beat: Int,
-  height: Height,
-  margin: Margin,
-  tempo: Tempo,
-) {
-  spec steady = Seconds { over: 6 * flight_tenths(height), under: tempo }
+// A flight's time in seconds, as the code works it out. It's the same as `air_time`.
+type AirTime { over: Integer, under: Integer }
 
-  require every flown in 0..beats_flown(height) { tempo_on(pace, beat + flown) == tempo }
-
-  claim leaves_margin(room, pace, beat, height, margin)
-    == rises_within(steady, room.space_mm(), margin)
-  claim if margin == :any_gap {
-    clears_ceiling(room, pace, beat, height) == stays_under_ceiling(Room { ..room, tempo }, height)
-  }
-
-  steady_time(pace, beat, flight_tenths(height), beats_flown(height), tempo)
-  (time, space) = (air_time(pace, beat, height), room.space_mm())
-  if rises_within(time, space, margin) { shorter_fits(steady, time, space, margin) }
-  if rises_within(steady, space, margin) { shorter_fits(time, steady, space, margin) }
-}
-
-// Once the laps have begun, a throw fits in any of them exactly when it does in the first.
-pub proof fn every_lap_alike(room: Room, pace: Beats, beat: Int, height: Height, laps: Int) {
-  require beat >= pace.opening.size and laps >= 0
-  claim clears_ceiling(room, pace, beat + laps * pace.lap.size, height)
-    == clears_ceiling(room, pace, beat, height)
-
-  same_time(
-    pace,
-    beat,
-    pace,
-    beat + laps * pace.lap.size,
-    flight_tenths(height),
-    beats_flown(height),
-  )
-}
-
-// All that matters about a throw's beat is the tempos from there on.
-pub proof fn same_flight(
-  room: Room,
-  pace: Beats,
-  beat: Int,
-  other: Beats,
-  at: Int,
-  height: Height,
-) {
-  require every flown in 0..max_height {
-    tempo_on(pace, beat + flown) == tempo_on(other, at + flown)
-  }
-
-  claim clears_ceiling(room, pace, beat, height) == clears_ceiling(room, other, at, height)
-
-  same_time(pace, beat, other, at, flight_tenths(height), beats_flown(height))
-}
-
-// Neither speeding up nor kneeling ever makes a throw hit, or costs it its 10 cm.
-pub proof fn faster_is_lower(
-  room: Room,
-  slow: Beats,
-  roomier: Room,
-  fast: Beats,
-  beat: Int,
-  height: Height,
-  margin: Margin,
-) {
-  require room.space_mm() <= roomier.space_mm() and leaves_margin(room, slow, beat, height, margin)
-  require every at in beat..beat + max_height { tempo_on(slow, at) <= tempo_on(fast, at) }
-  claim leaves_margin(roomier, fast, beat, height, margin)
-
-  faster_time(slow, fast, beat, flight_tenths(height), beats_flown(height))
-  shorter_fits(air_time(fast, beat, height), air_time(slow, beat, height), room.space_mm(), margin)
-}
-
-// A throw goes higher exactly when a beat that it's in the air for has slowed down.
-pub proof fn slower_is_higher(fast: Beats, slow: Beats, beat: Int, height: Height) {
-  require every at in beat..beat + max_height { tempo_on(slow, at) <= tempo_on(fast, at) }
-  claim goes_higher(fast, slow, beat, height) == any flown in 0..beats_flown(height) {
-    tempo_on(slow, beat + flown) < tempo_on(fast, beat + flown)
-  }
-
-  if any flown in 0..beats_flown(height) {
-    tempo_on(slow, beat + flown) < tempo_on(fast, beat + flown)
-  } {
-    slower_time(slow, fast, beat, flight_tenths(height), beats_flown(height))
-  } else {
-    // Every beat of the flight is as it was.
-    same_time(slow, beat, fast, beat, flight_tenths(height), beats_flown(height))
-  }
-}
-
-// A throw that fitted still does if it goes no higher, or has 10 cm to spare.
-pub proof fn still_clears(room: Room, before: Beats, after: Beats, beat: Int, height: Height) {
-  require clears_ceiling(room, before, beat, height)
-  require not goes_higher(before, after, beat, height)
-    or leaves_margin(room, after, beat, height, :ten_cm)
-  claim clears_ceiling(room, after, beat, height)
-
-  faster_time(after, after, beat, flight_tenths(height), beats_flown(height))
-  if not goes_higher(before, after, beat, height) {
-    shorter_fits(
-      air_time(after, beat, height),
-      air_time(before, beat, height),
-      room.space_mm(),
-      :any_gap,
-    )
-  }
-}
-
-// In seconds.
-type Flight { over: Integer, under: Integer }
-
-fn flight_of(pace: Pace, beat: Size, height: Height) -> Flight {
+fn time_flown(pace: Pace, beat: Size, height: Height) -> AirTime {
   claim result.over.value() == air_time(pace.beats(), beat, height).over
   claim result.under.value() == air_time(pace.beats(), beat, height).under
 
@@ -216,7 +106,7 @@ fn flight_of(pace: Pace, beat: Size, height: Height) -> Flight {
     under = under.mul_int(tempo)
   }
 
-  Flight { over, under }
+  AirTime { over, under }
 }
 
 // The tempo of the whole flight, if it has just one, as most do.
@@ -244,7 +134,7 @@ pub fn has_margin(room: Room, pace: Pace, beat: Size, height: Height, margin: Ma
     time = 6 * flight_tenths(height)
     gravity_mm * (time * time) - 8 * allowed_mm * (tempo * tempo)
   } else {
-    Flight { over, under } = flight_of(pace, beat, height)
+    AirTime { over, under } = time_flown(pace, beat, height)
     over.mul(over).mul_int(gravity_mm).compare(under.mul(under).mul_int(8 * allowed_mm))
   }
 
@@ -274,25 +164,6 @@ pub fn is_out_of_reach(room: Room, height: Height) -> Bool {
   not (Room { ..room, is_kneeling: true, tempo: max_tempo }).fits(height)
 }
 
-// That's true of every beat in every routine.
-pub proof fn reaches_nowhere(
-  room: Room,
-  is_kneeling: Bool,
-  pace: Beats,
-  beat: Int,
-  height: Height,
-) {
-  require is_out_of_reach(room, height)
-  claim not clears_ceiling(Room { ..room, is_kneeling }, pace, beat, height)
-
-  (kneeling, fastest) =
-    (Room { ..room, is_kneeling: true }, Beats { opening: [], lap: [max_tempo] })
-  steady_flight(kneeling, fastest, beat, height, :any_gap, max_tempo)
-  if clears_ceiling(Room { ..room, is_kneeling }, pace, beat, height) {
-    faster_is_lower(Room { ..room, is_kneeling }, pace, kneeling, fastest, beat, height, :any_gap)
-  }
-}
-
 // The highest throw that fits on this beat.
 pub fn highest_clearing(room: Room, pace: Pace, beat: Size) -> Height {
   var height: Height = 0
@@ -302,7 +173,7 @@ pub fn highest_clearing(room: Room, pace: Pace, beat: Size) -> Height {
 
 // How far above the floor the top of the ball gets, rounded down.
 pub fn peak_mm(room: Room, pace: Pace, beat: Size, height: Height) -> Int {
-  Flight { over, under } = flight_of(pace, beat, height)
+  AirTime { over, under } = time_flown(pace, beat, height)
   rise = over.mul(over).mul_int(gravity_mm).div_rem_floor(under.mul(under).mul_int(8))
   room.hand_mm() + ball_radius_mm + (rise?.quotient.to_int() else panic("a flight has no end"))
 }
@@ -361,7 +232,7 @@ pub fn highest_beat(pace: Pace, throws: [Height]) -> Size? {
     }
   }
 
-  var highest: Size = 0, longest = flight_of(pace, 0, try throws.first())
+  var highest: Size = 0, longest = time_flown(pace, 0, try throws.first())
   for beat, height in throws {
     invariant highest <= beat and highest < throws.size
     invariant longest.over.value() == air_time(pace.beats(), highest, throws[highest]).over
@@ -374,7 +245,7 @@ pub fn highest_beat(pace: Pace, throws: [Height]) -> Size? {
       is_at_most(time, top) and (earlier >= highest or not is_at_most(top, time))
     }
 
-    flight = flight_of(pace, beat, height)
+    flight = time_flown(pace, beat, height)
     if flight.over.mul(longest.under).compare(longest.over.mul(flight.under)) > 0 {
       highest = beat
       longest = flight

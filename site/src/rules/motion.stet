@@ -23,9 +23,9 @@ const trail_beats = 0.7
 pub data Point { x: F64, y: F64 }
 
 // The last stretch of a ball's path, by its start and its middle.
-pub data Flight { height: Height, tail: Point, middle: Point }
+pub data Trail { height: Height, tail: Point, middle: Point }
 
-pub data Ball { at: Point, flight: Flight? = none }
+pub data Ball { at: Point, trail: Trail? = none }
 pub data Pose { right_hand: Point, left_hand: Point, balls: List<Ball>, has_dropped: Bool }
 
 // If `ends_in_drop`, she stops at the end of the show, and lets the balls that are in the air fall.
@@ -107,7 +107,7 @@ fn Performance.ball(self, toss: Toss, tosses: [Toss], time: F64) -> Ball {
   tail = @pace.seconds(thrown, max(time - trail_beats, thrown))
   Ball {
     at: @in_air(toss, elapsed),
-    flight: Flight {
+    trail: Trail {
       height: toss.height,
       tail: @in_air(toss, tail),
       middle: @in_air(toss, (tail + elapsed) / 2.0),

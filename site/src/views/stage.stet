@@ -1,5 +1,5 @@
 // The bedroom, with the figure performing in it.
-import ../rules/motion { Ball, Flight, Point, ball_radius }
+import ../rules/motion { Ball, Point, Trail, ball_radius }
 import ../rules/pattern { symbol }
 import ../state/editor
 import ../state/player
@@ -43,17 +43,17 @@ const starburst = "M 0 -13 l 3 8 l 9 -4 l -5 8 l 9 4 l -10 1 l 2 9 l -8 -6 l -7 
 
 view Beanbag(index: Int, ball: Ball) {
   <g class="ball-{index}">
-    if ball.flight is some(flight) { <path class="trail" d={trail(flight, ball.at)}/> }
+    if ball.trail is some(trail) { <path class="trail" d={curve(trail, ball.at)}/> }
     <circle class="ball" cx={ball.at.x} cy={-ball.at.y} r={ball_radius}/>
-    if ball.flight is some(flight) {
-      <text class="height" x={ball.at.x} y={2.3 - ball.at.y}>{symbol(flight.height)}</text>
+    if ball.trail is some(trail) {
+      <text class="height" x={ball.at.x} y={2.3 - ball.at.y}>{symbol(trail.height)}</text>
     }
   </g>
 }
 
-// A quadratic curve is a parabola, and this control point takes it through the flight's middle.
-fn trail(flight: Flight, head: Point) -> Text {
-  control_x = 2.0 * flight.middle.x - (flight.tail.x + head.x) / 2.0
-  control_y = 2.0 * flight.middle.y - (flight.tail.y + head.y) / 2.0
-  "M {flight.tail.x} {-flight.tail.y} Q {control_x} {-control_y} {head.x} {-head.y}"
+// A quadratic curve is a parabola, and this control point takes it through the trail's middle.
+fn curve(trail: Trail, head: Point) -> Text {
+  control_x = 2.0 * trail.middle.x - (trail.tail.x + head.x) / 2.0
+  control_y = 2.0 * trail.middle.y - (trail.tail.y + head.y) / 2.0
+  "M {trail.tail.x} {-trail.tail.y} Q {control_x} {-control_y} {head.x} {-head.y}"
 }

@@ -1,104 +1,134 @@
+// What follows from the physics, for any throw at any tempos.
 part of flight
 
-// At one tempo, the beats' times add up to the flight's tenths at that tempo.
-proof fn steady_time(pace: Beats, beat: Int, tenths: Int, count: Int, tempo: Tempo) {
-  require 0 <= count and 0 <= tenths and 10 * (count - 1) < tenths
-  require every flown in 0..count { tempo_on(pace, beat + flown) == tempo }
-  claim numerator(pace, beat, tenths, count) * tempo
-    == 6 * min(tenths, 10 * count) * denominator(pace, beat, count)
-  decreases count
+// A flight at just one tempo takes its tenths at that tempo. So it fits exactly when it would in a
+// room that had that tempo.
+pub proof fn steady_flight(
+  room: Room,
+  pace: Beats,
+  beat: Int,
+  height: Height,
+  margin: Margin,
+  tempo: Tempo,
+) {
+  spec steady = Seconds { over: 6 * flight_tenths(height), under: tempo }
 
-  if count == 0 { return }
-  steady_time(pace, beat, tenths, count - 1, tempo)
-  prove tempo_on(pace, beat + count - 1) == tempo
-  multiply_both_sides(
-    numerator(pace, beat, tenths, count - 1) * tempo,
-    60 * (count - 1) * denominator(pace, beat, count - 1),
-    tempo,
-  )
-}
+  require every flown in 0..beats_flown(height) { tempo_on(pace, beat + flown) == tempo }
 
-// Beat by beat, faster tempos give a flight that's no longer.
-proof fn faster_time(slow: Beats, fast: Beats, beat: Int, tenths: Int, count: Int) {
-  require 0 <= count and 10 * (count - 1) < tenths
-  require every flown in 0..count { tempo_on(slow, beat + flown) <= tempo_on(fast, beat + flown) }
-  claim numerator(fast, beat, tenths, count) >= 0
-  claim numerator(fast, beat, tenths, count) * denominator(slow, beat, count)
-    <= numerator(slow, beat, tenths, count) * denominator(fast, beat, count)
-  decreases count
-
-  if count == 0 { return }
-  last = count - 1
-  faster_time(slow, fast, beat, tenths, last)
-  sum_keeps_order(
-    Seconds { over: numerator(fast, beat, tenths, last), under: denominator(fast, beat, last) },
-    Seconds { over: numerator(slow, beat, tenths, last), under: denominator(slow, beat, last) },
-    6 * min(tenths - 10 * last, 10),
-    tempo_on(fast, beat + last),
-    tempo_on(slow, beat + last),
-  )
-}
-
-// If a is at most b, then a + part / fast is at most b + part / slow.
-proof fn sum_keeps_order(a: Seconds, b: Seconds, part: Int, fast: Int, slow: Int) {
-  require a.under > 0 and b.under > 0 and is_at_most(a, b) and part >= 0 and 0 < slow <= fast
-  claim (a.over * fast + a.under * part) * (b.under * slow)
-    <= (b.over * slow + b.under * part) * (a.under * fast)
-}
-
-// If any of those beats is really slower, the flight is really longer.
-proof fn slower_time(slow: Beats, fast: Beats, beat: Int, tenths: Int, count: Int) {
-  require 0 <= count and 10 * (count - 1) < tenths
-  require every flown in 0..count { tempo_on(slow, beat + flown) <= tempo_on(fast, beat + flown) }
-  require any flown in 0..count { tempo_on(slow, beat + flown) < tempo_on(fast, beat + flown) }
-  claim numerator(fast, beat, tenths, count) * denominator(slow, beat, count)
-    < numerator(slow, beat, tenths, count) * denominator(fast, beat, count)
-  decreases count
-
-  last = count - 1
-  if tempo_on(slow, beat + last) < tempo_on(fast, beat + last) {
-    faster_time(slow, fast, beat, tenths, last)
-  } else {
-    slower_time(slow, fast, beat, tenths, last)
+  claim leaves_margin(room, pace, beat, height, margin)
+    == rises_within(steady, room.space_mm(), margin)
+  claim if margin == :any_gap {
+    clears_ceiling(room, pace, beat, height) == stays_under_ceiling(Room { ..room, tempo }, height)
   }
 
-  sum_is_less(
-    Seconds { over: numerator(fast, beat, tenths, last), under: denominator(fast, beat, last) },
-    Seconds { over: numerator(slow, beat, tenths, last), under: denominator(slow, beat, last) },
-    6 * min(tenths - 10 * last, 10),
-    tempo_on(fast, beat + last),
-    tempo_on(slow, beat + last),
+  steady_time(pace, beat, flight_tenths(height), beats_flown(height), tempo)
+  (time, space) = (air_time(pace, beat, height), room.space_mm())
+  if rises_within(time, space, margin) { shorter_fits(steady, time, space, margin) }
+  if rises_within(steady, space, margin) { shorter_fits(time, steady, space, margin) }
+}
+
+// Once the laps have begun, a throw fits in any of them exactly when it does in the first.
+pub proof fn every_lap_alike(room: Room, pace: Beats, beat: Int, height: Height, laps: Int) {
+  require beat >= pace.opening.size and laps >= 0
+  claim clears_ceiling(room, pace, beat + laps * pace.lap.size, height)
+    == clears_ceiling(room, pace, beat, height)
+
+  same_time(
+    pace,
+    beat,
+    pace,
+    beat + laps * pace.lap.size,
+    flight_tenths(height),
+    beats_flown(height),
   )
 }
 
-proof fn sum_is_less(a: Seconds, b: Seconds, part: Int, fast: Int, slow: Int) {
-  require a.under > 0 and b.under > 0 and is_at_most(a, b) and part > 0 and 0 < slow <= fast
-  require slow < fast or not is_at_most(b, a)
-  claim (a.over * fast + a.under * part) * (b.under * slow)
-    < (b.over * slow + b.under * part) * (a.under * fast)
+// All that matters about a throw's beat is the tempos from there on.
+pub proof fn same_flight(
+  room: Room,
+  pace: Beats,
+  beat: Int,
+  other: Beats,
+  at: Int,
+  height: Height,
+) {
+  require every flown in 0..max_height {
+    tempo_on(pace, beat + flown) == tempo_on(other, at + flown)
+  }
+
+  claim clears_ceiling(room, pace, beat, height) == clears_ceiling(room, other, at, height)
+
+  same_time(pace, beat, other, at, flight_tenths(height), beats_flown(height))
 }
 
-// A flight that's no longer than one which leaves the margin leaves it too.
-proof fn shorter_fits(a: Seconds, b: Seconds, space: Int, margin: Margin) {
-  require a.over >= 0 and a.under > 0 and b.under > 0 and is_at_most(a, b)
-  require rises_within(b, space, margin)
-  claim rises_within(a, space, margin)
+// Neither speeding up nor kneeling ever makes a throw hit, or costs it its 10 cm.
+pub proof fn faster_is_lower(
+  room: Room,
+  slow: Beats,
+  roomier: Room,
+  fast: Beats,
+  beat: Int,
+  height: Height,
+  margin: Margin,
+) {
+  require room.space_mm() <= roomier.space_mm() and leaves_margin(room, slow, beat, height, margin)
+  require every at in beat..beat + max_height { tempo_on(slow, at) <= tempo_on(fast, at) }
+  claim leaves_margin(roomier, fast, beat, height, margin)
 
-  (left, right) = (a.over * b.under, b.over * a.under)
-  product_grows(left, left, right, right)
-  allowed = if margin == :ten_cm { space - 100 } else { space }
-  scaling_keeps_order(
-    9810 * (b.over * b.over),
-    8 * allowed * (b.under * b.under),
-    a.under * a.under,
-  )
+  faster_time(slow, fast, beat, flight_tenths(height), beats_flown(height))
+  shorter_fits(air_time(fast, beat, height), air_time(slow, beat, height), room.space_mm(), margin)
 }
 
-proof fn same_time(pace: Beats, beat: Int, other: Beats, at: Int, tenths: Int, count: Int) {
-  require every flown in 0..count { tempo_on(pace, beat + flown) == tempo_on(other, at + flown) }
-  claim numerator(pace, beat, tenths, count) == numerator(other, at, tenths, count)
-  claim denominator(pace, beat, count) == denominator(other, at, count)
-  decreases max(count, 0)
+// A throw goes higher exactly when a beat that it's in the air for has slowed down.
+pub proof fn slower_is_higher(fast: Beats, slow: Beats, beat: Int, height: Height) {
+  require every at in beat..beat + max_height { tempo_on(slow, at) <= tempo_on(fast, at) }
+  claim goes_higher(fast, slow, beat, height) == any flown in 0..beats_flown(height) {
+    tempo_on(slow, beat + flown) < tempo_on(fast, beat + flown)
+  }
 
-  if count > 0 { same_time(pace, beat, other, at, tenths, count - 1) }
+  if any flown in 0..beats_flown(height) {
+    tempo_on(slow, beat + flown) < tempo_on(fast, beat + flown)
+  } {
+    slower_time(slow, fast, beat, flight_tenths(height), beats_flown(height))
+  } else {
+    // Every beat of the flight is as it was.
+    same_time(slow, beat, fast, beat, flight_tenths(height), beats_flown(height))
+  }
+}
+
+// A throw that fitted still does if it goes no higher, or has 10 cm to spare.
+pub proof fn still_clears(room: Room, before: Beats, after: Beats, beat: Int, height: Height) {
+  require clears_ceiling(room, before, beat, height)
+  require not goes_higher(before, after, beat, height)
+    or leaves_margin(room, after, beat, height, :ten_cm)
+  claim clears_ceiling(room, after, beat, height)
+
+  faster_time(after, after, beat, flight_tenths(height), beats_flown(height))
+  if not goes_higher(before, after, beat, height) {
+    shorter_fits(
+      air_time(after, beat, height),
+      air_time(before, beat, height),
+      room.space_mm(),
+      :any_gap,
+    )
+  }
+}
+
+// A throw that's out of reach hits on every beat of every routine.
+pub proof fn reaches_nowhere(
+  room: Room,
+  is_kneeling: Bool,
+  pace: Beats,
+  beat: Int,
+  height: Height,
+) {
+  require is_out_of_reach(room, height)
+  claim not clears_ceiling(Room { ..room, is_kneeling }, pace, beat, height)
+
+  (kneeling, fastest) =
+    (Room { ..room, is_kneeling: true }, Beats { opening: [], lap: [max_tempo] })
+  steady_flight(kneeling, fastest, beat, height, :any_gap, max_tempo)
+  if clears_ceiling(Room { ..room, is_kneeling }, pace, beat, height) {
+    faster_is_lower(Room { ..room, is_kneeling }, pace, kneeling, fastest, beat, height, :any_gap)
+  }
 }
