@@ -15,8 +15,17 @@ import ./timing { Height, can_juggle, is_juggleable }
 
 part proofs/offers
 
-// How things would be if she took it.
-pub data Offer { routine: Routine, room: Room }
+// A routine and the room that it's juggled in, as they are now or as they might be.
+pub data Setup { routine: Routine, room: Room }
+
+// Clips are given by their indexes.
+pub type Retiming =
+  | raise_room(tempo: Tempo)
+  | speed_up(clips: List<Size>, tempo: Tempo)
+  | slow_down(clip: Size, tempo: Tempo)
+
+// What she's asked to do, which is to kneel or change a tempo or both, and what would come of it.
+pub data Offer { kneels: Bool = false, retiming: Retiming? = none, outcome: Setup }
 
 // What's sped up: the clips from `first` up to, but not including, `end`, or the room's tempo.
 type Scope = clips(first: Size, end: Size) | room
@@ -64,7 +73,7 @@ spec fn with_link(pace: Beats, start: Int, size: Int) -> Beats {
   }
 }
 
-fn Offer.meets(self, need: Need) -> Bool {
+fn Setup.meets(self, need: Need) -> Bool {
   claim result == is_met(need, @room, track_pace(@routine.clips, @room))
 
   pace = @routine.pace(@room)
@@ -93,31 +102,31 @@ fn Offer.meets(self, need: Need) -> Bool {
 }
 
 // Only tempos have changed, or her stance. No clip is slower, and she hasn't stood up.
-pub spec fn only_eases(now: Offer, offer: Offer) -> Bool {
-  offer.room == Room { ..now.room, tempo: offer.room.tempo, is_kneeling: offer.room.is_kneeling }
-    and offer.room.tempo >= now.room.tempo
-    and (offer.room.is_kneeling or not now.room.is_kneeling)
-    and offer.routine.balls == now.routine.balls
-    and is_no_slower(now.routine.clips, now.room, offer.routine.clips, offer.room)
+pub spec fn only_eases(now: Setup, after: Setup) -> Bool {
+  after.room == Room { ..now.room, tempo: after.room.tempo, is_kneeling: after.room.is_kneeling }
+    and after.room.tempo >= now.room.tempo
+    and (after.room.is_kneeling or not now.room.is_kneeling)
+    and after.routine.balls == now.routine.balls
+    and is_no_slower(now.routine.clips, now.room, after.routine.clips, after.room)
 }
 
 // So she has the same throws, and none that fitted hits.
-pub proof fn easing_is_harmless(now: Offer, offer: Offer) {
+pub proof fn easing_is_harmless(now: Setup, after: Setup) {
   spec pace = track_pace(now.routine.clips, now.room)
-  spec faster = track_pace(offer.routine.clips, offer.room)
+  spec faster = track_pace(after.routine.clips, after.room)
 
-  require only_eases(now, offer)
+  require only_eases(now, after)
 
-  claim track_throws(offer.routine.clips) == track_throws(now.routine.clips)
+  claim track_throws(after.routine.clips) == track_throws(now.routine.clips)
   claim every beat, height in track_throws(now.routine.clips) {
     if clears_ceiling(now.room, pace, beat, height) {
-      clears_ceiling(offer.room, faster, beat, height)
+      clears_ceiling(after.room, faster, beat, height)
     }
   } by {
-    faster_is_lower(now.room, pace, offer.room, faster, beat, height, :any_gap)
+    faster_is_lower(now.room, pace, after.room, faster, beat, height, :any_gap)
   }
 
-  beats_no_slower(now.routine.clips, now.room, offer.routine.clips, offer.room)
+  beats_no_slower(now.routine.clips, now.room, after.routine.clips, after.room)
 }
 
 spec fn is_no_slower(clips: [Clip], room: Room, others: [Clip], other_room: Room) -> Bool {
@@ -129,25 +138,25 @@ spec fn is_no_slower(clips: [Clip], room: Room, others: [Clip], other_room: Room
 }
 
 // Whatever is already as fast is left as it is.
-fn Offer.sped_up(self, scope: Scope, tempo: Tempo) -> Offer {
+fn Setup.sped_up(self, scope: Scope, tempo: Tempo) -> Setup {
   claim result.room == faster_room(self, scope, tempo) and result.routine.balls == @routine.balls
   claim result.routine.clips == faster_clips(self, scope, tempo)
 
   :clips(first, end) = scope
-    else return Offer { ..self, room: Room { ..@room, tempo: max(tempo, @room.tempo) } }
+    else return Setup { ..self, room: Room { ..@room, tempo: max(tempo, @room.tempo) } }
   var routine = @routine
   for index, edit clip in routine.clips {
     if first <= index < end and clip.tempo_in(@room) < tempo { clip.tempo = tempo }
   }
 
-  Offer { ..self, routine }
+  Setup { ..self, routine }
 }
 
-spec fn faster_room(now: Offer, scope: Scope, tempo: Tempo) -> Room {
+spec fn faster_room(now: Setup, scope: Scope, tempo: Tempo) -> Room {
   if scope is :room { Room { ..now.room, tempo: max(tempo, now.room.tempo) } } else { now.room }
 }
 
-spec fn faster_clips(now: Offer, scope: Scope, tempo: Tempo) -> [Clip] {
+spec fn faster_clips(now: Setup, scope: Scope, tempo: Tempo) -> [Clip] {
   range_list(0, now.routine.clips.size).map(index => {
     clip = now.routine.clips[index]
     is_in_scope = scope is :clips(first, end) and first <= index < end
@@ -159,13 +168,13 @@ spec fn faster_clips(now: Offer, scope: Scope, tempo: Tempo) -> [Clip] {
   })
 }
 
-spec fn will_do(now: Offer, scope: Scope, tempo: Tempo, need: Need) -> Bool {
+spec fn will_do(now: Setup, scope: Scope, tempo: Tempo, need: Need) -> Bool {
   room = faster_room(now, scope, tempo)
   is_met(need, room, track_pace(faster_clips(now, scope, tempo), room))
 }
 
 // Speeding up never makes a throw go higher, so the least tempo can be found by halving.
-fn least_tempo(now: Offer, scope: Scope, need: Need) -> Tempo? {
+fn least_tempo(now: Setup, scope: Scope, need: Need) -> Tempo? {
   claim if result is some(least) { will_do(now, scope, least, need) }
   claim every tempo in min_tempo..=max_tempo {
     if will_do(now, scope, tempo, need) { result is some(least) and least <= tempo }
@@ -196,22 +205,41 @@ fn least_tempo(now: Offer, scope: Scope, need: Need) -> Tempo? {
   high
 }
 
-fn least_speedup(now: Offer, scope: Scope, need: Need) -> Offer? {
-  claim if result is some(offer) {
-    only_eases(now, offer) and is_met(need, offer.room, track_pace(offer.routine.clips, offer.room))
+fn speedup(now: Setup, scope: Scope, tempo: Tempo) -> Offer {
+  retiming: Retiming = match scope {
+    :room => :raise_room(tempo)
+    :clips(first, end) => {
+      in_scope = List.filled_by(end - first, at => Size(first + at))
+      :speed_up(
+        in_scope.filter(index => now.routine.clips[index].tempo_in(now.room) < tempo),
+        tempo,
+      )
+    }
   }
 
-  now.sped_up(scope, try least_tempo(now, scope, need))
+  Offer { retiming, outcome: now.sped_up(scope, tempo) }
+}
+
+// It meets the need, and only by easing.
+spec fn eases_enough(now: Setup, after: Setup, need: Need) -> Bool {
+  only_eases(now, after) and is_met(need, after.room, track_pace(after.routine.clips, after.room))
+}
+
+fn least_speedup(now: Setup, scope: Scope, need: Need) -> Offer? {
+  claim if result is some(offer) { eases_enough(now, offer.outcome, need) }
+
+  speedup(now, scope, try least_tempo(now, scope, need))
 }
 
 // Speeding up or kneeling, or both if neither is enough. There's nothing to offer if the need is
 // met.
-fn offers(now: Offer, need: Need, speedups: fn(Offer) -> [Offer?; 3]) -> List<Offer> {
+fn offers(now: Setup, need: Need, speedups: fn(Setup) -> [Offer?; 3]) -> List<Offer> {
   if now.meets(need) { return [] }
-  kneeling = Offer { ..now, room: Room { ..now.room, is_kneeling: true } }
+  kneeling = Setup { ..now, room: Room { ..now.room, is_kneeling: true } }
   var found = distinct(speedups(now))
-  if kneeling.meets(need) { found.push(kneeling) }
-  if found.is_empty() { distinct(speedups(kneeling)) } else { found }
+  if kneeling.meets(need) { found.push(Offer { kneels: true, outcome: kneeling }) }
+  if not found.is_empty() { return found }
+  distinct(speedups(kneeling)).map(offer => Offer { ..offer, kneels: true })
 }
 
 fn distinct(candidates: [Offer?]) -> List<Offer> {
@@ -225,21 +253,21 @@ fn distinct(candidates: [Offer?]) -> List<Offer> {
   found
 }
 
-spec fn fits_on(offer: Offer, beat: Int) -> Bool {
-  throws = track_throws(offer.routine.clips)
+spec fn fits_on(setup: Setup, beat: Int) -> Bool {
+  throws = track_throws(setup.routine.clips)
   0 <= beat < throws.size
-    and clears_ceiling(offer.room, track_pace(offer.routine.clips, offer.room), beat, throws[beat])
+    and clears_ceiling(setup.room, track_pace(setup.routine.clips, setup.room), beat, throws[beat])
 }
 
-spec fn is_first_hit(now: Offer, beat: Int) -> Bool {
+spec fn is_first_hit(now: Setup, beat: Int) -> Bool {
   0 <= beat < track_throws(now.routine.clips).size
     and not fits_on(now, beat)
     and every earlier in 0..beat { fits_on(now, earlier) }
 }
 
-spec fn mends_first_hit(now: Offer, offer: Offer) -> Bool {
-  only_eases(now, offer) and every beat in 0..track_throws(now.routine.clips).size {
-    if is_first_hit(now, beat) { fits_on(offer, beat) }
+spec fn mends_first_hit(now: Setup, after: Setup) -> Bool {
+  only_eases(now, after) and every beat in 0..track_throws(now.routine.clips).size {
+    if is_first_hit(now, beat) { fits_on(after, beat) }
   }
 }
 
@@ -247,26 +275,30 @@ spec fn nothing_hits(clips: [Clip], room: Room) -> Bool {
   are_low(track_throws(clips), 0, room, track_pace(clips, room))
 }
 
-// It raises the room's tempo, with or without kneeling, or else leaves every clip as it is. She's
-// shown those as "Raise the tempo", "Kneel, and raise the tempo" and "Kneel down".
-spec fn is_for_the_room(now: Offer, offer: Offer) -> Bool {
-  offer.room.tempo != now.room.tempo or offer.routine.clips == now.routine.clips
+// She's shown it as "Raise the tempo", "Kneel, and raise the tempo" or "Kneel down", or else it
+// does what one of those would.
+spec fn is_for_the_room(now: Setup, offer: Offer) -> Bool {
+  offer.retiming is not some(:speed_up(_, _))
+    or offer.outcome.room.tempo != now.room.tempo
+    or offer.outcome.routine.clips == now.routine.clips
 }
 
 pub fn offers_for_hits(routine: Routine, room: Room) -> List<Offer> {
-  claim every offer in result { mends_first_hit(Offer { routine, room }, offer) }
+  claim every offer in result { mends_first_hit(Setup { routine, room }, offer.outcome) }
   claim every offer in result {
-    if is_for_the_room(Offer { routine, room }, offer) {
-      nothing_hits(offer.routine.clips, offer.room)
+    if is_for_the_room(Setup { routine, room }, offer) {
+      nothing_hits(offer.outcome.routine.clips, offer.outcome.room)
     }
   }
 
-  spec standing = Offer { routine, room }
-  spec kneeling = Offer { routine, room: Room { ..room, is_kneeling: true } }
-  found = offers(Offer { routine, room }, :fit(0, routine.throws()), now => speedups_for_hits(now))
+  spec standing = Setup { routine, room }
+  spec kneeling = Setup { routine, room: Room { ..room, is_kneeling: true } }
+  found = offers(Setup { routine, room }, :fit(0, routine.throws()), now => speedups_for_hits(now))
 
-  prove every offer in found { mends_first_hit(standing, offer) } by {
-    if mends_first_hit(kneeling, offer) { mending_carries(standing, kneeling, offer) }
+  prove every offer in found { mends_first_hit(standing, offer.outcome) } by {
+    if mends_first_hit(kneeling, offer.outcome) {
+      mending_carries(standing, kneeling, offer.outcome)
+    }
   }
 
   found
@@ -274,14 +306,14 @@ pub fn offers_for_hits(routine: Routine, room: Room) -> List<Offer> {
 
 // A change to the room has to make every throw fit, but one to the clips only has to mend the clip
 // with the first hit.
-fn speedups_for_hits(now: Offer) -> [Offer?; 3] {
+fn speedups_for_hits(now: Setup) -> [Offer?; 3] {
   claim every candidate in result {
-    if candidate is some(offer) { mends_first_hit(now, offer) }
+    if candidate is some(offer) { mends_first_hit(now, offer.outcome) }
   }
 
   claim every candidate in result {
     if candidate is some(offer) and is_for_the_room(now, offer) {
-      nothing_hits(offer.routine.clips, offer.room)
+      nothing_hits(offer.outcome.routine.clips, offer.outcome.room)
     }
   }
 
@@ -294,12 +326,12 @@ fn speedups_for_hits(now: Offer) -> [Offer?; 3] {
     least_speedup(now, :room, everything),
   ]
   prove every candidate in speedups {
-    if candidate is some(offer) { mends_first_hit(now, offer) }
+    if candidate is some(offer) { mends_first_hit(now, offer.outcome) }
   } by {
-    if candidate is some(offer) { easing_is_harmless(now, offer) }
+    if candidate is some(offer) { easing_is_harmless(now, offer.outcome) }
   }
 
-  proof if speedups[2] is some(offer) { easing_is_harmless(now, offer) }
+  proof if speedups[2] is some(offer) { easing_is_harmless(now, offer.outcome) }
 
   speedups
 }
@@ -308,11 +340,11 @@ fn speedups_for_hits(now: Offer) -> [Offer?; 3] {
 fn clips_of_first_hits(routine: Routine, room: Room) -> (Size, Size) {
   claim result.0 < routine.clips.size
   claim any beat in 0..track_throws(routine.clips).size {
-    is_first_hit(Offer { routine, room }, beat)
+    is_first_hit(Setup { routine, room }, beat)
   }
 
   claim every beat in 0..track_throws(routine.clips).size {
-    if is_first_hit(Offer { routine, room }, beat) {
+    if is_first_hit(Setup { routine, room }, beat) {
       track_throws(routine.clips[..result.0]).size
         <= beat
         < track_throws(routine.clips[..result.0 + 1]).size
@@ -323,7 +355,7 @@ fn clips_of_first_hits(routine: Routine, room: Room) -> (Size, Size) {
   hits = ceiling_hits(room, routine.pace(room), throws)
   first = hits[0]
   prove every beat in hits { first <= beat }
-  prove is_first_hit(Offer { routine, room }, first)
+  prove is_first_hit(Setup { routine, room }, first)
   index = routine.clip_at(first) else panic("a throw is in no clip")
   span = routine.span(index)
   var last_beat = first
@@ -338,42 +370,40 @@ fn clips_of_first_hits(routine: Routine, room: Room) -> (Size, Size) {
 
 // There's a link that gets her through this clip, and stays under the ceiling once it's in the
 // track.
-spec fn has_safe_link(offer: Offer, index: Size) -> Bool {
-  index < offer.routine.clips.size and any link: List<Height> {
-    is_safely_linked(offer.routine.with_link(index, link), index, offer.room)
+spec fn has_safe_link(setup: Setup, index: Size) -> Bool {
+  index < setup.routine.clips.size and any link: List<Height> {
+    is_safely_linked(setup.routine.with_link(index, link), index, setup.room)
   }
 }
 
 // Each is the least that lets some link into this clip fit.
 pub fn offers_for_gap(routine: Routine, index: Size, room: Room) -> List<Offer> {
-  claim every offer in result { only_eases(Offer { routine, room }, offer) }
-  claim every offer in result { has_safe_link(offer, index) }
+  claim every offer in result { only_eases(Setup { routine, room }, offer.outcome) }
+  claim every offer in result { has_safe_link(offer.outcome, index) }
 
   need = Need.link(routine.pattern_start(index), lowest_links(routine, index))
-  found = offers(Offer { routine, room }, need, now => [
+  found = offers(Setup { routine, room }, need, now => [
     least_speedup(now, :clips(index, index + 1), need),
     speedup_onward(now, index, need),
     least_speedup(now, :room, need),
   ])
 
-  prove every offer in found { has_safe_link(offer, index) } by {
-    gap_is_mended(Offer { routine, room }, offer, index, need)
+  prove every offer in found { has_safe_link(offer.outcome, index) } by {
+    gap_is_mended(Setup { routine, room }, offer.outcome, index, need)
   }
 
   found
 }
 
 // There's no link yet to say which later clips it flies through, so this takes as few as will do.
-fn speedup_onward(now: Offer, index: Size, need: Need) -> Offer? {
-  claim if result is some(offer) {
-    only_eases(now, offer) and is_met(need, offer.room, track_pace(offer.routine.clips, offer.room))
-  }
+fn speedup_onward(now: Setup, index: Size, need: Need) -> Offer? {
+  claim if result is some(offer) { eases_enough(now, offer.outcome, need) }
 
   count = now.routine.clips.size
   tempo = try least_tempo(now, :clips(index, count), need)
   var end = index + 1
   while not now.sped_up(:clips(index, end), tempo).meets(need) { end += 1 }
-  now.sped_up(:clips(index, end), tempo)
+  speedup(now, :clips(index, end), tempo)
 }
 
 // Each of this clip's throws, link included, has at least 10 cm to spare.
@@ -406,19 +436,22 @@ pub fn offer_to_slow(routine: Routine, index: Size, room: Room) -> Offer? {
 
   // It only ever lowers this one clip's tempo.
   claim if result is some(offer) {
-    offer.room == room
-      and offer.routine.balls == routine.balls
-      and offer.routine.clips.get(index)?.tempo is some(tempo)
+    offer.outcome.room == room
+      and offer.outcome.routine.balls == routine.balls
+      and offer.outcome.routine.clips.get(index)?.tempo is some(tempo)
       and tempo < routine.clips[index].tempo_in(room)
-      and offer.routine.clips == retimed(routine.clips, index, tempo)
+      and offer.outcome.routine.clips == retimed(routine.clips, index, tempo)
   }
 
   claim if result is some(offer) {
-    clip_has_spare(offer.routine.clips, index, room) and nothing_hits(offer.routine.clips, room)
+    clip_has_spare(offer.outcome.routine.clips, index, room)
+      and nothing_hits(offer.outcome.routine.clips, room)
   }
 
   // It never uses up the 10 cm of a throw in another clip.
-  claim if result is some(offer) { higher_have_spare(routine.clips, offer.routine.clips, room) }
+  claim if result is some(offer) {
+    higher_have_spare(routine.clips, offer.outcome.routine.clips, room)
+  }
 
   // There's only one while the timing works and no throw hits.
   claim if result is not none {
@@ -431,7 +464,7 @@ pub fn offer_to_slow(routine: Routine, index: Size, room: Room) -> Offer? {
     every tempo in min_tempo..routine.clips[index].tempo_in(room) {
       slower = retimed(routine.clips, index, tempo)
       if clip_has_spare(slower, index, room) and higher_have_spare(routine.clips, slower, room) {
-        result is some(offer) and offer.routine.clips[index].tempo_in(room) <= tempo
+        result is some(offer) and offer.outcome.routine.clips[index].tempo_in(room) <= tempo
       }
     }
   }
@@ -440,7 +473,7 @@ pub fn offer_to_slow(routine: Routine, index: Size, room: Room) -> Offer? {
   if not can_juggle(routine.balls, throws) { return none }
   if not all_clear(room, routine.pace(room), 0, throws) { return none }
   need = Need.spare(routine.span(index), throws)
-  slowest = Offer { routine: (copy routine).with_tempo(index, min_tempo), room }
+  slowest = Setup { routine: (copy routine).with_tempo(index, min_tempo), room }
   prove every tempo in min_tempo..routine.clips[index].tempo_in(room) {
     slower = retimed(routine.clips, index, tempo)
     will_do(slowest, :clips(index, index + 1), tempo, need)
@@ -452,5 +485,8 @@ pub fn offer_to_slow(routine: Routine, index: Size, room: Room) -> Offer? {
   tempo = try least_tempo(slowest, :clips(index, index + 1), need)
   if tempo >= routine.clips[index].tempo_in(room) { return none }
   proof none_hits_after(routine.clips, index, tempo, room)
-  Offer { routine: (copy routine).with_tempo(index, tempo), room }
+  Offer {
+    retiming: :slow_down(index, tempo),
+    outcome: Setup { routine: (copy routine).with_tempo(index, tempo), room },
+  }
 }

@@ -6,7 +6,8 @@ import ./plain { plain_fits, plain_has_spare, plain_peak_mm, plain_tempos }
 import ./samples { any_routine, bedroom, written }
 
 fn summary(offer: Offer) -> Text {
-  "{write_routine(offer.routine)}, {offer.room.tempo}{if offer.room.is_kneeling { ", kneeling" } else { "" }}"
+  Setup { routine, room } = offer.outcome
+  "{write_routine(routine)}, {room.tempo}{if room.is_kneeling { ", kneeling" } else { "" }}"
 }
 
 fn for_hits(text: Str) -> List<Text> { offers_for_hits(written(text), bedroom).map(summary) }
@@ -63,15 +64,15 @@ test "a throw whose height doesn't change needn't have 10 cm to spare" {
   expect slowed("3x2 531x2@209", 0) == "3x2@120 531x2@209, 230"
 }
 
-fn plain_hits(offer: Offer) -> List<Int> {
-  (throws, tempos) = (offer.routine.throws(), plain_tempos(offer.routine, offer.room))
+fn plain_hits(setup: Setup) -> List<Int> {
+  (throws, tempos) = (setup.routine.throws(), plain_tempos(setup.routine, setup.room))
   List
     .filled_by(throws.size, beat => beat)
-    .filter(beat => not plain_fits(offer.room, tempos[beat..], throws[beat]))
+    .filter(beat => not plain_fits(setup.room, tempos[beat..], throws[beat]))
 }
 
 // With no clips given, it's the room's tempo that changes.
-fn plain_speedup(now: Offer, clips: [Int], tempo: Tempo) -> Offer {
+fn plain_speedup(now: Setup, clips: [Int], tempo: Tempo) -> Setup {
   var faster = now
   if clips.is_empty() { faster.room.tempo = tempo }
   for index, edit clip in faster.routine.clips {
@@ -82,7 +83,7 @@ fn plain_speedup(now: Offer, clips: [Int], tempo: Tempo) -> Offer {
 }
 
 // Tries every tempo in turn. It has the one offer, or none.
-fn plain_least(now: Offer, clips: [Int], will_do: fn(Offer) -> Bool) -> List<Offer> {
+fn plain_least(now: Setup, clips: [Int], will_do: fn(Setup) -> Bool) -> List<Setup> {
   for tempo in 120..=400 {
     faster = plain_speedup(now, clips, tempo)
     if will_do(faster) { return [faster] }
@@ -93,7 +94,7 @@ fn plain_least(now: Offer, clips: [Int], will_do: fn(Offer) -> Bool) -> List<Off
 
 // The pattern with the first hit is sped up alone, or with those that its hits fly through, or else
 // the room's tempo is raised until nothing hits.
-fn plain_speedups(now: Offer) -> List<Offer> {
+fn plain_speedups(now: Setup) -> List<Setup> {
   throws = now.routine.throws()
   clip_of = List
     .filled_by(now.routine.clips.size, index => index)
@@ -110,6 +111,24 @@ fn plain_speedups(now: Offer) -> List<Offer> {
     + plain_least(now, [], it => plain_hits(it).is_empty())
 }
 
+// The offer that leads to this outcome. What it does is found by comparing the two.
+fn plain_offer(now: Setup, outcome: Setup) -> Offer {
+  var retiming: Retiming? = none, faster = List<Size>()
+  if outcome.room.tempo != now.room.tempo { retiming = :raise_room(outcome.room.tempo) }
+  for index, clip in outcome.routine.clips {
+    if clip == now.routine.clips[index] { continue }
+    tempo = clip.tempo_in(now.room)
+    if tempo < now.routine.clips[index].tempo_in(now.room) {
+      retiming = :slow_down(index, tempo)
+    } else {
+      faster.push(index)
+      retiming = :speed_up(faster, tempo)
+    }
+  }
+
+  Offer { kneels: outcome.room.is_kneeling != now.room.is_kneeling, retiming, outcome }
+}
+
 fn any_room(edit rng: random.Rng) -> Room {
   Room {
     ceiling_cm: 200 + rng.below(100),
@@ -121,27 +140,28 @@ fn any_room(edit rng: random.Rng) -> Room {
 test "the offers for a hit are those that trying every tempo finds" (seed: u32) {
   set_time_limit(120s)
   var rng = random.new(seed)
-  now = Offer { routine: any_routine(2 + rng.below(5), edit rng), room: any_room(edit rng) }
+  now = Setup { routine: any_routine(2 + rng.below(5), edit rng), room: any_room(edit rng) }
   found = offers_for_hits(now.routine, now.room)
   if plain_hits(now).is_empty() {
     expect found == []
     return
   }
 
-  kneeling = Offer { ..now, room: Room { ..now.room, is_kneeling: true } }
+  kneeling = Setup { ..now, room: Room { ..now.room, is_kneeling: true } }
   var expected = plain_speedups(now)
   if plain_hits(kneeling).is_empty() { expected.push(kneeling) }
-  expect found == if expected.is_empty() { plain_speedups(kneeling) } else { expected }
+  if expected.is_empty() { expected = plain_speedups(kneeling) }
+  expect found == expected.map(outcome => plain_offer(now, outcome))
 
   // She always has an offer, or else is told why not.
   expect not found.is_empty() or now.routine.throws().any(it => is_out_of_reach(now.room, it))
 }
 
-fn has_link(offer: Offer, index: Size) -> Bool {
-  not links_into(offer.routine, index, offer.room).is_empty()
+fn has_link(setup: Setup, index: Size) -> Bool {
+  not links_into(setup.routine, index, setup.room).is_empty()
 }
 
-fn plain_gap_speedups(now: Offer, index: Size) -> List<Offer> {
+fn plain_gap_speedups(now: Setup, index: Size) -> List<Setup> {
   onward = List.filled_by(now.routine.clips.size - index, at => index + at)
   var found = plain_least(now, [index], it => has_link(it, index))
   for tempo in 120..=400 {
@@ -162,20 +182,21 @@ test "the offers for a gap are those that trying every tempo finds" (seed: u32) 
   var routine = any_routine(3 + rng.below(4), edit rng)
   index = rng.below(routine.clips.size - 3)
   routine.clips.remove_range(index, index + 2)
-  now = Offer { routine, room: any_room(edit rng) }
+  now = Setup { routine, room: any_room(edit rng) }
   needed = height_needed(routine, index) else return
   if has_link(now, index) { return }
 
-  kneeling = Offer { ..now, room: Room { ..now.room, is_kneeling: true } }
+  kneeling = Setup { ..now, room: Room { ..now.room, is_kneeling: true } }
   var expected = plain_gap_speedups(now, index)
   if has_link(kneeling, index) { expected.push(kneeling) }
   found = offers_for_gap(routine, index, now.room)
-  expect found == if expected.is_empty() { plain_gap_speedups(kneeling, index) } else { expected }
+  if expected.is_empty() { expected = plain_gap_speedups(kneeling, index) }
+  expect found == expected.map(outcome => plain_offer(now, outcome))
   expect found.is_empty() == is_out_of_reach(now.room, needed)
 }
 
 // It tries every slower tempo in turn.
-fn plain_slowest(now: Offer, index: Size) -> Offer? {
+fn plain_slowest(now: Setup, index: Size) -> Setup? {
   if not plain_hits(now).is_empty() { return none }
   start = now.routine.clips[..index].sum(clip => clip.size())
   clip = now.routine.clips[index]
@@ -203,9 +224,10 @@ test "the offer to slow down is the one that trying every tempo finds" (seed: u3
   routine = any_routine(2 + rng.below(3), edit rng)
 
   // The ceiling goes up by as little as it takes, so that most routines fit with little to spare.
-  var now = Offer { routine, room: any_room(edit rng) }
+  var now = Setup { routine, room: any_room(edit rng) }
   while not plain_hits(now).is_empty() and now.room.ceiling_cm <= 580 { now.room.ceiling_cm += 20 }
   for index in 0..routine.clips.size {
-    expect offer_to_slow(routine, index, now.room) == plain_slowest(now, index)
+    expect offer_to_slow(routine, index, now.room)
+      == plain_slowest(now, index).map(outcome => plain_offer(now, outcome))
   }
 }

@@ -5,7 +5,7 @@ import ../rules/advice { link_up }
 import ../rules/editing { with_landing, with_throw }
 import ../rules/landings { next_landing }
 import ../rules/looping { Change }
-import ../rules/offers { Offer }
+import ../rules/offers { Offer, Setup }
 import ../rules/room { Tempo }
 import ../rules/routine { Repeats, Routine, Throws, max_beats, usual_repeats }
 import ../rules/timing { Height }
@@ -101,6 +101,7 @@ pub fn set_link(index: Size, link: [Height]) {
 pub fn link_everything() { try_step(link_up(editor.current, settings.current), :clips) }
 
 pub fn take_offer(offer: Offer) {
-  if offer.routine != editor.current and not try_step(offer.routine, :throws) { return }
-  if offer.room != settings.current { settings.set(offer.room) }
+  Setup { routine, room } = offer.outcome
+  if routine != editor.current and not try_step(routine, :throws) { return }
+  if room != settings.current { settings.set(room) }
 }

@@ -1,9 +1,8 @@
 // The changes of tempo or stance that a report offers.
 import ../rules/library { name_of }
 import ../rules/offers { Offer }
-import ../state/editor
+import ../rules/routine { Routine }
 import ../state/edits
-import ../state/settings
 
 pub view OfferButtons(offers: [Offer]) {
   for place, offer in offers key place {
@@ -12,24 +11,19 @@ pub view OfferButtons(offers: [Offer]) {
 }
 
 fn describe(offer: Offer) -> Text {
-  kneels = offer.room.is_kneeling != settings.current.is_kneeling
-  if offer.room.tempo != settings.current.tempo {
-    return "{if kneels { "Kneel, and raise" } else { "Raise" }} the tempo to {offer.room.tempo}"
+  routine = offer.outcome.routine
+  retiming = offer.retiming else return "Kneel down"
+  match retiming {
+    :raise_room(tempo) if offer.kneels => "Kneel, and raise the tempo to {tempo}"
+    :raise_room(tempo) => "Raise the tempo to {tempo}"
+    :speed_up(clips, tempo) if offer.kneels =>
+      "Kneel, and speed up {name(routine, clips)} to {tempo}"
+    :speed_up(clips, tempo) => "Speed up {name(routine, clips)} to {tempo}"
+    :slow_down(clip, tempo) => "Slow {name(routine, [clip])} to {tempo}"
   }
+}
 
-  now = editor.current.clips
-  changed = offer.routine.clips.filter(clip => not now.has(clip))
-  first = changed.first() else return "Kneel down"
-  what = if changed.size > 1 {
-    "{changed.size} patterns"
-  } else {
-    name_of(offer.routine.balls, first.pattern)
-  }
-
-  tempo = first.tempo_in(offer.room)
-  if now.any(clip => clip.id == first.id and tempo < clip.tempo_in(offer.room)) {
-    return "Slow {what} to {tempo}"
-  }
-
-  "{if kneels { "Kneel, and speed" } else { "Speed" }} up {what} to {tempo}"
+fn name(routine: Routine, clips: [Size]) -> Text {
+  [only] = clips else return "{clips.size} patterns"
+  name_of(routine.balls, routine.clips[only].pattern)
 }

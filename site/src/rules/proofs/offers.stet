@@ -72,7 +72,7 @@ proof fn still_met(need: Need, room: Room, slow: Beats, roomier: Room, fast: Bea
   }
 }
 
-proof fn none_slower_will_do(now: Offer, scope: Scope, tempo: Tempo, need: Need) {
+proof fn none_slower_will_do(now: Setup, scope: Scope, tempo: Tempo, need: Need) {
   require not will_do(now, scope, tempo, need)
   claim every slower in min_tempo..=tempo { not will_do(now, scope, slower, need) } by {
     if will_do(now, scope, slower, need) {
@@ -85,18 +85,18 @@ proof fn none_slower_will_do(now: Offer, scope: Scope, tempo: Tempo, need: Need)
 }
 
 // Kneeling either mends the first hit or leaves it the first.
-proof fn mending_carries(now: Offer, kneeling: Offer, offer: Offer) {
-  require only_eases(now, kneeling) and mends_first_hit(kneeling, offer)
-  claim mends_first_hit(now, offer)
+proof fn mending_carries(now: Setup, kneeling: Setup, after: Setup) {
+  require only_eases(now, kneeling) and mends_first_hit(kneeling, after)
+  claim mends_first_hit(now, after)
 
   easing_is_harmless(now, kneeling)
-  easing_is_harmless(kneeling, offer)
+  easing_is_harmless(kneeling, after)
   prove every beat in 0..track_throws(now.routine.clips).size {
     if fits_on(now, beat) { fits_on(kneeling, beat) }
   }
 
   prove every beat in 0..track_throws(now.routine.clips).size {
-    if fits_on(kneeling, beat) { fits_on(offer, beat) }
+    if fits_on(kneeling, beat) { fits_on(after, beat) }
   }
 }
 
@@ -133,11 +133,11 @@ proof fn link_fits_in_track(routine: Routine, index: Size, link: List<Height>, r
 }
 
 // An offer changes no throw, so whichever of the gap's links fits is still a link.
-proof fn gap_is_mended(now: Offer, offer: Offer, index: Size, need: Need) {
-  spec pace = track_pace(offer.routine.clips, offer.room)
+proof fn gap_is_mended(now: Setup, after: Setup, index: Size, need: Need) {
+  spec pace = track_pace(after.routine.clips, after.room)
 
-  require index < now.routine.clips.size and only_eases(now, offer)
-  require is_met(need, offer.room, pace)
+  require index < now.routine.clips.size and only_eases(now, after)
+  require is_met(need, after.room, pace)
   require need is :link(start, choices)
     and start == track_throws(now.routine.clips[..index]).size + now.routine.clips[index].link.size
     and every link in choices {
@@ -147,15 +147,15 @@ proof fn gap_is_mended(now: Offer, offer: Offer, index: Size, need: Need) {
       )
     }
 
-  claim has_safe_link(offer, index)
+  claim has_safe_link(after, index)
 
   :link(start, choices) = need else return
-  link = choices.first_where(it => are_low(it, 0, offer.room, with_link(pace, start, it.size)))
+  link = choices.first_where(it => are_low(it, 0, after.room, with_link(pace, start, it.size)))
     else return
-  (before, after) = (now.routine.with_link(index, link), offer.routine.with_link(index, link))
-  beats_no_slower(now.routine.clips[..index], now.room, offer.routine.clips[..index], offer.room)
-  beats_no_slower(before.clips[..index + 1], now.room, after.clips[..index + 1], offer.room)
-  link_fits_in_track(offer.routine, index, link, offer.room)
+  (linked, eased) = (now.routine.with_link(index, link), after.routine.with_link(index, link))
+  beats_no_slower(now.routine.clips[..index], now.room, after.routine.clips[..index], after.room)
+  beats_no_slower(linked.clips[..index + 1], now.room, eased.clips[..index + 1], after.room)
+  link_fits_in_track(after.routine, index, link, after.room)
 }
 
 // Slowing a clip slows its own beats. Any other that it slows comes after the end of the routine.
@@ -199,7 +199,7 @@ proof fn in_play_if_higher(fast: Beats, slow: Beats, during: Span, beat: Size, h
 }
 
 // Speeding a clip up from the least tempo gives it just the tempo that's asked for.
-proof fn from_slowest(clips: [Clip], index: Size, slowest: Offer, need: Need, tempo: Tempo) {
+proof fn from_slowest(clips: [Clip], index: Size, slowest: Setup, need: Need, tempo: Tempo) {
   spec room = slowest.room
 
   require index < clips.size and slowest.routine.clips == retimed(clips, index, min_tempo)
