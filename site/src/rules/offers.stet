@@ -27,8 +27,14 @@ pub type Retiming =
 // What she's asked to do, which is to kneel or change a tempo or both, and what would come of it.
 pub data Offer { kneels: Bool = false, retiming: Retiming? = none, outcome: Setup }
 
-// What's sped up: the clips from `first` up to, but not including, `end`, or the room's tempo.
-type Scope = clips(first: Size, end: Size) | room
+// What a tempo is tried on.
+type Scope =
+  // The clips from `first` up to, but not including, `end`. Any that's already as fast is left.
+  | clips(first: Size, end: Size)
+  // The room, unless it's already as fast.
+  | room
+  // One clip, which is given that tempo even if it's faster now.
+  | slowed_clip(index: Size)
 
 // What an offer has to bring about.
 type Need =
@@ -44,7 +50,7 @@ spec fn is_met(need: Need, room: Room, pace: Beats) -> Bool {
   match need {
     :fit(start, throws) => are_low(throws, start, room, pace)
     :link(start, choices) => start <= pace.opening.size
-      and any link in choices { are_low(link, 0, room, with_link(pace, start, link.size)) }
+      and any link in choices { are_low(link, 0, room, from_link(pace, start, link.size)) }
     :spare(during, throws) => every beat, height in throws {
       if is_in_play(beat, height, during) { leaves_margin(room, pace, beat, height, :ten_cm) }
     }
@@ -64,7 +70,7 @@ spec fn have_spare(throws: [Height], start: Int, room: Room, pace: Beats) -> Boo
 }
 
 // The tempos from the first beat of a link that's put in before `start`.
-spec fn with_link(pace: Beats, start: Int, size: Int) -> Beats {
+spec fn from_link(pace: Beats, start: Int, size: Int) -> Beats {
   require 0 <= start <= pace.opening.size
 
   Beats {
@@ -83,7 +89,7 @@ fn Setup.meets(self, need: Need) -> Bool {
       ahead = pace.from(start)
       for link in choices {
         onward = link_pace(link.size, ahead)
-        prove onward.beats() == with_link(pace.beats(), start, link.size)
+        prove onward.beats() == from_link(pace.beats(), start, link.size)
         if all_clear(@room, onward, 0, link) { return true }
       }
 
@@ -137,40 +143,44 @@ spec fn is_no_slower(clips: [Clip], room: Room, others: [Clip], other_room: Room
   }
 }
 
-// Whatever is already as fast is left as it is.
-fn Setup.sped_up(self, scope: Scope, tempo: Tempo) -> Setup {
-  claim result.room == faster_room(self, scope, tempo) and result.routine.balls == @routine.balls
-  claim result.routine.clips == faster_clips(self, scope, tempo)
+fn Setup.at_tempo(self, scope: Scope, tempo: Tempo) -> Setup {
+  claim result.room == room_at(self, scope, tempo) and result.routine.balls == @routine.balls
+  claim result.routine.clips == clips_at(self, scope, tempo)
 
-  :clips(first, end) = scope
-    else return Setup { ..self, room: Room { ..@room, tempo: max(tempo, @room.tempo) } }
-  var routine = @routine
-  for index, edit clip in routine.clips {
-    if first <= index < end and clip.tempo_in(@room) < tempo { clip.tempo = tempo }
+  match scope {
+    :room => Setup { ..self, room: Room { ..@room, tempo: max(tempo, @room.tempo) } }
+    :slowed_clip(index) => Setup { ..self, routine: (copy @routine).with_tempo(index, tempo) }
+    :clips(first, end) => {
+      var routine = @routine
+      for index, edit clip in routine.clips {
+        if first <= index < end and clip.tempo_in(@room) < tempo { clip.tempo = tempo }
+      }
+
+      Setup { ..self, routine }
+    }
   }
-
-  Setup { ..self, routine }
 }
 
-spec fn faster_room(now: Setup, scope: Scope, tempo: Tempo) -> Room {
+spec fn room_at(now: Setup, scope: Scope, tempo: Tempo) -> Room {
   if scope is :room { Room { ..now.room, tempo: max(tempo, now.room.tempo) } } else { now.room }
 }
 
-spec fn faster_clips(now: Setup, scope: Scope, tempo: Tempo) -> [Clip] {
+spec fn clips_at(now: Setup, scope: Scope, tempo: Tempo) -> [Clip] {
   range_list(0, now.routine.clips.size).map(index => {
     clip = now.routine.clips[index]
-    is_in_scope = scope is :clips(first, end) and first <= index < end
-    if is_in_scope and (clip.tempo else now.room.tempo) < tempo {
-      Clip { ..clip, tempo }
-    } else {
-      clip
+    is_retimed = match scope {
+      :room => false
+      :slowed_clip(slowed) => index == slowed
+      :clips(first, end) => first <= index < end and (clip.tempo else now.room.tempo) < tempo
     }
+
+    if is_retimed { Clip { ..clip, tempo } } else { clip }
   })
 }
 
 spec fn will_do(now: Setup, scope: Scope, tempo: Tempo, need: Need) -> Bool {
-  room = faster_room(now, scope, tempo)
-  is_met(need, room, track_pace(faster_clips(now, scope, tempo), room))
+  room = room_at(now, scope, tempo)
+  is_met(need, room, track_pace(clips_at(now, scope, tempo), room))
 }
 
 // Speeding up never makes a throw go higher, so the least tempo can be found by halving.
@@ -180,7 +190,7 @@ fn least_tempo(now: Setup, scope: Scope, need: Need) -> Tempo? {
     if will_do(now, scope, tempo, need) { result is some(least) and least <= tempo }
   }
 
-  if not now.sped_up(scope, max_tempo).meets(need) {
+  if not now.at_tempo(scope, max_tempo).meets(need) {
     proof none_slower_will_do(now, scope, max_tempo, need)
     return none
   }
@@ -194,7 +204,7 @@ fn least_tempo(now: Setup, scope: Scope, need: Need) -> Tempo? {
     invariant every tempo in min_tempo..low { not will_do(now, scope, tempo, need) }
 
     middle = (low + high) / 2
-    if now.sped_up(scope, middle).meets(need) {
+    if now.at_tempo(scope, middle).meets(need) {
       high = middle
     } else {
       proof none_slower_will_do(now, scope, middle, need)
@@ -205,9 +215,10 @@ fn least_tempo(now: Setup, scope: Scope, need: Need) -> Tempo? {
   high
 }
 
-fn speedup(now: Setup, scope: Scope, tempo: Tempo) -> Offer {
+fn offer_at(now: Setup, scope: Scope, tempo: Tempo) -> Offer {
   retiming: Retiming = match scope {
     :room => :raise_room(tempo)
+    :slowed_clip(index) => :slow_down(index, tempo)
     :clips(first, end) => {
       in_scope = List.filled_by(end - first, at => Size(first + at))
       :speed_up(
@@ -217,7 +228,7 @@ fn speedup(now: Setup, scope: Scope, tempo: Tempo) -> Offer {
     }
   }
 
-  Offer { retiming, outcome: now.sped_up(scope, tempo) }
+  Offer { retiming, outcome: now.at_tempo(scope, tempo) }
 }
 
 // It meets the need, and only by easing.
@@ -226,9 +237,10 @@ spec fn eases_enough(now: Setup, after: Setup, need: Need) -> Bool {
 }
 
 fn least_speedup(now: Setup, scope: Scope, need: Need) -> Offer? {
+  proved require scope is not :slowed_clip(_)
   claim if result is some(offer) { eases_enough(now, offer.outcome, need) }
 
-  speedup(now, scope, try least_tempo(now, scope, need))
+  offer_at(now, scope, try least_tempo(now, scope, need))
 }
 
 // Speeding up or kneeling, or both if neither is enough. There's nothing to offer if the need is
@@ -402,8 +414,8 @@ fn speedup_onward(now: Setup, index: Size, need: Need) -> Offer? {
   count = now.routine.clips.size
   tempo = try least_tempo(now, :clips(index, count), need)
   var end = index + 1
-  while not now.sped_up(:clips(index, end), tempo).meets(need) { end += 1 }
-  speedup(now, :clips(index, end), tempo)
+  while not now.at_tempo(:clips(index, end), tempo).meets(need) { end += 1 }
+  offer_at(now, :clips(index, end), tempo)
 }
 
 // Each of this clip's throws, link included, has at least 10 cm to spare.
@@ -472,21 +484,20 @@ pub fn offer_to_slow(routine: Routine, index: Size, room: Room) -> Offer? {
   throws = routine.throws()
   if not can_juggle(routine.balls, throws) { return none }
   if not all_clear(room, routine.pace(room), 0, throws) { return none }
+
+  // The throws in play during the clip are just its own and those that it would send higher.
   need = Need.spare(routine.span(index), throws)
-  slowest = Setup { routine: (copy routine).with_tempo(index, min_tempo), room }
+  now = Setup { routine, room }
   prove every tempo in min_tempo..routine.clips[index].tempo_in(room) {
     slower = retimed(routine.clips, index, tempo)
-    will_do(slowest, :clips(index, index + 1), tempo, need)
+    will_do(now, :slowed_clip(index), tempo, need)
       == (clip_has_spare(slower, index, room) and higher_have_spare(routine.clips, slower, room))
   } by {
-    from_slowest(routine.clips, index, slowest, need, tempo)
+    need_is_the_rule(now, index, need, tempo)
   }
 
-  tempo = try least_tempo(slowest, :clips(index, index + 1), need)
+  tempo = try least_tempo(now, :slowed_clip(index), need)
   if tempo >= routine.clips[index].tempo_in(room) { return none }
   proof none_hits_after(routine.clips, index, tempo, room)
-  Offer {
-    retiming: :slow_down(index, tempo),
-    outcome: Setup { routine: (copy routine).with_tempo(index, tempo), room },
-  }
+  offer_at(now, :slowed_clip(index), tempo)
 }

@@ -55,17 +55,17 @@ proof fn still_met(need: Need, room: Room, slow: Beats, roomier: Room, fast: Bea
     }
     :link(start, choices) => {
       prove every link in choices {
-        if are_low(link, 0, room, with_link(slow, start, link.size)) {
-          are_low(link, 0, roomier, with_link(fast, start, link.size))
+        if are_low(link, 0, room, from_link(slow, start, link.size)) {
+          are_low(link, 0, roomier, from_link(fast, start, link.size))
         }
       } by {
         still_low(
           link,
           0,
           room,
-          with_link(slow, start, link.size),
+          from_link(slow, start, link.size),
           roomier,
-          with_link(fast, start, link.size),
+          from_link(fast, start, link.size),
         )
       }
     }
@@ -76,8 +76,8 @@ proof fn none_slower_will_do(now: Setup, scope: Scope, tempo: Tempo, need: Need)
   require not will_do(now, scope, tempo, need)
   claim every slower in min_tempo..=tempo { not will_do(now, scope, slower, need) } by {
     if will_do(now, scope, slower, need) {
-      (clips, room) = (faster_clips(now, scope, slower), faster_room(now, scope, slower))
-      (others, other_room) = (faster_clips(now, scope, tempo), faster_room(now, scope, tempo))
+      (clips, room) = (clips_at(now, scope, slower), room_at(now, scope, slower))
+      (others, other_room) = (clips_at(now, scope, tempo), room_at(now, scope, tempo))
       beats_no_slower(clips, room, others, other_room)
       still_met(need, room, track_pace(clips, room), other_room, track_pace(others, other_room))
     }
@@ -117,12 +117,12 @@ proof fn link_fits_in_track(routine: Routine, index: Size, link: List<Height>, r
   spec start = first + routine.clips[index].link.size
   spec pace = track_pace(routine.clips, room)
 
-  require start <= pace.opening.size and are_low(link, 0, room, with_link(pace, start, link.size))
+  require start <= pace.opening.size and are_low(link, 0, room, from_link(pace, start, link.size))
 
   claim has_low_link(routine.with_link(index, link), index, room)
 
   linked = routine.with_link(index, link)
-  (tried, taken) = (with_link(pace, start, link.size), track_pace(linked.clips, room))
+  (tried, taken) = (from_link(pace, start, link.size), track_pace(linked.clips, room))
   tempos_around(routine.clips, index)
   tempos_around(linked.clips, index)
   prove linked.clips[index + 1..] == routine.clips[index + 1..]
@@ -150,7 +150,7 @@ proof fn gap_is_mended(now: Setup, after: Setup, index: Size, need: Need) {
   claim has_safe_link(after, index)
 
   :link(start, choices) = need else return
-  link = choices.first_where(it => are_low(it, 0, after.room, with_link(pace, start, it.size)))
+  link = choices.first_where(it => are_low(it, 0, after.room, from_link(pace, start, it.size)))
     else return
   (linked, eased) = (now.routine.with_link(index, link), after.routine.with_link(index, link))
   beats_no_slower(now.routine.clips[..index], now.room, after.routine.clips[..index], after.room)
@@ -198,12 +198,13 @@ proof fn in_play_if_higher(fast: Beats, slow: Beats, during: Span, beat: Size, h
   prove tempo_on(slow, during.start) < tempo_on(fast, during.start)
 }
 
-// Speeding a clip up from the least tempo gives it just the tempo that's asked for.
-proof fn from_slowest(clips: [Clip], index: Size, slowest: Setup, need: Need, tempo: Tempo) {
-  spec room = slowest.room
+// At any slower tempo, the need is met exactly when the clip's throws and those that go higher have
+// their 10 cm.
+proof fn need_is_the_rule(now: Setup, index: Size, need: Need, tempo: Tempo) {
+  spec clips = now.routine.clips
+  spec room = now.room
 
-  require index < clips.size and slowest.routine.clips == retimed(clips, index, min_tempo)
-  require tempo < clips[index].tempo_in(room)
+  require index < clips.size and tempo < clips[index].tempo_in(room)
   require need is :spare(during, throws)
     and during.start == track_throws(clips[..index]).size
     and during.end == during.start + clip_throws(clips[index]).size
@@ -211,12 +212,12 @@ proof fn from_slowest(clips: [Clip], index: Size, slowest: Setup, need: Need, te
 
   spec slower = retimed(clips, index, tempo)
 
-  claim will_do(slowest, :clips(index, index + 1), tempo, need)
+  claim will_do(now, :slowed_clip(index), tempo, need)
     == (clip_has_spare(slower, index, room) and higher_have_spare(clips, slower, room))
 
   :spare(during, throws) = need else return
   (fast, slow) = (track_pace(clips, room), track_pace(slower, room))
-  prove faster_clips(slowest, :clips(index, index + 1), tempo) == slower
+  prove clips_at(now, :slowed_clip(index), tempo) == slower
   prove slower[..index] == clips[..index]
   prove track_throws(slower) == track_throws(clips)
   splits_at(clips, index)
