@@ -182,3 +182,11 @@ pub proof fn splits_at(clips: [Clip], index: Int) {
   claim track_throws(clips[..index + 1]) == track_throws(clips[..index]) + clip_throws(clips[index])
   claim track_throws(clips) == track_throws(clips[..index + 1]) + track_throws(clips[index + 1..])
 }
+
+// A clip's beats have its tempo, and the other clips' come before and after them.
+pub proof fn tempos_around(clips: [Clip], index: Int) {
+  require 0 <= index < clips.size
+  claim track_tempos(clips)
+    == track_tempos(clips[..index]) + clip_tempos(clips[index]) + track_tempos(clips[index + 1..])
+  claim track_tempos(clips[..index]).size == track_throws(clips[..index]).size
+}

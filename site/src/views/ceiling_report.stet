@@ -3,7 +3,8 @@
 import icons { Icon }
 import ../rules/advice { lower_links }
 import ../rules/flight { ceiling_hits, highest_beat, is_out_of_reach, peak_mm }
-import ../rules/offers { offer_to_slow, offers_for_hits }
+import ../rules/offers/hits { offers_for_hits }
+import ../rules/offers/slowing { offer_to_slow }
 import ../rules/pattern { symbol }
 import ../rules/timing { Height }
 import ../state/editor

@@ -2,7 +2,7 @@
 import icons { Icon }
 import ../rules/advice { Trouble, height_needed, link_up, links_into }
 import ../rules/flight { is_out_of_reach }
-import ../rules/offers { offers_for_gap }
+import ../rules/offers/gaps { offers_for_gap }
 import ../rules/pattern { spell, symbol }
 import ../rules/timing { Height }
 import ../state/editor
