@@ -5,7 +5,8 @@ import ../rules/advice { link_up }
 import ../rules/editing { with_landing, with_throw }
 import ../rules/landings { next_landing }
 import ../rules/looping { Change }
-import ../rules/offers { Offer, Setup }
+import ../rules/offers/offer { Offer }
+import ../rules/offers/setup { Setup }
 import ../rules/room { Tempo }
 import ../rules/routine { Repeats, Routine, Throws, max_beats, usual_repeats }
 import ../rules/timing { Height }

@@ -1,6 +1,6 @@
 // The changes of tempo or stance that a report offers.
 import ../rules/library { name_of }
-import ../rules/offers { Offer }
+import ../rules/offers/offer { Offer }
 import ../rules/routine { Routine }
 import ../state/edits
 

@@ -1,13 +1,12 @@
 // The changes of tempo or stance that would let a gap have a link.
-import ../offers {
-  Need, Offer, Setup, are_low, beats_no_slower, eases_enough, from_link, is_met, least_speedup,
-  least_tempo, offer_at, offers_that_meet, only_eases,
-}
 import ../advice { has_low_link, is_safely_linked, keeps_balls, lowest_links }
 import ../flight { clears_ceiling, same_flight }
 import ../room { Room }
 import ../routine { Routine, tempos_around, track_pace, track_throws }
 import ../timing { Height }
+import ./offer { Offer, eases_enough, least_speedup, offer_at, offers_that_meet }
+import ./setup { Setup, are_low, beats_no_slower, only_eases }
+import ./tempo_search { Need, at_tempo, from_link, is_met, least_tempo, meets }
 
 part proofs/gaps
 
@@ -45,6 +44,6 @@ fn speedup_onward(now: Setup, index: Size, need: Need) -> Offer? {
   count = now.routine.clips.size
   tempo = try least_tempo(now, :clips(index, count), need)
   var end = index + 1
-  while not now.at_tempo(:clips(index, end), tempo).meets(need) { end += 1 }
+  while not meets(at_tempo(now, :clips(index, end), tempo), need) { end += 1 }
   offer_at(now, :clips(index, end), tempo)
 }

@@ -1,10 +1,10 @@
 // The changes of tempo or stance that would bring throws under the ceiling.
-import ../offers {
-  Need, Offer, Setup, easing_is_harmless, least_speedup, nothing_hits, offers_that_meet, only_eases,
-}
 import ../flight { beats_flown, ceiling_hits, clears_ceiling }
 import ../room { Room }
 import ../routine { Routine, track_pace, track_throws }
+import ./offer { Offer, least_speedup, offers_that_meet }
+import ./setup { Setup, easing_is_harmless, nothing_hits, only_eases }
+import ./tempo_search { Need }
 
 part proofs/hits
 

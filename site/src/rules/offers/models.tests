@@ -1,9 +1,10 @@
 // What the offers' tests share, which is mostly a plain model that tries every tempo in turn.
 import random
-import ../offers { Offer, Retiming, Setup, will_do }
 import ../notation { write_routine }
 import ../plain { plain_fits, plain_tempos }
 import ../room { Room, Tempo }
+import ./offer { Offer, Retiming }
+import ./setup { Setup }
 
 pub fn summary(offer: Offer) -> Text {
   Setup { routine, room } = offer.outcome

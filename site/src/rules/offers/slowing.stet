@@ -1,8 +1,4 @@
 // The offer to slow a pattern down, so that she can learn it.
-import ../offers {
-  Need, Offer, Setup, beats_no_slower, clips_at, is_in_play, keeps_up, least_tempo, nothing_hits,
-  offer_at, will_do,
-}
 import ../flight {
   all_clear, clears_ceiling, goes_higher, leaves_margin, slower_is_higher, still_clears,
 }
@@ -12,6 +8,9 @@ import ../routine {
   Clip, Routine, Span, clip_throws, splits_at, tempos_around, track_pace, track_throws,
 }
 import ../timing { Height, can_juggle, is_juggleable }
+import ./offer { Offer, offer_at }
+import ./setup { Setup, beats_no_slower, keeps_up, nothing_hits }
+import ./tempo_search { Need, clips_at, is_in_play, least_tempo, will_do }
 
 part proofs/slowing
 
