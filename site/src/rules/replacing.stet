@@ -23,10 +23,15 @@ pub fn Replaced.keep(edit self, own: Routine, incoming: Routine) -> Bool {
 
   claim every entry in old @routines { @routines.has(entry) }
 
-  if own.clips.is_empty() or not displaces(incoming, own) { return false }
-  if @routines.any(entry => reads_alike(entry, own)) { return false }
+  if not @would_keep(own, incoming) { return false }
   @routines.insert(0, own)
   true
+}
+
+pub fn Replaced.would_keep(self, own: Routine, incoming: Routine) -> Bool {
+  not own.clips.is_empty()
+    and displaces(incoming, own)
+    and not @routines.any(entry => reads_alike(entry, own))
 }
 
 // Her own routine is neither an unchanged starter nor the one that's being opened.

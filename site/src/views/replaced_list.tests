@@ -136,6 +136,15 @@ test "a damaged list starts empty, and its text is set aside when the list is ne
   expect tab.stored(:local, "replaced-routines.unread") == "damaged"
 }
 
+// A browser keeps about 5 MB, so there's room for her routine but not for a copy of the text.
+test "the track isn't cleared if there's no room to set a damaged list aside" {
+  tab = open_with("3x6 441x2")
+  tab.store(:local, "replaced-routines", "x".repeat(3_000_000))
+  tab.reload()
+  tab.click("Clear the track")
+  expect throws(tab) == "333333441441" and replaced(tab).is_empty()
+}
+
 test "Escape closes the list" {
   tab = open_with("3x2")
   tab.click("Replaced routines")
