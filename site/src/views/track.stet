@@ -11,29 +11,26 @@ import ../state/selection
 import ./words { repeats_and_tempo }
 
 pub view Track() {
-  // Starting the list again puts back a pattern that the keys have lifted.
-  var may_be_lifted = false
-  var restarts = 0
+  live lifted = lifted_by_keys()
 
-  // The list would lift a pattern at a click on its grip, and put it down at the next click. It
-  // listens on the window for that, so this has to get there first. A key's click has no count.
-  fn intercept(click: browser.PointerEvent) {
-    target = click.target?.as<Element>() else return
-    if target.closest(".track") is none { return }
-    if click.detail == 0 {
-      @may_be_lifted = true
-      return
+  // The list lifts a pattern at a click on its grip, and puts it down at the next click. That's
+  // right for the keys, but a mouse or a finger should only pick it, and there's no option for
+  // that.
+  fn route(click: browser.PointerEvent) {
+    target = target_on_track(click) else return
+    if is_from_a_key(click) {
+      @lifted.note_key()
+    } else {
+      click.stop_immediate_propagation()
+      pick_clip_under(target)
+      @lifted.put_back()
     }
-
-    click.stop_immediate_propagation()
-    if clip_under(target) is some(index) { selection.select_clip(index) }
-    if @may_be_lifted { @restarts += 1 }
-    @may_be_lifted = false
   }
 
-  <div class="track" on.mount={window.on_click(click => intercept(click), capture: true)}>
+  // The list listens on the window, so this has to get there first.
+  <div class="track" on.mount={window.on_click(click => route(click), capture: true)}>
     <Sortable
-      key={@restarts}
+      key={@lifted.list_key}
       items={editor.current.clips}
       id={clip => clip.id}
       name={clip => repeats_and_tempo(clip)}
@@ -46,11 +43,34 @@ pub view Track() {
   </div>
 }
 
+// The list doesn't say whether the keys have lifted a pattern, and can't be told to put one back.
+// But a new key starts it afresh, which does that.
+helper lifted_by_keys() {
+  pub var list_key = 0
+  var is_possible = false
+
+  pub fn note_key() { @is_possible = true }
+
+  // Starting afresh redraws every pattern, so it's only done if it may be needed.
+  pub fn put_back() {
+    if @is_possible { @list_key += 1 }
+    @is_possible = false
+  }
+}
+
+fn target_on_track(click: browser.PointerEvent) -> Element? {
+  target = try click.target?.as<Element>()
+  if target.closest(".track") is none { none } else { target }
+}
+
+// Space or Enter on a button is a click that has no count.
+fn is_from_a_key(click: browser.PointerEvent) -> Bool { click.detail == 0 }
+
 // A clip's grip is beside its card, in the same row of the list.
-fn clip_under(target: Element) -> Size? {
-  card = try target.closest("li")?.query_selector("[data-clip]")
-  id = try card.get_attribute("data-clip")?.to_int()
-  editor.current.clips.find_where(clip => clip.id == id)
+fn pick_clip_under(target: Element) {
+  card = target.closest("li")?.query_selector("[data-clip]") else return
+  id = card.get_attribute("data-clip")?.to_int() else return
+  selection.select_clip(editor.current.clips.find_where(clip => clip.id == id) else return)
 }
 
 view ClipCard(clip: Clip) {
