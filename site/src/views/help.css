@@ -1,6 +1,5 @@
 .help { width: min(52rem, 100% - 1.5rem); max-width: none; }
-header { display: flex; align-items: center; justify-content: space-between; }
-h2, h3, p, ul { margin: 0; }
+h3, p, ul { margin: 0; }
 h3 { color: var(--primary-text); font-size: 1rem; }
 ul { padding-left: 1.1rem; }
 

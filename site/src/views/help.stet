@@ -1,10 +1,8 @@
 // A dialog that explains the numbers, the timeline and the keys.
-import icons
-import widgets/dialog { Dialog }
 import widgets/shortcuts
 import ../rules/flight { spare_cm }
-import ./controls { IconButton }
 import ./keys
+import ./titled_dialog { TitledDialog }
 
 var is_open = false
 
@@ -12,11 +10,12 @@ pub fn open() { @is_open = true }
 
 pub view Help() {
   if @is_open {
-    <Dialog class="help" aria-labelledby="help-title" on.close={@is_open = false}>
-      <header>
-        <h2 id="help-title">"How it works"</h2>
-        <IconButton label="Close" icon={icons.x} on.click={@is_open = false}/>
-      </header>
+    <TitledDialog
+      class="help"
+      title="How it works"
+      title_id="help-title"
+      on.close={@is_open = false}
+    >
       <div class="parts">
         <Numbers/>
         <Editing/>
@@ -31,7 +30,7 @@ pub view Help() {
           <p class="muted">"Type a digit to set the throw and go on to the next."</p>
         </section>
       </div>
-    </Dialog>
+    </TitledDialog>
   }
 }
 

@@ -1,6 +1,5 @@
 .replaced { width: min(34rem, 100% - 1.5rem); max-width: none; }
-header { display: flex; align-items: center; justify-content: space-between; }
-h2, h3, p, ul, li { margin: 0; }
+h3, p, ul, li { margin: 0; }
 h3 { flex: 1; font-size: 1rem; }
 ul { padding: 0; list-style: none; }
 

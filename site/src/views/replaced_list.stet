@@ -1,11 +1,11 @@
 // The routines that have been replaced or cleared, in a dialog, and the button that shows it.
 import icons { Icon }
-import widgets/dialog { Dialog }
+import widgets/dialog
 import ../rules/pattern { spell }
 import ../rules/routine { Routine }
 import ../state/opening
 import ../state/replaced
-import ./controls { IconButton }
+import ./titled_dialog { TitledDialog }
 import ./words { repeats_and_tempo }
 
 // The question before a Delete names this many of a routine's parts, so that it fits the window.
@@ -22,11 +22,12 @@ pub view ReplacedButton() {
 
 pub view ReplacedList() {
   if @is_open {
-    <Dialog class="replaced" aria-labelledby="replaced-title" on.close={@is_open = false}>
-      <header>
-        <h2 id="replaced-title">"Replaced routines"</h2>
-        <IconButton label="Close" icon={icons.x} on.click={@is_open = false}/>
-      </header>
+    <TitledDialog
+      class="replaced"
+      title="Replaced routines"
+      title_id="replaced-title"
+      on.close={@is_open = false}
+    >
       if replaced.routines.is_empty() {
         <p class="muted">
           "There are none yet. When you clear the track, or open another routine in place of your own, "
@@ -37,7 +38,7 @@ pub view ReplacedList() {
           for place, routine in replaced.routines key place { <Entry routine={routine}/> }
         </ul>
       }
-    </Dialog>
+    </TitledDialog>
   }
 }
 
