@@ -4,7 +4,7 @@ import ./flight { all_clear, clears_ceiling }
 import ./links { check_link, find_links, is_safe_link }
 import ./pattern { is_pattern, repeated }
 import ./room { Room }
-import ./routine { Clip, Routine, clip_throws, splits_at, track_pace, track_throws }
+import ./routine { Clip, Routine, splits_at, track_pace, track_throws }
 import ./search
 import ./timing { Accepted, Balls, Fault, Height, accept, fault_at, is_juggleable, max_height }
 
@@ -44,7 +44,7 @@ pub fn find_trouble(routine: Routine) -> Trouble? {
 }
 
 // How many clips she gets through without a drop.
-fn sound_clips(routine: Routine) -> Size {
+pub fn sound_clips(routine: Routine) -> Size {
   claim result <= routine.clips.size
   claim every count in 0..=routine.clips.size { gets_through(routine, count) == (count <= result) }
 
@@ -328,43 +328,4 @@ pub fn link_up(routine: Routine, room: Room) -> Routine {
   }
 
   linked
-}
-
-// The index of the clip whose throws are the highest and the most uneven, of those that she gets
-// through without a drop.
-pub fn hardest_clip(routine: Routine) -> Size? {
-  claim (result is none) == (routine.clips.is_empty() or not gets_through(routine, 1))
-  claim if result is some(hardest) {
-    hardest < routine.clips.size
-      and gets_through(routine, hardest + 1)
-      and every index, clip in routine.clips {
-        if gets_through(routine, index + 1) { not is_harder(clip, routine.clips[hardest]) }
-      }
-  }
-
-  sound = routine.clips[..sound_clips(routine)]
-  if sound.is_empty() { return none }
-  efforts = sound.map(clip => effort(clip))
-  var hardest: Size = 0
-  for index, clip in sound {
-    invariant every earlier in sound[..index] { not is_harder(earlier, sound[hardest]) }
-
-    // The means are compared without dividing, since rounding could hide the difference.
-    if efforts[index] * sound[hardest].size() > efforts[hardest] * clip.size() { hardest = index }
-  }
-
-  hardest
-}
-
-fn effort(clip: Clip) -> Int {
-  claim result == squares(clip)
-
-  clip.throws().sum(height => height * height)
-}
-
-spec fn squares(clip: Clip) -> Int { clip_throws(clip).sum(height => height * height) }
-
-// The mean of its throws' squares is higher than the other's.
-spec fn is_harder(clip: Clip, other: Clip) -> Bool {
-  squares(clip) * clip_throws(other).size > squares(other) * clip_throws(clip).size
 }

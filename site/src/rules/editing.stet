@@ -132,7 +132,7 @@ fn clip_of(throws: Throws) -> Clip {
 }
 
 // If it may, the clip joins the last one when it only carries on the same pattern and tempo.
-fn append(edit routine: Routine, clip: Clip, may_join: Bool = false) {
+fn append(edit routine: Routine, clip: Clip, may_join: Bool) {
   claim routine.balls == old routine.balls
   claim track_throws(routine.clips) == track_throws(old routine.clips) + clip_throws(clip)
   claim track_tempos(routine.clips) == track_tempos(old routine.clips) + clip_tempos(clip)

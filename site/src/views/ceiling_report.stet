@@ -10,8 +10,8 @@ import ../rules/timing { Height }
 import ../state/editor
 import ../state/selection
 import ../state/settings
+import ./link_buttons { LinkButtons }
 import ./offer_buttons { OfferButtons }
-import ./timing_report { LinkButtons }
 import ./words { beat_number, meters }
 
 pub view CeilingReport() {

@@ -1,6 +1,6 @@
 // The keyboard. One list of commands feeds both the keys and the help.
 import widgets/shortcuts { Command, Listener }
-import ../rules/advice { hardest_clip }
+import ../rules/difficulty { hardest_clip }
 import ../state/editor
 import ../state/edits
 import ../state/history

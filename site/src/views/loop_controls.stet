@@ -1,6 +1,6 @@
 // What's being looped, or else how to start a loop.
 import icons { Icon }
-import ../rules/advice { hardest_clip }
+import ../rules/difficulty { hardest_clip }
 import ../rules/pattern { spell }
 import ../rules/routine { Span }
 import ../state/editor

@@ -3,11 +3,12 @@ import icons { Icon }
 import ../rules/advice { Trouble, height_needed, link_up, links_into }
 import ../rules/flight { is_out_of_reach }
 import ../rules/offers/gaps { offers_for_gap }
-import ../rules/pattern { spell, symbol }
+import ../rules/pattern { symbol }
 import ../rules/timing { Height }
 import ../state/editor
 import ../state/edits
 import ../state/settings
+import ./link_buttons { LinkButtons }
 import ./offer_buttons { OfferButtons }
 import ./words { beat_number, hand_of, seconds }
 
@@ -79,13 +80,5 @@ view Remedy(index: Size) {
     </div>
   } else {
     <p>"No link can mend this. Change a number, drag a landing, or undo."</p>
-  }
-}
-
-pub view LinkButtons(index: Size, links: [List<Height>]) {
-  for place, link in links key place {
-    <button class="small" class.primary={place == 0} on.click={edits.set_link(index, link)}>
-      if link.is_empty() { "Remove the link" } else { "Link with {spell(link)}" }
-    </button>
   }
 }

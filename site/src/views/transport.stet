@@ -44,7 +44,7 @@ pub view Transport() {
   </div>
 }
 
-pub fn rewind() {
+fn rewind() {
   player.rewind()
   bring_into_sight(max(player.beat, 0))
 }
