@@ -37,14 +37,6 @@ pub spec fn can_move(balls: Int, throws: [Height], beat: Int, landing: Int) -> B
 // would leave a hand without its ball.
 pub fn move_landing(balls: Balls, throws: [Height], beat: Size, landing: Int) -> List<Height>? {
   require beat < throws.size
-  claim if result is some(moved) {
-    moved.size == throws.size and beat + moved[beat] == landing and every other in 0..throws.size {
-      other == beat
-        or moved[other] == throws[other]
-        or (other + throws[other] == landing and other + moved[other] == beat + throws[beat])
-    }
-  }
-
   claim if result is some(moved) { is_moved(throws, moved, beat, landing) }
   claim if is_juggleable(balls, throws) {
     (result is not none) == can_move(balls, throws, beat, landing)
