@@ -3,6 +3,17 @@ import ./testing { open_with, pick, position, throw_on }
 
 with test_tabs
 
+test "README.md's first routine goes as it says" {
+  tab = open_tab("/?balls=3&routine=3x6+51x3")
+  expect tab.is_visible("Beat 8 can't be juggled")
+  tab.click("Link with 4")
+  expect tab.is_visible("The timing works") and tab.has_text(css(".timing"), "13 beats in 3.4 s")
+  tab.type("Ceiling", "210")
+  expect tab.is_visible("3 throws hit the ceiling")
+  tab.click("Kneel down")
+  expect tab.is_visible("It fits under the ceiling")
+}
+
 // At 230 beats a minute there are 11.5 in three seconds, and the first two are for getting ready.
 test "she starts by herself, and keeps to the tempo" {
   tab = open_tab("/")
