@@ -300,6 +300,7 @@ pub fn link_up(routine: Routine, room: Room) -> Routine {
 
   var linked = routine
   while find_trouble(linked) is some(trouble) {
+    // The links that have gone in so far are all still safe.
     invariant is_relinked(routine, linked, room)
 
     // Each link goes in after all the clips that she gets through, so those stay as they are.

@@ -43,7 +43,8 @@ fn move_on(next: fn(edit Steps) -> Version?) {
   if next(edit steps) is some(version) { editor.show(version.routine, version.change) }
 }
 
-// In a routine that another tab has changed, Undo would wipe out its work.
+// In a routine that another tab has changed, Undo would wipe out its work. A step that was under
+// way is given up too.
 pub fn forget_outdated() {
   @steps_for.retain((balls, steps) => steps.latest.routine == editor.routine_for(balls))
   for _, edit steps in @steps_for { steps.set_draft(none) }

@@ -60,8 +60,6 @@ proof fn need_is_the_rule(now: Setup, index: Size, need: Need, tempo: Tempo) {
   :spare(during, throws) = need else return
   (fast, slow) = (track_pace(clips, room), track_pace(slower, room))
   prove clips_at(now, :slowed_clip(index), tempo) == slower
-  prove slower[..index] == clips[..index]
-  prove track_throws(slower) == track_throws(clips)
   splits_at(clips, index)
   beats_slowed(clips, index, tempo, room)
   prove every beat, height in throws {
