@@ -44,8 +44,10 @@ fn move_on(next: fn(edit Steps) -> Version?) {
 }
 
 // In a routine that another tab has changed, Undo would wipe out its work. A step that was under
-// way is given up too.
+// way is given up too, and a routine that's left with no steps starts afresh at its next change.
 pub fn forget_outdated() {
-  @steps_for.retain((balls, steps) => steps.latest.routine == editor.routine_for(balls))
   for _, edit steps in @steps_for { steps.set_draft(none) }
+  @steps_for.retain((balls, steps) => {
+    (steps.can_undo() or steps.can_redo()) and steps.latest.routine == editor.routine_for(balls)
+  })
 }

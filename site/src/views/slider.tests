@@ -48,6 +48,18 @@ test "Undo can't wipe out what another tab did during a drag of a tempo" {
   expect saved_text(tab) == "3x6@120 42x4" and tab.is_disabled("Undo")
 }
 
+test "a first slide that learns of another tab's work isn't undone along with the next edit" {
+  tab = open_with("3x6")
+  tab.click("Beat 1: 3")
+  three = `{"balls":3,"clips":[{"id":1,"pattern":[3],"repeats":6}]}`
+  four = `{"balls":4,"clips":[]}`
+  tab.store(:local, "notebook", `{"balls":3,"routines":[` + "{three},{four}]}", is_heard: false)
+  tab.press_in("Pattern's tempo", "right")
+  tab.click("Add 42")
+  tab.click("Undo")
+  expect saved_text(tab) == "3x6@231"
+}
+
 test "a tempo is changed and undone by keys" {
   tab = open_with("3x6")
   tab.click("Beat 1: 3")
